@@ -1,0 +1,18 @@
+# Notes
+
+## Open questions
+- **Is the window fixed or sliding?** SPEC.md doesn't say. It's fixed, a UTC day by default, so a
+  caller can use one window's allowance just before midnight and the next one's just after.
+- **May a new heavy caller get more than the limit?** Here they do. Calls made before a caller is on
+  the exact list were only estimated, so they can't count toward a refusal. With the default
+  settings that's up to 799 extra calls, once, for a caller who then stays heavy.
+- **Do sponsors have a limit?** SPEC.md gives none, so they're never refused.
+
+## What must always hold
+1. I'm never refused on an estimate: only when more calls of mine than the free limit were counted
+   exactly in this window.
+2. An estimate is never below the number of calls that the caller really made in the window.
+3. However many anonymous callers come, they never take more space than I configured.
+4. As a sponsor, each of my calls is counted exactly, and none is refused.
+5. A report that was answered is never lost, and a retry under its key isn't counted twice.
+6. Only my front end and I can report calls. Only I can see who is calling, or name a sponsor.
