@@ -1,0 +1,45 @@
+// A free-tier meter that counts any number of anonymous callers in a fixed amount of space.
+// NOTES.md lists what must always hold, and README.md says what checks each of those rules.
+
+import cores
+import settings
+import system
+import server/auth
+import server/config
+import server/http
+import server/saved_state
+import ./calls
+import ./plan
+import ./state { database }
+
+fn add_routes(edit router: http.Router<Text>) {
+  calls.add_routes(edit router)
+  router.health("/healthz", () => true)
+}
+
+fn main() {
+  system.private_file_modes()  // so that this machine's other users can't read what it saves
+  host = settings.host("HOST") else "127.0.0.1"
+  port = settings.port("PORT") else 8080
+  front_ends = config.tokens_from_env("FRONT_END_TOKENS")
+  free_tier = plan.from_settings()
+
+  // An audit line for each report would make the log grow with the number of calls.
+  http_config = http.Config { max_body: 4096, audit_before_write: false }
+
+  // Check the settings first, since opening the data may upgrade it, and that can't be undone.
+  http_config.validate(host)
+  with saved_state.Store = database.open(), settings.Given = settings.give(free_tier) {
+    cores.each(config.core_count(port), _ => {
+      http.serve(
+        host,
+        port,
+        http_config,
+        request => auth.by_token(request.bearer(), front_ends),
+        http.coded_errors,
+        add_routes,
+        store: database.upkeep(),
+      )
+    })
+  }
+}

@@ -1,0 +1,85 @@
+// A count-min sketch: shared counters that give an upper bound on each caller's calls, and keep no
+// names.
+//
+// It's split into pages, each a small sketch of its own. A caller's hash picks one page, and one
+// counter in each of that page's rows, so that a call rewrites just one row of the store.
+import siphash
+import server/store
+
+const rows = 4
+const columns = 32
+
+pub type Count = Int where it >= 0
+pub type HashKey = [u8; 16]
+
+// A page's counters take 1 KiB. The limit lets one change to the store clear them all.
+pub const max_pages = 16_384
+pub type PageCount = Int where 1 <= it <= max_pages
+
+data Page { counters: [[Count; columns]; rows] = [[0; columns]; rows] }
+
+type Column = Int where 0 <= it < columns
+
+// Where a caller's counters are.
+data Spot { page: Int, columns: [Column; rows] }
+
+pub type Sketch {
+  // It's secret, so that nobody can choose names that share another caller's counters.
+  key: HashKey = [0; 16],
+  pub readonly page_count: PageCount = 1,
+  pages: store.Table<Int, Page> = store.Table(),  // A page that's all zeros isn't stored.
+}
+
+pub Sketch is store.Tables
+
+pub fn Sketch.new() -> Sketch { Sketch {} }
+
+// Forgets every call, and takes a new size and key.
+pub fn Sketch.reset(edit self, page_count: PageCount, key: HashKey) {
+  claim every caller: Text { @estimate(caller) == 0 }
+
+  @pages.clear()
+  @page_count = page_count
+  @key = key
+}
+
+pub fn Sketch.estimate(self, caller: Str) -> Count {
+  spot = locate(caller, @key, @page_count)
+  page = @pages.get(spot.page) else return 0
+  page.lowest(spot.columns)
+}
+
+// Makes the caller's estimate at least `count`. Counters that are high enough already are left
+// alone ("conservative update"), which crowds the others less than adding to all four would.
+pub fn Sketch.raise(edit self, caller: Str, count: Count) {
+  claim @estimate(caller) == max((old self).estimate(caller), count)
+  claim every other: Text { @estimate(other) >= (old self).estimate(other) }
+
+  spot = locate(caller, @key, @page_count)
+  var page = @pages.get(spot.page) else Page {}
+  page.raise(spot.columns, count)
+  @pages.put(spot.page, page)
+}
+
+fn locate(caller: Str, key: HashKey, page_count: PageCount) -> Spot {
+  hash = Int(siphash.siphash(key, caller) >> 1)
+  Spot {
+    page: (hash >> 20) % page_count,
+    columns: [
+      hash % columns,
+      (hash >> 5) % columns,
+      (hash >> 10) % columns,
+      (hash >> 15) % columns,
+    ],
+  }
+}
+
+fn Page.lowest(self, at: [Column; rows]) -> Count {
+  min(min(@counters[0][at[0]], @counters[1][at[1]]), min(@counters[2][at[2]], @counters[3][at[3]]))
+}
+
+fn Page.raise(edit self, at: [Column; rows], count: Count) {
+  for row in 0..rows {
+    @counters[row][at[row]] = max(@counters[row][at[row]], count)
+  }
+}

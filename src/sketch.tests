@@ -1,0 +1,30 @@
+fn sketch_of(page_count: PageCount) -> Sketch {
+  var sketch = Sketch()
+  sketch.reset(page_count, [7; 16])
+  sketch
+}
+
+fn Sketch.add(edit self, caller: Str, calls: Count) { @raise(caller, @estimate(caller) + calls) }
+
+test "a crowded sketch never underestimates" (reports: List<(u8, u8)>) {
+  var sketch = sketch_of(1), truth = Map<u8, Int>()
+  for (caller, calls) in reports {
+    sketch.add("{caller}", Int(calls))
+    truth.get_or_insert(caller, 0) += calls
+  }
+
+  for caller, calls in truth { expect sketch.estimate("{caller}") >= calls }
+}
+
+test "a roomy sketch tells callers apart" {
+  var sketch = sketch_of(64)
+  for n in 0..200 { sketch.add("caller {n}", n) }
+  for n in 0..200 { expect sketch.estimate("caller {n}") == n }
+  expect sketch.estimate("a stranger") == 0
+}
+
+test "callers spread over all of the pages, and no more" {
+  var sketch = sketch_of(3)
+  for n in 0..1000 { sketch.add("caller {n}", 1) }
+  expect sketch.pages.all().keys() == [0, 1, 2]
+}
