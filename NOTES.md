@@ -16,3 +16,9 @@
 4. As a sponsor, each of my calls is counted exactly, and none is refused.
 5. A report that was answered is never lost, and a retry under its key isn't counted twice.
 6. Only my front end and I can report calls. Only I can see who is calling, or name a sponsor.
+
+## Other rules
+- A window begins at a multiple of its length since 1970, so a daily one begins at midnight UTC.
+  After `WINDOW` is changed, the first one may be shorter, so that it doesn't overlap the last.
+- If the clock is set back, calls go on counting in the current window. If it's set back to more
+  than a window's length before that window's start, a new window begins.

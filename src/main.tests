@@ -1,6 +1,6 @@
 // These tests run the real server on a simulated network, disk and clock.
 import json
-import server/scenarios { Reply, TestClient, anonymous, as_user, kill, start }
+import server/scenarios { Reply, TestClient, anonymous, as_user, kill, move_clock, start }
 
 with scenarios
 
@@ -33,5 +33,19 @@ test "a report that's malformed or from a stranger isn't counted" {
     for caller in ["", "a".repeat(129)] { expect report(caller).status() == 400 }
     expect report("a".repeat(128), 1_000_000).status() == 200
     expect report("ann").int_at("estimate") == 1
+  })
+}
+
+test "counts begin again each day, across restarts" {
+  with_server(() => {
+    for date in 2..=4 {
+      expect report("ann", 5).int_at("estimate") == 5
+      kill()
+      start([])
+      reply = report("ann")
+      expect reply.int_at("estimate") == 6
+      expect reply.text_at("resets_at") == "2027-03-0{date}T00:00:00.000Z"
+      move_clock(24h)
+    }
   })
 }

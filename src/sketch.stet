@@ -34,6 +34,12 @@ pub Sketch is store.Tables
 
 pub fn Sketch.new() -> Sketch { Sketch {} }
 
+pub fn new_key() -> HashKey {
+  var key: HashKey = [0; 16]
+  for at, byte in Random.bytes(16) { key[at] = byte }
+  key
+}
+
 // Forgets every call, and takes a new size and key.
 pub fn Sketch.reset(edit self, page_count: PageCount, key: HashKey) {
   claim every caller: Text { @estimate(caller) == 0 }

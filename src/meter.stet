@@ -1,0 +1,38 @@
+// The meter: the current window and the one before it. They take turns, so each new window takes
+// over the space of the older one.
+import server/store
+import ./plan { Plan }
+import ./sketch { HashKey }
+import ./window { Caller, Calls, Window }
+
+pub type Meter {
+  // The store can't move a table to another field, so the windows stay put and a flag changes.
+  pub readonly even: Window = Window(),
+  pub readonly odd: Window = Window(),
+  is_odd: Bool = false,
+}
+
+pub Meter is store.Tables
+
+pub fn Meter.new() -> Meter { Meter {} }
+
+pub fn Meter.current(self) -> read Window {
+  if @is_odd { @odd } else { @even }
+}
+
+pub fn Meter.previous(self) -> read Window {
+  if @is_odd { @even } else { @odd }
+}
+
+// Begins a new window if the current one is over. Each has a new key, so callers who shared
+// counters in one window are unlikely to in the next.
+pub fn Meter.advance(edit self, now: Moment, plan: Plan, key: HashKey) {
+  if not @current().is_over(now) { return }
+  if @is_odd { @even.reopen(@odd, now, plan, key) } else { @odd.reopen(@even, now, plan, key) }
+  @is_odd = not @is_odd
+}
+
+pub fn Meter.record(edit self, caller: Caller, calls: Calls) {
+  edit current = if @is_odd { @odd } else { @even }
+  current.record(caller, calls)
+}
