@@ -22,3 +22,5 @@
   After `WINDOW` is changed, the first one may be shorter, so that it doesn't overlap the last.
 - If the clock is set back, calls go on counting in the current window. If it's set back to more
   than a window's length before that window's start, a new window begins.
+- Refused calls are counted too. A report of several calls is allowed or refused as a whole.
+- Callers' names are compared byte for byte, so the front end has to spell each one the same way.

@@ -2,19 +2,38 @@
 import json { Json }
 import server/http { Request, Response, SignedIn }
 import server/verbs { Verbs }
+import ./plan { Limit }
 import ./sketch { Count }
 import ./state
-import ./window { Caller, Calls }
+import ./window { Caller, Calls, Tier }
 
 pub fn add_routes(edit router: http.Router<Text>) { router.write("POST /calls", report) }
 
 data Report is Json { caller: Caller, calls: Calls = 1 }
-data Answer is Json { estimate: Count, resets_at: Moment }
 
+data Answer is Json {
+  allowed: Bool,
+  tier: Tier,
+  counted: Count,
+  estimate: Count,
+  free_limit: Limit,
+  resets_at: Moment,
+}
+
+// A refusal is a 200 too. It's the answer to the front end's question, and its calls are saved.
 fn report(front_end: SignedIn<Text>, request: Request, sent: Report) -> Response {
-  state.write(request, front_end, (meter, _) => {
-    meter.record(sent.caller, sent.calls)
-    current = meter.current()
-    http.json_of(200, Answer { estimate: current.estimate(sent.caller), resets_at: current.ends })
+  state.write(request, front_end, (meter, plan) => {
+    meter.record(sent.caller, sent.calls, plan)
+    usage = meter.current().usage(sent.caller)
+    answer = Answer {
+      allowed: not usage.is_refused(plan.free_limit),
+      tier: usage.tier,
+      counted: usage.counted,
+      estimate: usage.estimate,
+      free_limit: plan.free_limit,
+      resets_at: meter.current().ends,
+    }
+
+    http.json_of(200, answer)
   })
 }

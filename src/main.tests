@@ -1,11 +1,16 @@
 // These tests run the real server on a simulated network, disk and clock.
 import json
+import tasks
 import server/scenarios { Reply, TestClient, anonymous, as_user, kill, move_clock, start }
 
 with scenarios
 
 fn with_server(scenario: fn()) {
-  scenarios.run(main, settings: ["FRONT_END_TOKENS=web:front-end-token-0123456789"], scenario)
+  scenarios.run(
+    main,
+    settings: ["FRONT_END_TOKENS=web:front-end-token-0123456789", "FREE_LIMIT=10", "LIST_PLACES=3"],
+    scenario,
+  )
 }
 
 fn front_end() -> TestClient {
@@ -47,5 +52,41 @@ test "counts begin again each day, across restarts" {
       expect reply.text_at("resets_at") == "2027-03-0{date}T00:00:00.000Z"
       move_clock(24h)
     }
+  })
+}
+
+fn is_allowed(reply: Reply) -> Bool { reply.json_at("allowed") == "true" }
+
+test "a heavy caller is refused after an exact excess, and next day at the limit itself" {
+  with_server(() => {
+    for _ in 0..7 { expect report("ann").text_at("tier") == "estimated" }
+    for _ in 0..10 { expect is_allowed(report("ann")) }
+    expect report("ann").body
+      == (
+        `{"allowed":false,"tier":"listed","counted":11,"estimate":18,`
+          + `"free_limit":10,"resets_at":"2027-03-02T00:00:00.000Z"}`
+      )
+
+    move_clock(24h)
+    for _ in 0..10 { expect is_allowed(report("ann")) }
+    expect not is_allowed(report("ann"))
+  })
+}
+
+test "a higher limit applies at once" {
+  with_server(() => {
+    expect not is_allowed(report("ann", 11))
+    kill()
+    start(["FREE_LIMIT=12"])
+    expect is_allowed(report("ann")) and not is_allowed(report("ann"))
+  })
+}
+
+test "when three reports race for the last free call, one gets it, and all are counted" {
+  with_server(() => {
+    _ = report("ann", 9)
+    replies = simulate(only: [], () => tasks.map_index(3, _ => report("ann")))
+    expect replies.count(reply => is_allowed(reply)) == 1
+    expect replies.map(reply => reply.int_at("counted")).sorted() == [10, 11, 12]
   })
 }

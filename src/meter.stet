@@ -32,7 +32,8 @@ pub fn Meter.advance(edit self, now: Moment, plan: Plan, key: HashKey) {
   @is_odd = not @is_odd
 }
 
-pub fn Meter.record(edit self, caller: Caller, calls: Calls) {
+pub fn Meter.record(edit self, caller: Caller, calls: Calls, plan: Plan) {
+  was_heavy = @previous().usage(caller).estimate >= plan.near_limit
   edit current = if @is_odd { @odd } else { @even }
-  current.record(caller, calls)
+  current.record(caller, calls, plan.near_limit, was_heavy)
 }

@@ -2,15 +2,31 @@
 import settings
 import ./sketch { PageCount }
 
+pub type Limit = Int where it >= 1
 pub type WindowLength = Duration where it >= 1s
 
-// A window keeps the length and the size that it began with, since its counts depend on them.
-pub data Plan { window_length: WindowLength, sketch_pages: PageCount }
+// The limit lets one change to the store clear the whole list.
+const max_places = 10_000
+pub type Places = Int where 1 <= it <= max_places
+
+pub data Plan {
+  free_limit: Limit,
+  near_limit: Limit,  // A caller whose estimate reaches this moves to the exact list.
+
+  // A window keeps the length and the size that it began with, since its counts depend on them.
+  window_length: WindowLength,
+  sketch_pages: PageCount,
+  list_places: Places,
+}
 
 pub fn from_settings() -> Plan {
+  free_limit = settings.int("FREE_LIMIT", 1) else 1000
   length = settings.duration("WINDOW") else 24h
   Plan {
+    free_limit,
+    near_limit: settings.int("NEAR_LIMIT", 1, free_limit) else (free_limit - free_limit / 5),
     window_length: WindowLength.of(length) else fail settings.invalid("WINDOW", "is under 1s"),
     sketch_pages: settings.int("SKETCH_KB", 1, sketch.max_pages) else 1024,
+    list_places: settings.int("LIST_PLACES", 1, max_places) else 1000,
   }
 }

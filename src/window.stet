@@ -1,16 +1,41 @@
-// The calls of one stretch of time.
+// The calls of one stretch of time: a sketch for the crowd, and an exact list for the few callers
+// who appear to be near the limit.
+import json { Json }
 import server/store
-import ./plan { Plan }
+import ./plan { Limit, Places, Plan }
 import ./sketch { Count, HashKey, Sketch }
 
 // Whatever the front end knows a caller by, such as an address or an API key's id.
 pub type Caller = Text where 1 <= it.size <= 128
 pub type Calls = Int where 1 <= it <= 1_000_000
 
+// How a caller's calls are being counted.
+pub type Tier = estimated | listed
+pub Tier is Json
+
+// What's known of a caller's calls. They made at least `counted`, and at most `estimate`.
+pub data Usage { tier: Tier, counted: Count, estimate: Count }
+
+// The one rule for refusals. It doesn't look at the estimate.
+pub fn Usage.is_refused(self, free_limit: Limit) -> Bool {
+  @tier is :listed and @counted > free_limit
+}
+
+// `counted` is the calls since the tally began, and `earlier` is the caller's estimate until then.
+data Tally { earlier: Count, counted: Count = 0 }
+
+fn Tally.estimate(self) -> Count { @earlier + @counted }
+
+fn Tally.usage(self, tier: Tier) -> Usage {
+  Usage { tier, counted: @counted, estimate: @estimate() }
+}
+
 pub type Window {
   pub readonly starts: Moment = Moment.epoch(),
   pub readonly ends: Moment = Moment.epoch(),
   pub readonly sketch: Sketch = Sketch(),
+  pub readonly places: Places = 1,
+  listed: store.Table<Caller, Tally> = store.Table(),
 }
 
 pub Window is store.Tables
@@ -32,10 +57,24 @@ pub fn Window.reopen(edit self, last: Window, now: Moment, plan: Plan, key: Hash
   @starts = if last.ends <= now { max(aligned, last.ends) } else { aligned }
   @ends = aligned + plan.window_length
   @sketch.reset(plan.sketch_pages, key)
+  @places = plan.list_places
+  @listed.clear()
 }
 
-pub fn Window.estimate(self, caller: Caller) -> Count { @sketch.estimate(caller) }
+pub fn Window.usage(self, caller: Caller) -> Usage {
+  if @listed.get(caller) is some(tally) { return tally.usage(:listed) }
+  Usage { tier: :estimated, counted: 0, estimate: @sketch.estimate(caller) }
+}
 
-pub fn Window.record(edit self, caller: Caller, calls: Calls) {
-  @sketch.raise(caller, @estimate(caller) + calls)
+// Counts calls, even ones that will be refused. A caller who `was_heavy` in the last window is
+// listed without having to near the limit again.
+pub fn Window.record(edit self, caller: Caller, calls: Calls, near_limit: Limit, was_heavy: Bool) {
+  if @listed.update(caller, tally => { tally.counted += calls }) { return }
+
+  tally = Tally { earlier: @sketch.estimate(caller), counted: calls }
+  if (was_heavy or tally.estimate() >= near_limit) and @listed.size() < @places {
+    @listed.insert(caller, tally)
+  } else {
+    @sketch.raise(caller, tally.estimate())
+  }
 }
