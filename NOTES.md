@@ -24,3 +24,6 @@
   than a window's length before that window's start, a new window begins.
 - Refused calls are counted too. A report of several calls is allowed or refused as a whole.
 - Callers' names are compared byte for byte, so the front end has to spell each one the same way.
+- When the exact list is full, a newcomer takes the place of the caller with the lowest estimate,
+  but only if their own is at least twice that. Otherwise they stay estimated, and aren't refused.
+  A caller who loses their place keeps their estimate, but their exact count begins again.

@@ -30,12 +30,20 @@ fn Tally.usage(self, tier: Tier) -> Usage {
   Usage { tier, counted: @counted, estimate: @estimate() }
 }
 
+data ByWeight { estimate: store.Index<Int> }
+
+ByWeight is store.Indexes<Caller, Tally> {
+  fn add_keys(edit self, _caller: Caller, tally: Tally) { @estimate.add(tally.estimate()) }
+}
+
+type Tallies = store.Table<Caller, Tally, store.InMemory, ByWeight>
+
 pub type Window {
   pub readonly starts: Moment = Moment.epoch(),
   pub readonly ends: Moment = Moment.epoch(),
   pub readonly sketch: Sketch = Sketch(),
   pub readonly places: Places = 1,
-  listed: store.Table<Caller, Tally> = store.Table(),
+  listed: Tallies = store.Table(),
 }
 
 pub Window is store.Tables
@@ -72,9 +80,25 @@ pub fn Window.record(edit self, caller: Caller, calls: Calls, near_limit: Limit,
   if @listed.update(caller, tally => { tally.counted += calls }) { return }
 
   tally = Tally { earlier: @sketch.estimate(caller), counted: calls }
-  if (was_heavy or tally.estimate() >= near_limit) and @listed.size() < @places {
+  if (was_heavy or tally.estimate() >= near_limit) and @make_room(tally.estimate()) {
     @listed.insert(caller, tally)
   } else {
     @sketch.raise(caller, tally.estimate())
   }
+}
+
+// Returns whether the list has a place for a newcomer with this estimate. If it's full, they can
+// take the lightest caller's, but only by being twice as heavy. Without that margin, callers of
+// equal weight would push each other out in turn, and none would be counted long enough to refuse.
+fn Window.make_room(edit self, estimate: Count) -> Bool {
+  if @listed.size() < @places { return true }
+
+  [lightest] = @listed.all_by(it => it.estimate).limit(1).keys() else panic("the list is full")
+  tally = @listed.get(lightest) else panic("the index has only listed callers")
+  if estimate / 2 < tally.estimate() { return false }
+
+  // The sketch hasn't seen the calls that were counted on the list.
+  @sketch.raise(lightest, tally.estimate())
+  @listed.remove(lightest)
+  true
 }

@@ -41,3 +41,53 @@ test "a caller who finds the list full stays in the sketch, and isn't refused" {
   usage = window.call("cy", 30)
   expect usage == Usage { tier: :estimated, counted: 0, estimate: 30 } and not usage.is_refused(10)
 }
+
+test "a caller twice as heavy takes the lightest one's place, whose calls go back to the sketch" {
+  var window = opened()
+  _ = window.call("ann", 30)
+  _ = window.call("bo", 20)
+  expect window.call("cy", 39).tier is :estimated
+  expect window.call("cy", 1) == Usage { tier: :listed, counted: 1, estimate: 40 }
+  expect window.usage("ann").tier is :listed
+  expect window.usage("bo") == Usage { tier: :estimated, counted: 0, estimate: 20 }
+}
+
+test "callers of equal weight don't keep pushing each other off the list" {
+  var window = opened()
+  for _ in 0..100 {
+    for caller in ["ann", "bo", "cy"] { _ = window.call(caller, 1) }
+  }
+
+  expect window.usage("ann").counted == 93 and window.usage("bo").counted == 93
+}
+
+test "a heavy caller is caught in the middle of a flood that swamps the sketch" {
+  var window = opened()
+  for n in 0..3000 { _ = window.call("early {n}", 1) }
+  for n in 0..300 {
+    _ = window.call("ann", 1)
+    for other in 0..5 { expect not window.call("late {n} {other}", 1).is_refused(10) }
+  }
+
+  expect window.usage("ann").is_refused(10)
+}
+
+type FewCalls = Int where 1 <= it <= 40
+
+// The model is one plain count for every caller, which is what the maintainer can't afford.
+test "each caller's true count is between what's counted and what's estimated" (
+  reports: List<(u8, FewCalls)>,
+) {
+  var window = opened(), truth = Map<Text, Int>()
+  for n in 0..100 { _ = window.call("crowd {n}", 2) }
+  for (number, calls) in reports {
+    caller = "caller {number % 12}"
+    truth.get_or_insert(caller, 0) += calls
+    if window.call(caller, calls).is_refused(10) { expect truth[caller] > 10 }
+    expect window.listed.size() <= 2
+    for name, count in truth {
+      usage = window.usage(name)
+      expect usage.counted <= count <= usage.estimate
+    }
+  }
+}
