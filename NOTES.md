@@ -27,3 +27,6 @@
 - When the exact list is full, a newcomer takes the place of the caller with the lowest estimate,
   but only if their own is at least twice that. Otherwise they stay estimated, and aren't refused.
   A caller who loses their place keeps their estimate, but their exact count begins again.
+- A sponsor's count is exact from the moment that they're named. Calls that were only estimated
+  before that stay in their estimate until the window ends.
+- When a sponsorship ends, the calls made under it don't count toward a refusal.

@@ -10,22 +10,43 @@ import server/http
 import server/saved_state
 import ./calls
 import ./plan
+import ./sponsors
 import ./state { database }
 
 fn add_routes(edit router: http.Router<Text>) {
   calls.add_routes(edit router)
+  sponsors.add_routes(edit router)
   router.health("/healthz", () => true)
+}
+
+const maintainer_role = 1
+
+fn sign_in(
+  request: http.SignInRequest,
+  maintainers: config.Tokens,
+  front_ends: config.Tokens,
+) -> auth.SignIn<Text> {
+  if auth.verify_token(request.bearer(), maintainers) is some(proof) {
+    return auth.by_proof(proof, maintainer_role)
+  }
+
+  auth.by_token(request.bearer(), front_ends)
 }
 
 fn main() {
   system.private_file_modes()  // so that this machine's other users can't read what it saves
   host = settings.host("HOST") else "127.0.0.1"
   port = settings.port("PORT") else 8080
+  maintainers = config.tokens_from_env("MAINTAINER_TOKENS")
   front_ends = config.tokens_from_env("FRONT_END_TOKENS")
   free_tier = plan.from_settings()
 
   // An audit line for each report would make the log grow with the number of calls.
-  http_config = http.Config { max_body: 4096, audit_before_write: false }
+  http_config = http.Config {
+    max_body: 4096,
+    staff_role: maintainer_role,
+    audit_before_write: false,
+  }
 
   // Check the settings first, since opening the data may upgrade it, and that can't be undone.
   http_config.validate(host)
@@ -35,7 +56,7 @@ fn main() {
         host,
         port,
         http_config,
-        request => auth.by_token(request.bearer(), front_ends),
+        request => sign_in(request, maintainers, front_ends),
         http.coded_errors,
         add_routes,
         store: database.upkeep(),

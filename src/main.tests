@@ -8,13 +8,20 @@ with scenarios
 fn with_server(scenario: fn()) {
   scenarios.run(
     main,
-    settings: ["FRONT_END_TOKENS=web:[REDACTED]", "FREE_LIMIT=10", "LIST_PLACES=3"],
+    settings: [
+      "FRONT_END_TOKENS=web:[REDACTED]",
+      "MAINTAINER_TOKENS=mia:[REDACTED]", "FREE_LIMIT=10", "LIST_PLACES=3",
+    ],
     scenario,
   )
 }
 
 fn front_end() -> TestClient {
   as_user("web").with_header("authorization", "Bearer [REDACTED]")
+}
+
+fn maintainer() -> TestClient {
+  as_user("mia").with_header("authorization", "Bearer [REDACTED]")
 }
 
 fn report(caller: Str, calls: Int = 1) -> Reply {
@@ -88,5 +95,41 @@ test "when three reports race for the last free call, one gets it, and all are c
     replies = simulate(only: [], () => tasks.map_index(3, _ => report("ann")))
     expect replies.count(reply => is_allowed(reply)) == 1
     expect replies.map(reply => reply.int_at("counted")).sorted() == [10, 11, 12]
+  })
+}
+
+test "a sponsor is counted exactly and never refused, day after day, until that ends" {
+  with_server(() => {
+    expect maintainer().put("/sponsors/10.0.0.0%2F8", "").status() == 204
+    for _ in 0..3 {
+      expect report("10.0.0.0/8").int_at("counted") == 1
+      expect maintainer().put("/sponsors/10.0.0.0%2F8", "").status() == 204
+      reply = report("10.0.0.0/8", 500)
+      expect is_allowed(reply) and reply.text_at("tier") == "sponsor"
+      expect reply.int_at("counted") == 501 and reply.int_at("estimate") == 501
+
+      move_clock(24h)
+      kill()
+      start([])
+      expect maintainer().get("/sponsors").body == `{"sponsors":["10.0.0.0/8"]}`
+    }
+
+    expect maintainer().delete("/sponsors/10.0.0.0%2F8").status() == 204
+    expect maintainer().delete("/sponsors/10.0.0.0%2F8").status() == 404
+    expect not is_allowed(report("10.0.0.0/8", 11))
+    move_clock(24h)
+    expect maintainer().get("/sponsors").body == `{"sponsors":[]}`
+  })
+}
+
+test "only the maintainer can use any route but the one for reports" {
+  with_server(() => {
+    for (method, route) in scenarios.served_routes() {
+      if route == "/calls" or route == "/healthz" { continue }
+      path = route.replace(":caller*", "ann")
+      expect anonymous().call(method, path, "").status() == 401
+      expect front_end().call(method, path, "").status() == 403
+      expect maintainer().call(method, path, "").status() is not 401 | 403
+    }
   })
 }

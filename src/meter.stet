@@ -34,6 +34,17 @@ pub fn Meter.advance(edit self, now: Moment, plan: Plan, key: HashKey) {
 
 pub fn Meter.record(edit self, caller: Caller, calls: Calls, plan: Plan) {
   was_heavy = @previous().usage(caller).estimate >= plan.near_limit
-  edit current = if @is_odd { @odd } else { @even }
-  current.record(caller, calls, plan.near_limit, was_heavy)
+  @current_to_edit().record(caller, calls, plan.near_limit, was_heavy)
+}
+
+pub fn Meter.add_sponsor(edit self, caller: Caller) -> Bool {
+  @current_to_edit().add_sponsor(caller)
+}
+
+pub fn Meter.remove_sponsor(edit self, caller: Caller) -> Bool {
+  @current_to_edit().remove_sponsor(caller)
+}
+
+fn Meter.current_to_edit(self) -> edit Window {
+  if @is_odd { @odd } else { @even }
 }

@@ -1,4 +1,5 @@
 // The stored data. Each change is synced to disk before its response is sent.
+import error
 import settings
 import server/http { Request, Response, SignedIn }
 import server/saved_state { Tx }
@@ -15,14 +16,29 @@ pub const database = saved_state.Database<State>.new()
 // Makes a route's change to the meter, in the window that has the present time.
 pub fn write(
   request: Request,
-  by: SignedIn<Text>,
-  change: pure fn(edit Meter, Plan) -> Response,
+  by: any saved_state.Author,
+  change: pure fn(edit Meter, Plan) -> Response fails error.Error,
 ) -> Response {
   plan = settings.Given<Plan>.get()
   key = sketch.new_key()
   database.write(request, by, (state, tx) => {
     state.meter.advance(tx.now, plan, key)
     change(edit state.meter, plan)
+  })
+}
+
+// Reads the meter as it is at the present time. A window that has ended is only replaced on disk by
+// the next write, so this advances a copy, which shares the stored rows.
+pub fn read<T: Copy + Owned>(request: Request, view: pure fn(Meter, Plan) -> T) -> T {
+  plan = settings.Given<Plan>.get()
+  key = sketch.new_key()
+  now = Clock.now()
+  database.read(request, state => {
+    var meter = copy state.meter
+
+    // allow(lost-edit): a read saves nothing
+    meter.advance(now, plan, key)
+    view(meter, plan)
   })
 }
 

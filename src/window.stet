@@ -1,5 +1,5 @@
-// The calls of one stretch of time: a sketch for the crowd, and an exact list for the few callers
-// who appear to be near the limit.
+// The calls of one stretch of time: a sketch for the crowd, an exact list for the few callers who
+// appear to be near the limit, and an exact count for each sponsor.
 import json { Json }
 import server/store
 import ./plan { Limit, Places, Plan }
@@ -9,8 +9,11 @@ import ./sketch { Count, HashKey, Sketch }
 pub type Caller = Text where 1 <= it.size <= 128
 pub type Calls = Int where 1 <= it <= 1_000_000
 
+// The limit lets one change to the store carry them all into a new window.
+const max_sponsors = 10_000
+
 // How a caller's calls are being counted.
-pub type Tier = estimated | listed
+pub type Tier = estimated | listed | sponsor
 pub Tier is Json
 
 // What's known of a caller's calls. They made at least `counted`, and at most `estimate`.
@@ -44,6 +47,7 @@ pub type Window {
   pub readonly sketch: Sketch = Sketch(),
   pub readonly places: Places = 1,
   listed: Tallies = store.Table(),
+  sponsors: Tallies = store.Table(),  // Every sponsor has a row, even before they call.
 }
 
 pub Window is store.Tables
@@ -57,7 +61,8 @@ pub fn Window.is_over(self, now: Moment) -> Bool {
   now >= @ends or now < @starts - (@ends - @starts)
 }
 
-// Forgets every call, and becomes the window that has `now` in it and follows `last`.
+// Forgets every call, and becomes the window that has `now` in it and follows `last`, whose
+// sponsors it keeps.
 pub fn Window.reopen(edit self, last: Window, now: Moment, plan: Plan, key: HashKey) {
   aligned = now.round_down(plan.window_length)
 
@@ -67,9 +72,12 @@ pub fn Window.reopen(edit self, last: Window, now: Moment, plan: Plan, key: Hash
   @sketch.reset(plan.sketch_pages, key)
   @places = plan.list_places
   @listed.clear()
+  @sponsors.clear()
+  for sponsor in last.sponsor_names() { @sponsors.put(sponsor, Tally { earlier: 0 }) }
 }
 
 pub fn Window.usage(self, caller: Caller) -> Usage {
+  if @sponsors.get(caller) is some(tally) { return tally.usage(:sponsor) }
   if @listed.get(caller) is some(tally) { return tally.usage(:listed) }
   Usage { tier: :estimated, counted: 0, estimate: @sketch.estimate(caller) }
 }
@@ -77,6 +85,7 @@ pub fn Window.usage(self, caller: Caller) -> Usage {
 // Counts calls, even ones that will be refused. A caller who `was_heavy` in the last window is
 // listed without having to near the limit again.
 pub fn Window.record(edit self, caller: Caller, calls: Calls, near_limit: Limit, was_heavy: Bool) {
+  if @sponsors.update(caller, tally => { tally.counted += calls }) { return }
   if @listed.update(caller, tally => { tally.counted += calls }) { return }
 
   tally = Tally { earlier: @sketch.estimate(caller), counted: calls }
@@ -100,5 +109,27 @@ fn Window.make_room(edit self, estimate: Count) -> Bool {
   // The sketch hasn't seen the calls that were counted on the list.
   @sketch.raise(lightest, tally.estimate())
   @listed.remove(lightest)
+  true
+}
+
+pub fn Window.sponsor_names(self) -> List<Caller> { @sponsors.all().keys() }
+
+// Returns false if there are too many sponsors. The caller keeps what's known of their calls.
+pub fn Window.add_sponsor(edit self, caller: Caller) -> Bool {
+  if @sponsors.has(caller) { return true }
+  if @sponsors.size() >= max_sponsors { return false }
+
+  tally = @listed.get(caller) else Tally { earlier: @sketch.estimate(caller) }
+  @listed.remove(caller)
+  @sponsors.insert(caller, tally)
+  true
+}
+
+// Returns false if they aren't a sponsor. Their calls go to the sketch and not the list, so that
+// those they made as a sponsor never count toward a refusal.
+pub fn Window.remove_sponsor(edit self, caller: Caller) -> Bool {
+  tally = @sponsors.get(caller) else return false
+  @sketch.raise(caller, tally.estimate())
+  @sponsors.remove(caller)
   true
 }

@@ -91,3 +91,27 @@ test "each caller's true count is between what's counted and what's estimated" (
     }
   }
 }
+
+test "a refused caller who becomes a sponsor keeps their count, and frees their place" {
+  var window = opened()
+  expect window.call("ann", 20).is_refused(10)
+  expect window.add_sponsor("ann") and window.listed.size() == 0
+  usage = window.call("ann", 1)
+  expect usage == Usage { tier: :sponsor, counted: 21, estimate: 21 } and not usage.is_refused(10)
+}
+
+test "calls made as a sponsor stay in the estimate, but never lead to a refusal" {
+  var window = opened()
+  _ = window.call("ann", 3)
+  expect window.add_sponsor("ann")
+  expect window.call("ann", 50) == Usage { tier: :sponsor, counted: 50, estimate: 53 }
+  expect window.remove_sponsor("ann")
+  expect window.call("ann", 10) == Usage { tier: :listed, counted: 10, estimate: 63 }
+}
+
+test "a sponsor over the quota is refused, and none is dropped" {
+  var window = opened()
+  for n in 0..10_000 { expect window.add_sponsor("sponsor {n}") }
+  expect not window.add_sponsor("ann") and window.add_sponsor("sponsor 0")
+  expect window.sponsor_names().size == 10_000
+}
