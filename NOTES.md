@@ -30,3 +30,4 @@
 - A sponsor's count is exact from the moment that they're named. Calls that were only estimated
   before that stay in their estimate until the window ends.
 - When a sponsorship ends, the calls made under it don't count toward a refusal.
+- The previous window is the last one in which anything was saved, so it skips idle ones.

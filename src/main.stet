@@ -10,11 +10,13 @@ import server/http
 import server/saved_state
 import ./calls
 import ./plan
+import ./reports
 import ./sponsors
 import ./state { database }
 
 fn add_routes(edit router: http.Router<Text>) {
   calls.add_routes(edit router)
+  reports.add_routes(edit router)
   sponsors.add_routes(edit router)
   router.health("/healthz", () => true)
 }

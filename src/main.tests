@@ -133,3 +133,47 @@ test "only the maintainer can use any route but the one for reports" {
     }
   })
 }
+
+test "the maintainer sees the heaviest callers, of this window and the last" {
+  with_server(() => {
+    for sponsor in ["sam", "idle"] { _ = maintainer().put("/sponsors/{sponsor}", "") }
+    for (caller, calls) in [("ann", 7), ("ann", 2), ("bo", 30), ("cy", 2), ("sam", 12)] {
+      _ = report(caller, calls)
+    }
+
+    heaviest = (
+      `[{"caller":"bo","tier":"listed","counted":30,"estimate":30},`
+        + `{"caller":"sam","tier":"sponsor","counted":12,"estimate":12},`
+        + `{"caller":"ann","tier":"listed","counted":2,"estimate":9}]`
+    )
+    expect maintainer().get("/heaviest").json_at("callers") == heaviest
+    expect maintainer().get("/heaviest?limit=2").int_at("callers.size") == 2
+    expect maintainer().get("/heaviest?limit=1").text_at("callers.0.caller") == "bo"
+    expect maintainer().get("/callers/cy").body
+      == `{"caller":"cy","tier":"estimated","counted":0,"estimate":2}`
+    expect maintainer().get("/heaviest?window=previous").status() == 404
+
+    // Nothing is written after midnight, so these reads have to notice the new window themselves.
+    move_clock(24h)
+    expect maintainer().get("/heaviest").json_at("callers") == "[]"
+    expect maintainer().get("/heaviest?window=previous").json_at("callers") == heaviest
+    expect maintainer().get("/callers/cy").int_at("estimate") == 0
+    expect maintainer().get("/callers/cy?window=previous").int_at("estimate") == 2
+  })
+}
+
+test "the maintainer sees how full the sketch and the list are" {
+  with_server(() => {
+    _ = report("ann", 2)
+    _ = report("bo", 9)
+    crowding = maintainer().get("/crowding")
+    expect crowding.text_at("starts") == "2027-03-01T00:00:00.000Z"
+    expect crowding.int_at("sketch.counters") == 131_072 and crowding.int_at("sketch.used") == 4
+    expect crowding.json_at("list") == `{"places":3,"used":1}`
+
+    move_clock(24h)
+    _ = report("bo")
+    expect maintainer().get("/crowding").int_at("sketch.used") == 0
+    expect maintainer().get("/crowding?window=previous").body == crowding.body
+  })
+}

@@ -3,6 +3,7 @@
 //
 // It's split into pages, each a small sketch of its own. A caller's hash picks one page, and one
 // counter in each of that page's rows, so that a call rewrites just one row of the store.
+import json { Json }
 import siphash
 import server/store
 
@@ -65,6 +66,37 @@ pub fn Sketch.raise(edit self, caller: Str, count: Count) {
   var page = @pages.get(spot.page) else Page {}
   page.raise(spot.columns, count)
   @pages.put(spot.page, page)
+}
+
+// The last two fields are about a caller who hasn't called yet, and whose estimate should be 0.
+pub data Crowding is Json {
+  counters: Int,
+  used: Int,  // how many counters aren't 0
+  mean_overestimate: F64,
+  share_near_limit: F64,  // the chance, from 0 to 1, that they already appear near the limit
+}
+
+// Measures the overestimates at as many spots as a row has counters. A caller is as likely to hash
+// to one of those as to any other.
+pub fn Sketch.crowding(self, near_limit: Int) -> Crowding {
+  var used = 0, overestimates = 0.0, near = 0
+  for stored in @pages.all() {
+    page = stored.value()
+    for row in page.counters { used += row.count(counter => counter > 0) }
+    for column in 0..columns {
+      estimate = page.lowest([column; rows])
+      overestimates += F64(estimate)
+      if estimate >= near_limit { near += 1 }
+    }
+  }
+
+  spots = @page_count * columns
+  Crowding {
+    counters: spots * rows,
+    used,
+    mean_overestimate: overestimates / F64(spots),
+    share_near_limit: F64(near) / F64(spots),
+  }
 }
 
 fn locate(caller: Str, key: HashKey, page_count: PageCount) -> Spot {

@@ -28,3 +28,16 @@ test "callers spread over all of the pages, and no more" {
   for n in 0..1000 { sketch.add("caller {n}", 1) }
   expect sketch.pages.all().keys() == [0, 1, 2]
 }
+
+test "crowding is what strangers really meet" {
+  var sketch = sketch_of(64)
+  expect sketch.crowding(1)
+    == Crowding { counters: 8192, used: 0, mean_overestimate: 0.0, share_near_limit: 0.0 }
+
+  for n in 0..6000 { sketch.add("caller {n}", 1 + n % 20) }
+  met = List.filled_by(5000, n => sketch.estimate("stranger {n}"))
+  crowding = sketch.crowding(15)
+  expect 0.2 < crowding.share_near_limit < 0.8
+  expect (crowding.share_near_limit - F64(met.count(n => n >= 15)) / 5000.0).abs() < 0.05
+  expect (crowding.mean_overestimate - F64(met.sum()) / 5000.0).abs() < 1.0
+}

@@ -29,7 +29,10 @@ pub fn write(
 
 // Reads the meter as it is at the present time. A window that has ended is only replaced on disk by
 // the next write, so this advances a copy, which shares the stored rows.
-pub fn read<T: Copy + Owned>(request: Request, view: pure fn(Meter, Plan) -> T) -> T {
+pub fn read<T: Copy + Owned>(
+  request: Request,
+  view: pure fn(Meter, Plan) -> T fails error.Error,
+) -> T {
   plan = settings.Given<Plan>.get()
   key = sketch.new_key()
   now = Clock.now()

@@ -54,6 +54,9 @@ pub Window is store.Tables
 
 pub fn Window.new() -> Window { Window {} }
 
+// A new store's windows have no length until their first turn.
+pub fn Window.was_opened(self) -> Bool { @starts < @ends }
+
 // Returns whether a call at `now` belongs in a new window. A clock that's set back a little doesn't
 // end this one. One that's set back by more than its length does, or else a clock that was briefly
 // years ahead would keep callers at their limit for years.
@@ -110,6 +113,22 @@ fn Window.make_room(edit self, estimate: Count) -> Bool {
   @sketch.raise(lightest, tally.estimate())
   @listed.remove(lightest)
   true
+}
+
+pub fn Window.listed_count(self) -> Size { @listed.size() }
+
+// Returns up to `limit` listed callers and sponsors who have called, highest estimate first.
+pub fn Window.heaviest(self, limit: Size) -> List<(Caller, Usage)> {
+  callers = top_of(@listed, limit) + top_of(@sponsors, limit)
+  var ranked = callers.map(caller => (copy caller, @usage(caller)))
+  ranked.retain(((_, usage)) => usage.estimate > 0)
+  ranked.sort_by(((_, usage)) => -usage.estimate)
+  ranked.truncate(limit)
+  ranked
+}
+
+fn top_of(tallies: Tallies, limit: Size) -> List<Caller> {
+  tallies.all_by(it => it.estimate).reversed().limit(limit).keys()
 }
 
 pub fn Window.sponsor_names(self) -> List<Caller> { @sponsors.all().keys() }
