@@ -31,3 +31,5 @@
   before that stay in their estimate until the window ends.
 - When a sponsorship ends, the calls made under it don't count toward a refusal.
 - The previous window is the last one in which anything was saved, so it skips idle ones.
+- An `idempotency-key` lasts ten minutes, and then holds its place until the store sweeps it away.
+  A retry after that is counted again.

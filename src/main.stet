@@ -43,6 +43,12 @@ fn main() {
   front_ends = config.tokens_from_env("FRONT_END_TOKENS")
   free_tier = plan.from_settings()
 
+  // Idempotency keys are stored for each report, so they need a limit as the callers' counts do.
+  store_options = saved_state.Options {
+    idempotency_key_ttl: 10m,  // long enough to retry after a restart or a disk fault
+    max_idempotency_keys_per_caller: settings.int("RETRY_KEYS", 1) else 20_000,
+  }
+
   // An audit line for each report would make the log grow with the number of calls.
   http_config = http.Config {
     max_body: 4096,
@@ -52,7 +58,7 @@ fn main() {
 
   // Check the settings first, since opening the data may upgrade it, and that can't be undone.
   http_config.validate(host)
-  with saved_state.Store = database.open(), settings.Given = settings.give(free_tier) {
+  with saved_state.Store = database.open(store_options), settings.Given = settings.give(free_tier) {
     cores.each(config.core_count(port), _ => {
       http.serve(
         host,

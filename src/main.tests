@@ -1,7 +1,9 @@
 // These tests run the real server on a simulated network, disk and clock.
 import json
 import tasks
-import server/scenarios { Reply, TestClient, anonymous, as_user, kill, move_clock, start }
+import server/scenarios {
+  Reply, TestClient, anonymous, as_user, kill, move_clock, power_loss, start, stored_rows, wait,
+}
 
 with scenarios
 
@@ -175,5 +177,68 @@ test "the maintainer sees how full the sketch and the list are" {
     _ = report("bo")
     expect maintainer().get("/crowding").int_at("sketch.used") == 0
     expect maintainer().get("/crowding?window=previous").body == crowding.body
+  })
+}
+
+fn report_with_key(key: Str) -> Reply {
+  front_end().with_header("idempotency-key", key).post("/calls", `{"caller":"ann","calls":8}`)
+}
+
+fn counted(caller: Str) -> Int { maintainer().get("/callers/{caller}").int_at("counted") }
+
+// `simulate` tries a crash, a power loss, a full disk and a failed sync at each write in turn.
+test "whatever fails, a retried report is counted once, even if it begins a new window" {
+  with_server(() => {
+    for _ in 0..2 {
+      _ = report("bo", 2)
+      _ = report("cy", 9)
+      move_clock(24h)
+    }
+
+    _ = simulate(() => report_with_key("key"))
+    expect is_allowed(report_with_key("key"))
+    expect counted("ann") == 8 and counted("cy") == 0
+    expect maintainer().get("/callers/cy?window=previous").int_at("counted") == 9
+  })
+}
+
+test "a report that was answered outlasts a power loss" {
+  with_server(() => {
+    answered = simulate(() => report("ann", 3)).end is :status(200)
+    power_loss()
+    start([])
+    estimate = maintainer().get("/callers/ann").int_at("estimate")
+    expect estimate == 3 or (estimate == 0 and not answered)
+  })
+}
+
+test "keys are limited in number, and make way for new ones" {
+  with_server(() => {
+    kill()
+    start(["RETRY_KEYS=2"])
+    for key in ["a", "b", "a"] { expect report_with_key(key).status() == 200 }
+    expect report_with_key("c").status() == 429 and counted("ann") == 16
+    expect report("bo").status() == 200
+
+    wait(9m)
+    expect report_with_key("a").status() == 200 and counted("ann") == 16
+
+    wait(2m)  // A key lasts ten minutes, and then holds its place until the store's next sweep.
+    expect report_with_key("c").status() == 200 and counted("ann") == 24
+  })
+}
+
+test "a flood of callers stores only the sketch and the list" {
+  with_server(() => {
+    kill()
+    start(["SKETCH_KB=2"])
+    for _ in 0..3 {
+      for n in 0..60 { expect report("caller {n}", 1 + n % 12).status() == 200 }
+      move_clock(24h)
+    }
+
+    rows = stored_rows()
+    expect rows.count(row => row.table.ends_with("pages")) == 2 * 2
+    expect rows.count(row => row.table.ends_with("listed")) == 2 * 3
   })
 }
