@@ -2,10 +2,11 @@
 import json { Json }
 import server/http { Request, Response, SignedIn }
 import server/verbs { Verbs }
-import ./plan { Limit }
+import ./meter { Meter }
+import ./plan { Limit, Plan }
 import ./sketch { Count }
 import ./state
-import ./window { Caller, Calls, Tier }
+import ./window { Caller, Calls, Tier, Usage }
 
 pub fn add_routes(edit router: http.Router<Text>) { router.write("POST /calls", report) }
 
@@ -22,18 +23,23 @@ data Answer is Json {
 
 // A refusal is a 200 too. It's the answer to the front end's question, and its calls are saved.
 fn report(front_end: SignedIn<Text>, request: Request, sent: Report) -> Response {
-  state.write(request, front_end, (meter, plan) => {
-    meter.record(sent.caller, sent.calls, plan)
-    usage = meter.current().usage(sent.caller)
-    answer = Answer {
-      allowed: not usage.is_refused(plan.free_limit),
-      tier: usage.tier,
-      counted: usage.counted,
-      estimate: usage.estimate,
-      free_limit: plan.free_limit,
-      resets_at: meter.current().ends,
-    }
+  state.write(request, front_end, (meter, plan) => http.json_of(200, count(edit meter, sent, plan)))
+}
 
-    http.json_of(200, answer)
-  })
+fn count(edit meter: Meter, sent: Report, plan: Plan) -> Answer {
+  claim meter.current().usage(sent.caller)
+    == Usage { tier: result.tier, counted: result.counted, estimate: result.estimate }
+  claim result.estimate == (old meter).current().usage(sent.caller).estimate + sent.calls
+  claim result.allowed == (result.tier is not :listed or result.counted <= plan.free_limit)
+
+  meter.record(sent.caller, sent.calls, plan)
+  usage = meter.current().usage(sent.caller)
+  Answer {
+    allowed: not usage.is_refused(plan.free_limit),
+    tier: usage.tier,
+    counted: usage.counted,
+    estimate: usage.estimate,
+    free_limit: plan.free_limit,
+    resets_at: meter.current().ends,
+  }
 }

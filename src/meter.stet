@@ -24,6 +24,8 @@ pub fn Meter.previous(self) -> read Window {
   if @is_odd { @even } else { @odd }
 }
 
+pub spec fn Meter.is_valid(self) -> Bool { @even.is_valid() and @odd.is_valid() }
+
 // Begins a new window if the current one is over. Each has a new key, so callers who shared
 // counters in one window are unlikely to in the next.
 pub fn Meter.advance(edit self, now: Moment, plan: Plan, key: HashKey) {

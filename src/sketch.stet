@@ -35,6 +35,11 @@ pub Sketch is store.Tables
 
 pub fn Sketch.new() -> Sketch { Sketch {} }
 
+// There's no page but those numbered from 0 up to `page_count`.
+pub spec fn Sketch.fits(self) -> Bool {
+  every number: Int { @pages.row(number) is none or 0 <= number < @page_count }
+}
+
 pub fn new_key() -> HashKey {
   var key: HashKey = [0; 16]
   for at, byte in Random.bytes(16) { key[at] = byte }
@@ -43,12 +48,15 @@ pub fn new_key() -> HashKey {
 
 // Forgets every call, and takes a new size and key.
 pub fn Sketch.reset(edit self, page_count: PageCount, key: HashKey) {
+  claim @fits() and @page_count == page_count
   claim every caller: Text { @estimate(caller) == 0 }
 
   @pages.clear()
   @page_count = page_count
   @key = key
 }
+
+pub fn Sketch.stored_pages(self) -> Size { @pages.size() }
 
 pub fn Sketch.estimate(self, caller: Str) -> Count {
   spot = locate(caller, @key, @page_count)
@@ -59,6 +67,8 @@ pub fn Sketch.estimate(self, caller: Str) -> Count {
 // Makes the caller's estimate at least `count`. Counters that are high enough already are left
 // alone ("conservative update"), which crowds the others less than adding to all four would.
 pub fn Sketch.raise(edit self, caller: Str, count: Count) {
+  claim @page_count == old @page_count
+  claim if (old self).fits() { @fits() }
   claim @estimate(caller) == max((old self).estimate(caller), count)
   claim every other: Text { @estimate(other) >= (old self).estimate(other) }
 

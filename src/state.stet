@@ -45,6 +45,16 @@ pub fn read<T: Copy + Owned>(
   })
 }
 
+pub proof fn new_state_is_valid() { claim State {}.meter.is_valid() }
+
 pub State is saved_state.Stored {
-  fn rules(_before: State, _after: State, edit _tx: Tx) {}
+  // This runs after every change, whichever route made it. If a rule is broken, nothing is saved.
+  fn rules(before: State, after: State, edit tx: Tx) {
+    fits = after.meter.even.is_within_size() and after.meter.odd.is_within_size()
+    tx.guard_rule("anonymous callers stay within their space", fits)
+
+    if not tx.skips_proof {
+      proved require if before.meter.is_valid() { after.meter.is_valid() }
+    }
+  }
 }

@@ -64,9 +64,35 @@ pub fn Window.is_over(self, now: Moment) -> Bool {
   now >= @ends or now < @starts - (@ends - @starts)
 }
 
+// Anonymous callers take no more than their space, and no sponsor has a place on the list.
+pub spec fn Window.is_valid(self) -> Bool {
+  @sketch.fits()
+    and @listed.size() <= @places
+    and every caller: Caller { @sponsors.row(caller) is none or @listed.row(caller) is none }
+}
+
+// The caller's bounds are no tighter than in `before`, so they hold if the caller hasn't called.
+pub spec fn Window.keeps_bounds_of(self, before: Window, caller: Caller) -> Bool {
+  @usage(caller).estimate >= before.usage(caller).estimate
+    and @usage(caller).counted <= before.usage(caller).counted
+}
+
+// If the caller is a sponsor in either, nothing about them differs.
+pub spec fn Window.keeps_sponsor_of(self, before: Window, caller: Caller) -> Bool {
+  if @usage(caller).tier is :sponsor or before.usage(caller).tier is :sponsor {
+    @usage(caller) == before.usage(caller)
+  }
+}
+
 // Forgets every call, and becomes the window that has `now` in it and follows `last`, whose
 // sponsors it keeps.
 pub fn Window.reopen(edit self, last: Window, now: Moment, plan: Plan, key: HashKey) {
+  claim @is_valid() and @places == plan.list_places and @sketch.page_count == plan.sketch_pages
+  claim every caller: Caller { @usage(caller).counted == 0 and @usage(caller).estimate == 0 }
+  claim every caller: Caller {
+    (@usage(caller).tier is :sponsor) == (last.usage(caller).tier is :sponsor)
+  }
+
   aligned = now.round_down(plan.window_length)
 
   // If the length was changed, `aligned` may be inside the last window.
@@ -88,6 +114,25 @@ pub fn Window.usage(self, caller: Caller) -> Usage {
 // Counts calls, even ones that will be refused. A caller who `was_heavy` in the last window is
 // listed without having to near the limit again.
 pub fn Window.record(edit self, caller: Caller, calls: Calls, near_limit: Limit, was_heavy: Bool) {
+  spec was = (old self).usage(caller)
+  claim @usage(caller).estimate == was.estimate + calls
+  claim @usage(caller).counted
+    == if @usage(caller).tier is :estimated { 0 } else { was.counted + calls }
+  claim if was.tier is :estimated {
+    @usage(caller).tier is not :sponsor
+  } else {
+    @usage(caller).tier == was.tier
+  }
+
+  claim if (was_heavy or was.estimate + calls >= near_limit)
+      and (old self).listed_count() < @places {
+    @usage(caller).tier is not :estimated
+  }
+
+  claim every other: Caller { other == caller or @keeps_bounds_of(old self, other) }
+  claim every other: Caller { other == caller or @keeps_sponsor_of(old self, other) }
+  claim if (old self).is_valid() { @is_valid() }
+
   if @sponsors.update(caller, tally => { tally.counted += calls }) { return }
   if @listed.update(caller, tally => { tally.counted += calls }) { return }
 
@@ -115,6 +160,10 @@ fn Window.make_room(edit self, estimate: Count) -> Bool {
   true
 }
 
+pub fn Window.is_within_size(self) -> Bool {
+  @sketch.stored_pages() <= @sketch.page_count and @listed.size() <= @places
+}
+
 pub fn Window.listed_count(self) -> Size { @listed.size() }
 
 // Returns up to `limit` listed callers and sponsors who have called, highest estimate first.
@@ -135,6 +184,12 @@ pub fn Window.sponsor_names(self) -> List<Caller> { @sponsors.all().keys() }
 
 // Returns false if there are too many sponsors. The caller keeps what's known of their calls.
 pub fn Window.add_sponsor(edit self, caller: Caller) -> Bool {
+  claim result == (@usage(caller).tier is :sponsor)
+  claim every other: Caller { @keeps_bounds_of(old self, other) }
+  claim every other: Caller { other == caller or @keeps_sponsor_of(old self, other) }
+  claim if (old self).usage(caller).tier is :sponsor { @keeps_sponsor_of(old self, caller) }
+  claim if (old self).is_valid() { @is_valid() }
+
   if @sponsors.has(caller) { return true }
   if @sponsors.size() >= max_sponsors { return false }
 
@@ -147,6 +202,13 @@ pub fn Window.add_sponsor(edit self, caller: Caller) -> Bool {
 // Returns false if they aren't a sponsor. Their calls go to the sketch and not the list, so that
 // those they made as a sponsor never count toward a refusal.
 pub fn Window.remove_sponsor(edit self, caller: Caller) -> Bool {
+  claim every other: Caller {
+    if (old self).is_valid() { @keeps_bounds_of(old self, other) }
+  }
+
+  claim every other: Caller { other == caller or @keeps_sponsor_of(old self, other) }
+  claim if (old self).is_valid() { @is_valid() }
+
   tally = @sponsors.get(caller) else return false
   @sketch.raise(caller, tally.estimate())
   @sponsors.remove(caller)

@@ -115,3 +115,11 @@ test "a sponsor over the quota is refused, and none is dropped" {
   expect not window.add_sponsor("ann") and window.add_sponsor("sponsor 0")
   expect window.sponsor_names().size == 10_000
 }
+
+test "a list that's longer than its places is noticed" {
+  var window = opened()
+  for caller in ["ann", "bo"] { _ = window.call(caller, 8) }
+  expect window.is_within_size()
+  window.listed.insert("cy", Tally { earlier: 0 })
+  expect not window.is_within_size()
+}
