@@ -29,21 +29,55 @@ pub spec fn Meter.is_valid(self) -> Bool { @even.is_valid() and @odd.is_valid() 
 // Begins a new window if the current one is over. Each has a new key, so callers who shared
 // counters in one window are unlikely to in the next.
 pub fn Meter.advance(edit self, now: Moment, plan: Plan, key: HashKey) {
+  spec was = (old self).current()
+  claim if not was.is_over(now) { identical(self, old self) }
+  claim if was.is_over(now) {
+    every caller: Caller {
+      @current().usage(caller).estimate == 0
+        and @current().usage(caller).counted == 0
+        and (@current().usage(caller).tier is :sponsor) == (was.usage(caller).tier is :sponsor)
+    }
+  }
+
+  claim if (old self).is_valid() { @is_valid() }
+
   if not @current().is_over(now) { return }
   if @is_odd { @even.reopen(@odd, now, plan, key) } else { @odd.reopen(@even, now, plan, key) }
   @is_odd = not @is_odd
 }
 
 pub fn Meter.record(edit self, caller: Caller, calls: Calls, plan: Plan) {
+  spec was = (old self).current()
+  claim @current().usage(caller).adds_calls_to(was.usage(caller), calls)
+  claim every other: Caller { other == caller or @current().keeps_bounds_of(was, other) }
+  claim every other: Caller { other == caller or @current().keeps_sponsor_of(was, other) }
+  claim if (old self).is_valid() { @is_valid() }
+
   was_heavy = @previous().usage(caller).estimate >= plan.near_limit
   @current_to_edit().record(caller, calls, plan.near_limit, was_heavy)
 }
 
 pub fn Meter.add_sponsor(edit self, caller: Caller) -> Bool {
+  spec was = (old self).current()
+  claim every other: Caller { @current().keeps_bounds_of(was, other) }
+  claim every other: Caller {
+    if was.usage(other).tier is :sponsor { @current().keeps_sponsor_of(was, other) }
+  }
+
+  claim if (old self).is_valid() { @is_valid() }
+
   @current_to_edit().add_sponsor(caller)
 }
 
 pub fn Meter.remove_sponsor(edit self, caller: Caller) -> Bool {
+  spec was = (old self).current()
+  claim every other: Caller {
+    if was.is_valid() { @current().keeps_bounds_of(was, other) }
+  }
+
+  claim every other: Caller { other == caller or @current().keeps_sponsor_of(was, other) }
+  claim if (old self).is_valid() { @is_valid() }
+
   @current_to_edit().remove_sponsor(caller)
 }
 

@@ -24,19 +24,28 @@ pub fn Usage.is_refused(self, free_limit: Limit) -> Bool {
   @tier is :listed and @counted > free_limit
 }
 
-// `counted` is the calls since the tally began, and `earlier` is the caller's estimate until then.
-data Tally { earlier: Count, counted: Count = 0 }
-
-fn Tally.estimate(self) -> Count { @earlier + @counted }
-
-fn Tally.usage(self, tier: Tier) -> Usage {
-  Usage { tier, counted: @counted, estimate: @estimate() }
+// It's `was` with that many more calls. The tier is the same, unless they got the caller listed.
+pub spec fn Usage.adds_calls_to(self, was: Usage, calls: Int) -> Bool {
+  @estimate == was.estimate + calls
+    and @counted == (if @tier is :estimated { 0 } else { was.counted + calls })
+    and (@tier == was.tier or (was.tier is :estimated and @tier is :listed))
 }
+
+// `counted` is the calls since the tally began. `estimate` also has the caller's estimate till
+// then.
+data Tally { counted: Count = 0, estimate: Count = 0 }
+
+fn Tally.add(edit self, calls: Calls) {
+  @counted += calls
+  @estimate += calls
+}
+
+fn Tally.usage(self, tier: Tier) -> Usage { Usage { tier, counted: @counted, estimate: @estimate } }
 
 data ByWeight { estimate: store.Index<Int> }
 
 ByWeight is store.Indexes<Caller, Tally> {
-  fn add_keys(edit self, _caller: Caller, tally: Tally) { @estimate.add(tally.estimate()) }
+  fn add_keys(edit self, _caller: Caller, tally: Tally) { @estimate.add(tally.estimate) }
 }
 
 type Tallies = store.Table<Caller, Tally, store.InMemory, ByWeight>
@@ -102,7 +111,7 @@ pub fn Window.reopen(edit self, last: Window, now: Moment, plan: Plan, key: Hash
   @places = plan.list_places
   @listed.clear()
   @sponsors.clear()
-  for sponsor in last.sponsor_names() { @sponsors.put(sponsor, Tally { earlier: 0 }) }
+  for sponsor in last.sponsor_names() { @sponsors.put(sponsor, Tally {}) }
 }
 
 pub fn Window.usage(self, caller: Caller) -> Usage {
@@ -115,15 +124,7 @@ pub fn Window.usage(self, caller: Caller) -> Usage {
 // listed without having to near the limit again.
 pub fn Window.record(edit self, caller: Caller, calls: Calls, near_limit: Limit, was_heavy: Bool) {
   spec was = (old self).usage(caller)
-  claim @usage(caller).estimate == was.estimate + calls
-  claim @usage(caller).counted
-    == if @usage(caller).tier is :estimated { 0 } else { was.counted + calls }
-  claim if was.tier is :estimated {
-    @usage(caller).tier is not :sponsor
-  } else {
-    @usage(caller).tier == was.tier
-  }
-
+  claim @usage(caller).adds_calls_to(was, calls)
   claim if (was_heavy or was.estimate + calls >= near_limit)
       and (old self).listed_count() < @places {
     @usage(caller).tier is not :estimated
@@ -133,14 +134,14 @@ pub fn Window.record(edit self, caller: Caller, calls: Calls, near_limit: Limit,
   claim every other: Caller { other == caller or @keeps_sponsor_of(old self, other) }
   claim if (old self).is_valid() { @is_valid() }
 
-  if @sponsors.update(caller, tally => { tally.counted += calls }) { return }
-  if @listed.update(caller, tally => { tally.counted += calls }) { return }
+  if @sponsors.update(caller, tally => tally.add(calls)) { return }
+  if @listed.update(caller, tally => tally.add(calls)) { return }
 
-  tally = Tally { earlier: @sketch.estimate(caller), counted: calls }
-  if (was_heavy or tally.estimate() >= near_limit) and @make_room(tally.estimate()) {
+  tally = Tally { counted: calls, estimate: @sketch.estimate(caller) + calls }
+  if (was_heavy or tally.estimate >= near_limit) and @make_room(tally.estimate) {
     @listed.insert(caller, tally)
   } else {
-    @sketch.raise(caller, tally.estimate())
+    @sketch.raise(caller, tally.estimate)
   }
 }
 
@@ -152,10 +153,10 @@ fn Window.make_room(edit self, estimate: Count) -> Bool {
 
   [lightest] = @listed.all_by(it => it.estimate).limit(1).keys() else panic("the list is full")
   tally = @listed.get(lightest) else panic("the index has only listed callers")
-  if estimate / 2 < tally.estimate() { return false }
+  if estimate / 2 < tally.estimate { return false }
 
   // The sketch hasn't seen the calls that were counted on the list.
-  @sketch.raise(lightest, tally.estimate())
+  @sketch.raise(lightest, tally.estimate)
   @listed.remove(lightest)
   true
 }
@@ -193,7 +194,7 @@ pub fn Window.add_sponsor(edit self, caller: Caller) -> Bool {
   if @sponsors.has(caller) { return true }
   if @sponsors.size() >= max_sponsors { return false }
 
-  tally = @listed.get(caller) else Tally { earlier: @sketch.estimate(caller) }
+  tally = @listed.get(caller) else Tally { estimate: @sketch.estimate(caller) }
   @listed.remove(caller)
   @sponsors.insert(caller, tally)
   true
@@ -210,7 +211,7 @@ pub fn Window.remove_sponsor(edit self, caller: Caller) -> Bool {
   claim if (old self).is_valid() { @is_valid() }
 
   tally = @sponsors.get(caller) else return false
-  @sketch.raise(caller, tally.estimate())
+  @sketch.raise(caller, tally.estimate)
   @sponsors.remove(caller)
   true
 }

@@ -120,6 +120,6 @@ test "a list that's longer than its places is noticed" {
   var window = opened()
   for caller in ["ann", "bo"] { _ = window.call(caller, 8) }
   expect window.is_within_size()
-  window.listed.insert("cy", Tally { earlier: 0 })
+  window.listed.insert("cy", Tally {})
   expect not window.is_within_size()
 }
