@@ -49,11 +49,11 @@ fn main() {
     max_idempotency_keys_per_caller: settings.int("RETRY_KEYS", 1) else 20_000,
   }
 
-  // An audit line for each report would make the log grow with the number of calls.
   http_config = http.Config {
     max_body: 4096,
     staff_role: maintainer_role,
-    audit_before_write: false,
+    audit_before_write: false,  // A line for each report would make the log grow with the calls.
+    cpu: 1s,  // At the largest sizes, the write that begins a window takes most of the default.
   }
 
   // Check the settings first, since opening the data may upgrade it, and that can't be undone.

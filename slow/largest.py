@@ -1,0 +1,49 @@
+#!/usr/bin/env python3
+"""Fills the largest sketch, list and set of sponsors in two windows, and then begins a third.
+
+It takes up to five minutes. Set PROGRAM to the built program's path, and PORT to a free port.
+"""
+import os, sys, time
+
+sys.path.insert(0, os.path.join(os.path.dirname(os.path.abspath(__file__)), "../test/support"))
+from server import call, in_parallel, longest_name, report, running
+
+SKETCH_KB, LIST_PLACES, SPONSORS, WINDOW = 16_384, 10_000, 10_000, 90
+DISK_LIMIT = 8_000_000 + 12 * 2 * (SKETCH_KB * 1024 + (LIST_PLACES + SPONSORS) * 200)
+
+
+def timed(name, function):
+    began = time.monotonic()
+    result = function()
+    print(f"{name}: {time.monotonic() - began:.3f} s", flush=True)
+    return result
+
+
+def wait_for_next_window():
+    time.sleep(WINDOW - time.time() % WINDOW + 0.1)
+
+
+with running(SKETCH_KB=SKETCH_KB, LIST_PLACES=LIST_PLACES, FREE_LIMIT=1_000_000,
+             NEAR_LIMIT=1_000_000, WINDOW=f"{WINDOW}s") as disk:
+    in_parallel(lambda n: call("PUT", "/sponsors/" + longest_name("sponsor", n)), range(SPONSORS))
+    sizes = []
+
+    def visit(number):
+        assert report(longest_name("visitor", number), 400_000)["allowed"]
+        if number % 50 == 0:
+            sizes.append(disk())
+
+    for _ in range(2):
+        wait_for_next_window()
+        in_parallel(lambda n: report(longest_name("heavy", n), 1_000_000), range(LIST_PLACES))
+        in_parallel(lambda n: report(longest_name("sponsor", n), 1_000_000), range(SPONSORS))
+        timed("100,000 reports", lambda: in_parallel(visit, range(100_000)))
+        assert timed("crowding", lambda: call("GET", "/crowding"))["list"]["used"] == LIST_PLACES
+        assert len(timed("heaviest", lambda: call("GET", "/heaviest?limit=1000"))["callers"]) == 1000
+
+    wait_for_next_window()
+    sponsors = timed("a read in the new window", lambda: call("GET", "/sponsors"))["sponsors"]
+    assert len(sponsors) == SPONSORS
+    assert timed("the report that begins it", lambda: report("ann"))["estimate"] == 1
+    print(f"the data folder reached {max(sizes)} bytes")
+    assert max(sizes) <= DISK_LIMIT
