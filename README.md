@@ -1,4 +1,85 @@
 # Fixed-size free tier
 
 An HTTP service that meters a free tier. It counts any number of anonymous callers in a fixed amount
-of disk space. SPEC.md is the brief, and NOTES.md has the rules.
+of disk space, and keeps exact counts for sponsors and heavy users.
+
+Your front end reports each call, and is told whether to serve it. Calls go into a count-min sketch,
+a table of shared counters that may overestimate but never underestimates. A caller who appears to
+be near the free limit moves to a bounded exact list, and is refused only once more calls than the
+limit have been counted there. Each window has its own sketch and list, and two windows are kept.
+Those who were heavy in the last one are listed from their first call, if there's room.
+
+## Running it
+
+    stet build
+    export MAINTAINER_TOKENS=me:$(openssl rand -hex 16) FRONT_END_TOKENS=web:$(openssl rand -hex 16)
+    tmp/main &
+
+    web="authorization: Bearer ${FRONT_END_TOKENS#*:}" me="authorization: Bearer ${MAINTAINER_TOKENS#*:}"
+    curl -H "$web" 127.0.0.1:8080/calls --json '{"caller": "203.0.113.7", "calls": 900}'
+    curl -H "$me" -X PUT 127.0.0.1:8080/sponsors/acme
+    curl -H "$me" 127.0.0.1:8080/heaviest
+    curl -H "$me" 127.0.0.1:8080/crowding
+
+The report is answered like this. The caller made at least `counted` calls in this window, and at
+most `estimate`. Their `tier` is `estimated`, `listed` or `sponsor`.
+
+    {"allowed":true,"tier":"listed","counted":900,"estimate":900,"free_limit":1000,"resets_at":"2027-01-08T00:00:00.000Z"}
+
+**Refuse a caller only on `"allowed":false`.** An error status is about the report, and not about
+them. If you retry reports, send each with an `idempotency-key` header, or it may be counted twice.
+
+| Route | What it does |
+|-|-|
+| `POST /calls` | Counts `calls` (1 to 1,000,000, and 1 by default) for `caller` (1 to 128 bytes) |
+| `GET /callers/NAME` | Shows one caller's counts. Write a slash in a name as %2F |
+| `GET /heaviest?limit=20` | Shows up to 1,000 listed callers and sponsors, highest estimate first |
+| `GET /crowding` | Shows how full the sketch and the list are |
+| `GET /sponsors` | Lists the sponsors |
+| `PUT`, `DELETE /sponsors/NAME` | Begins or ends a sponsorship. There may be 10,000 |
+| `GET /healthz` | Says that the server is up, and needs no token |
+
+A front end's token can only report calls. The three routes that show counts take `window=previous`.
+
+In `/crowding`, `mean_overestimate` is the estimate that a brand-new caller starts with, and
+`share_near_limit` is the chance that they already appear near the limit. If those climb, raise
+`SKETCH_KB`. If the list is full, raise `LIST_PLACES`, since a caller who isn't on it is never refused.
+
+| Setting | Default | Meaning |
+|-|-|-|
+| `MAINTAINER_TOKENS`, `FRONT_END_TOKENS` | required | `name:token` pairs, with commas between |
+| `FREE_LIMIT` | 1000 | Free calls in a window |
+| `NEAR_LIMIT` | 80% of that | The estimate at which a caller is listed |
+| `WINDOW` | 24h | A window's length |
+| `SKETCH_KB` | 1024 | A window's sketch, at 128 counters to the KB, up to 16384 |
+| `LIST_PLACES` | 1000 | A window's exact list, up to 10000 |
+| `RETRY_KEYS` | 20000 | The idempotency keys that one token may hold, each for ten minutes. Past that, a report with a new key gets 429 and isn't counted |
+| `HOST`, `PORT`, `DATA` | 127.0.0.1, 8080, data | Where it listens, and its data folder |
+
+A new `WINDOW`, `SKETCH_KB` or `LIST_PLACES` applies from the next window. The two that are already
+stored keep their size until they're replaced.
+
+## Disk space
+The stored rows take at most `SKETCH_KB` for each of the two windows, plus about 200 bytes for each
+place and sponsor in each, plus about 500 for each idempotency key. The store also keeps a journal,
+which it compacts as it goes, so allow the data folder 8 MB and twelve times the rows. That's 38 MB
+with the defaults, and up to 120 MB more for a front end that uses all of its keys.
+
+A 4 KB sketch stayed under 6 MB through 60,000 callers. With every size at its largest, the folder
+stayed under 100 MB, and the report that began a new window took 0.2 s.
+
+## What's proved, and what's tested
+These are proved for every sequence of reports, sponsorships, clock readings and settings
+(src/history.stet), assuming that the store's tables work as documented:
+- An estimate is never below the caller's true count for the window.
+- A caller is refused only if they really made more calls than the limit in the window.
+- Someone who has been a sponsor for the whole window has exactly their true count, and isn't refused.
+
+It's also proved that a caller who reaches `NEAR_LIMIT` is listed if a place is free, that a listed
+caller is refused once their exact count is over the limit, and that no route can give a window more
+counters or listed callers than its size. Each write checks that size again as it runs.
+
+These are only tested: when windows begin and end, who loses a place on a full list, the heaviest
+callers and the crowding figures, who may use each route, the JSON, and that counts survive crashes,
+disk faults, retries and races. The size of the data folder, journal included, is measured by
+test/flood.py and slow/largest.py, and isn't enforced.
