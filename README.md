@@ -79,7 +79,8 @@ It's also proved that a caller who reaches `NEAR_LIMIT` is listed if a place is 
 caller is refused once their exact count is over the limit, and that no route can give a window more
 counters or listed callers than its size. Each write checks that size again as it runs.
 
-These are only tested: when windows begin and end, who loses a place on a full list, the heaviest
-callers and the crowding figures, who may use each route, the JSON, and that counts survive crashes,
-disk faults, retries and races. The size of the data folder, journal included, is measured by
-test/flood.py and slow/largest.py, and isn't enforced.
+These are only tested: that the routes pass each request and the time on to the meter, when windows
+begin and end, who loses a place on a full list, the heaviest callers and the crowding figures, who
+may use each route, the JSON, and that counts survive crashes, disk faults, retries and races. The
+size of the data folder, journal included, is measured by test/flood.py and slow/largest.py, and
+isn't enforced.

@@ -49,6 +49,11 @@ pub fn Meter.advance(edit self, now: Moment, plan: Plan, key: HashKey) {
 pub fn Meter.record(edit self, caller: Caller, calls: Calls, plan: Plan) {
   spec was = (old self).current()
   claim @current().usage(caller).adds_calls_to(was.usage(caller), calls)
+  claim if was.usage(caller).estimate + calls >= plan.near_limit
+      and was.listed_count() < was.places {
+    @current().usage(caller).tier is not :estimated
+  }
+
   claim every other: Caller { other == caller or @current().keeps_bounds_of(was, other) }
   claim every other: Caller { other == caller or @current().keeps_sponsor_of(was, other) }
   claim if (old self).is_valid() { @is_valid() }

@@ -31,8 +31,7 @@ pub spec fn Usage.adds_calls_to(self, was: Usage, calls: Int) -> Bool {
     and (@tier == was.tier or (was.tier is :estimated and @tier is :listed))
 }
 
-// `counted` is the calls since the tally began. `estimate` also has the caller's estimate till
-// then.
+// `counted` is the calls since the tally began. `estimate` adds the caller's estimate until then.
 data Tally { counted: Count = 0, estimate: Count = 0 }
 
 fn Tally.add(edit self, calls: Calls) {
@@ -111,7 +110,14 @@ pub fn Window.reopen(edit self, last: Window, now: Moment, plan: Plan, key: Hash
   @places = plan.list_places
   @listed.clear()
   @sponsors.clear()
-  for sponsor in last.sponsor_names() { @sponsors.put(sponsor, Tally {}) }
+  names = last.sponsor_names()
+  for done, sponsor in names {
+    invariant every caller: Caller {
+      @sponsors.row(caller) == if names[..done].has(caller) { some(Tally {}) } else { none }
+    }
+
+    @sponsors.put(sponsor, Tally {})
+  }
 }
 
 pub fn Window.usage(self, caller: Caller) -> Usage {
@@ -181,7 +187,11 @@ fn top_of(tallies: Tallies, limit: Size) -> List<Caller> {
   tallies.all_by(it => it.estimate).reversed().limit(limit).keys()
 }
 
-pub fn Window.sponsor_names(self) -> List<Caller> { @sponsors.all().keys() }
+pub fn Window.sponsor_names(self) -> List<Caller> {
+  claim every caller: Caller { result.has(caller) == (@sponsors.row(caller) is not none) }
+
+  @sponsors.all().keys()
+}
 
 // Returns false if there are too many sponsors. The caller keeps what's known of their calls.
 pub fn Window.add_sponsor(edit self, caller: Caller) -> Bool {
