@@ -6,6 +6,8 @@
 - **May a new heavy caller get more than the limit?** Here they do. Calls made before a caller is on
   the exact list were only estimated, so they can't count toward a refusal. With the default
   settings that's up to 799 extra calls, once, for a caller who then stays heavy.
+- **Is the configured size the tables, or the whole data folder?** Here it's the tables. The store's
+  journal makes the folder larger, by an amount that doesn't grow with the number of callers.
 - **Do sponsors have a limit?** SPEC.md gives none, so they're never refused.
 
 ## What must always hold
