@@ -48,14 +48,27 @@ pub fn Meter.advance(edit self, now: Moment, plan: Plan, key: HashKey) {
 
 pub fn Meter.record(edit self, caller: Caller, calls: Calls, plan: Plan) {
   spec was = (old self).current()
+  spec estimate = was.usage(caller).estimate + calls
+  spec is_heavy = max(estimate, (old self).previous().usage(caller).estimate) >= plan.near_limit
   claim @current().usage(caller).adds_calls_to(was.usage(caller), calls)
-  claim if was.usage(caller).estimate + calls >= plan.near_limit
-      and was.listed_count() < was.places {
+
+  // A caller who is near the limit, or was in the last window, is listed if a place is free or if
+  // they're twice as heavy as someone who has one. Nobody else is.
+  claim if is_heavy and was.has_place_for(estimate) {
     @current().usage(caller).tier is not :estimated
   }
 
+  claim if not is_heavy { @current().usage(caller).tier == was.usage(caller).tier }
+
   claim every other: Caller { other == caller or @current().keeps_bounds_of(was, other) }
-  claim every other: Caller { other == caller or @current().keeps_sponsor_of(was, other) }
+  claim every other: Caller {
+    if was.is_valid() and other != caller {
+      @current().keeps_tally_of(was, other)
+        or @current().has_displaced(was, other, newcomer: caller)
+    }
+  }
+
+  claim @current().listed_count() >= was.listed_count()  // So at most one caller is displaced.
   claim if (old self).is_valid() { @is_valid() }
 
   was_heavy = @previous().usage(caller).estimate >= plan.near_limit
@@ -65,10 +78,8 @@ pub fn Meter.record(edit self, caller: Caller, calls: Calls, plan: Plan) {
 pub fn Meter.add_sponsor(edit self, caller: Caller) -> Bool {
   spec was = (old self).current()
   claim every other: Caller { @current().keeps_bounds_of(was, other) }
-  claim every other: Caller {
-    if was.usage(other).tier is :sponsor { @current().keeps_sponsor_of(was, other) }
-  }
-
+  claim every other: Caller { other == caller or @current().keeps_tally_of(was, other) }
+  claim if was.usage(caller).tier is :sponsor { @current().keeps_tally_of(was, caller) }
   claim if (old self).is_valid() { @is_valid() }
 
   @current_to_edit().add_sponsor(caller)
@@ -80,7 +91,7 @@ pub fn Meter.remove_sponsor(edit self, caller: Caller) -> Bool {
     if was.is_valid() { @current().keeps_bounds_of(was, other) }
   }
 
-  claim every other: Caller { other == caller or @current().keeps_sponsor_of(was, other) }
+  claim every other: Caller { other == caller or @current().keeps_tally_of(was, other) }
   claim if (old self).is_valid() { @is_valid() }
 
   @current_to_edit().remove_sponsor(caller)

@@ -85,10 +85,33 @@ pub spec fn Window.keeps_bounds_of(self, before: Window, caller: Caller) -> Bool
     and @usage(caller).counted <= before.usage(caller).counted
 }
 
-// If the caller is a sponsor in either, nothing about them differs.
-pub spec fn Window.keeps_sponsor_of(self, before: Window, caller: Caller) -> Bool {
-  if @usage(caller).tier is :sponsor or before.usage(caller).tier is :sponsor {
+// If the caller is listed or a sponsor in either, nothing about them differs.
+pub spec fn Window.keeps_tally_of(self, before: Window, caller: Caller) -> Bool {
+  if @usage(caller).tier is not :estimated or before.usage(caller).tier is not :estimated {
     @usage(caller) == before.usage(caller)
+  }
+}
+
+pub spec fn Window.has_place_for(self, estimate: Int) -> Bool {
+  @listed_count() < @places or any other: Caller {
+    @usage(other).tier is :listed and estimate >= 2 * @usage(other).estimate
+  }
+}
+
+// The list was full, and the caller, who was the lightest on it, has lost their place to a newcomer
+// who is at least twice as heavy.
+pub spec fn Window.has_displaced(self, before: Window, caller: Caller, newcomer: Caller) -> Bool {
+  before.listed_count() >= before.places
+    and before.is_lightest(caller)
+    and @usage(caller).tier is :estimated
+    and before.usage(newcomer).tier is :estimated
+    and @usage(newcomer).tier is :listed
+    and @usage(newcomer).estimate >= 2 * before.usage(caller).estimate
+}
+
+pub spec fn Window.is_lightest(self, caller: Caller) -> Bool {
+  @usage(caller).tier is :listed and every other: Caller {
+    if @usage(other).tier is :listed { @usage(caller).estimate <= @usage(other).estimate }
   }
 }
 
@@ -130,14 +153,21 @@ pub fn Window.usage(self, caller: Caller) -> Usage {
 // listed without having to near the limit again.
 pub fn Window.record(edit self, caller: Caller, calls: Calls, near_limit: Limit, was_heavy: Bool) {
   spec was = (old self).usage(caller)
+  spec is_heavy = was_heavy or was.estimate + calls >= near_limit
   claim @usage(caller).adds_calls_to(was, calls)
-  claim if (was_heavy or was.estimate + calls >= near_limit)
-      and (old self).listed_count() < @places {
+  claim if is_heavy and (old self).has_place_for(was.estimate + calls) {
     @usage(caller).tier is not :estimated
   }
 
+  claim if not is_heavy { @usage(caller).tier == was.tier }
   claim every other: Caller { other == caller or @keeps_bounds_of(old self, other) }
-  claim every other: Caller { other == caller or @keeps_sponsor_of(old self, other) }
+  claim every other: Caller {
+    if (old self).is_valid() and other != caller {
+      @keeps_tally_of(old self, other) or @has_displaced(old self, other, newcomer: caller)
+    }
+  }
+
+  claim @listed_count() >= (old self).listed_count()
   claim if (old self).is_valid() { @is_valid() }
 
   if @sponsors.update(caller, tally => tally.add(calls)) { return }
@@ -197,8 +227,8 @@ pub fn Window.sponsor_names(self) -> List<Caller> {
 pub fn Window.add_sponsor(edit self, caller: Caller) -> Bool {
   claim result == (@usage(caller).tier is :sponsor)
   claim every other: Caller { @keeps_bounds_of(old self, other) }
-  claim every other: Caller { other == caller or @keeps_sponsor_of(old self, other) }
-  claim if (old self).usage(caller).tier is :sponsor { @keeps_sponsor_of(old self, caller) }
+  claim every other: Caller { other == caller or @keeps_tally_of(old self, other) }
+  claim if (old self).usage(caller).tier is :sponsor { @keeps_tally_of(old self, caller) }
   claim if (old self).is_valid() { @is_valid() }
 
   if @sponsors.has(caller) { return true }
@@ -217,7 +247,7 @@ pub fn Window.remove_sponsor(edit self, caller: Caller) -> Bool {
     if (old self).is_valid() { @keeps_bounds_of(old self, other) }
   }
 
-  claim every other: Caller { other == caller or @keeps_sponsor_of(old self, other) }
+  claim every other: Caller { other == caller or @keeps_tally_of(old self, other) }
   claim if (old self).is_valid() { @is_valid() }
 
   tally = @sponsors.get(caller) else return false

@@ -52,6 +52,13 @@ test "a caller twice as heavy takes the lightest one's place, whose calls go bac
   expect window.usage("bo") == Usage { tier: :estimated, counted: 0, estimate: 20 }
 }
 
+test "of two equally light callers, only one loses their place" {
+  var window = opened()
+  for caller in ["ann", "bo"] { _ = window.call(caller, 20) }
+  expect window.call("cy", 40).tier is :listed
+  expect ["ann", "bo"].count(caller => window.usage(caller).counted == 20) == 1
+}
+
 test "callers of equal weight don't keep pushing each other off the list" {
   var window = opened()
   for _ in 0..100 {
