@@ -4,12 +4,25 @@
 import ./meter { Meter }
 import ./plan { Plan }
 import ./sketch { HashKey }
-import ./window { Caller, Calls }
+import ./window { Caller, Calls, Window }
 
 pub type Action = report(Caller, Calls) | add_sponsor(Caller) | remove_sponsor(Caller)
 
 // The clock, the settings and the key may be anything at each change.
 pub data Change { now: Moment, plan: Plan, key: HashKey, action: Action }
+
+fn apply(edit meter: Meter, change: Change) {
+  meter.advance(change.now, change.plan, change.key)
+  match change.action {
+    :report(caller, calls) => meter.record(caller, calls, change.plan)
+    :add_sponsor(caller) => _ = meter.add_sponsor(caller)
+    :remove_sponsor(caller) => _ = meter.remove_sponsor(caller)
+  }
+}
+
+spec fn Change.calls_by(self, me: Caller) -> Int {
+  if @action is :report(caller, calls) and caller == me { calls } else { 0 }
+}
 
 pub fn keeps_promises(history: [Change], me: Caller, free_limit: plan.Limit) -> ProofOnly<Bool> {
   claim result
@@ -22,7 +35,7 @@ pub fn keeps_promises(history: [Change], me: Caller, free_limit: plan.Limit) -> 
     invariant meter.current().usage(me).counted <= true_count <= meter.current().usage(me).estimate
     invariant if is_sponsor { is_exact(meter.current().usage(me), true_count) }
 
-    spec is_new_window = meter.current().is_over(change.now)
+    spec is_new_window = not meter.current().takes_calls_at(change.now)
     spec true_count = if is_new_window { 0 } else { true_count }
     spec is_sponsor = if is_new_window {
       meter.current().usage(me).tier is :sponsor
@@ -31,19 +44,9 @@ pub fn keeps_promises(history: [Change], me: Caller, free_limit: plan.Limit) -> 
     }
 
     // allow(lost-edit): this meter is only for the proof
-    meter.advance(change.now, change.plan, change.key)
-
-    match change.action {
-      :report(caller, calls) => {
-        meter.record(caller, calls, change.plan)
-        spec true_count += if caller == me { calls } else { 0 }
-      }
-      :add_sponsor(caller) => _ = meter.add_sponsor(caller)
-      :remove_sponsor(caller) => {
-        _ = meter.remove_sponsor(caller)
-        spec is_sponsor = is_sponsor and caller != me
-      }
-    }
+    apply(edit meter, change)
+    spec true_count += change.calls_by(me)
+    spec is_sponsor = is_sponsor and change.action != :remove_sponsor(me)
   }
 
   usage = meter.current().usage(me)
@@ -58,4 +61,50 @@ pub fn keeps_promises(history: [Change], me: Caller, free_limit: plan.Limit) -> 
 
 spec fn is_exact(usage: window.Usage, true_count: Int) -> Bool {
   usage.tier is :sponsor and usage.counted == true_count and usage.estimate == true_count
+}
+
+// If the clock is never set back, each of the two windows accounts for just the calls that were
+// made between its start and its end. This doesn't ask the meter when a new window is due.
+pub fn counts_by_the_clock(history: [Change], me: Caller) -> ProofOnly<Bool> {
+  require every at in 1..history.size { history[at - 1].now <= history[at].now }
+  require every change in history { 0 <= change.now.micros() < 1 << 59 }  // 1970 to about 20,000
+  claim result
+
+  var meter = Meter()
+  for done, change in history {
+    invariant meter.is_valid() and meter.previous().ends <= meter.current().starts
+    invariant if done == 0 {
+      meter.current().starts == Moment.epoch() and meter.current().ends == Moment.epoch()
+    } else {
+      meter.current().starts <= history[done - 1].now
+    }
+
+    invariant meter.current().starts <= meter.current().ends
+    invariant every earlier in history[..done] { earlier.now < meter.current().ends }
+    invariant accounts_for(meter.current(), history[..done], me)
+    invariant accounts_for(meter.previous(), history[..done], me)
+
+    // allow(lost-edit): this meter is only for the proof
+    apply(edit meter, change)
+  }
+
+  current = meter.current()
+  spec has_the_present = if history.last() is some(last) {
+    current.starts <= last.now < current.ends
+  }
+
+  proof_only(
+    has_the_present
+      and accounts_for(current, history, me)
+      and accounts_for(meter.previous(), history, me),
+  )
+}
+
+spec fn accounts_for(window: Window, history: [Change], me: Caller) -> Bool {
+  true_count = calls_between(history, me, window.starts, window.ends)
+  window.usage(me).counted <= true_count <= window.usage(me).estimate
+}
+
+spec fn calls_between(history: [Change], me: Caller, starts: Moment, ends: Moment) -> Int {
+  history.sum(change => if starts <= change.now < ends { change.calls_by(me) } else { 0 })
 }

@@ -26,12 +26,25 @@ pub fn Meter.previous(self) -> read Window {
 
 pub spec fn Meter.is_valid(self) -> Bool { @even.is_valid() and @odd.is_valid() }
 
+// The previous window is untouched, and the current one has the same times and size.
+pub spec fn Meter.changes_only_counts_of(self, before: Meter) -> Bool {
+  identical(@previous(), before.previous()) and @current().has_shape_of(before.current())
+}
+
 // Begins a new window if the current one is over. Each has a new key, so callers who shared
 // counters in one window are unlikely to in the next.
 pub fn Meter.advance(edit self, now: Moment, plan: Plan, key: HashKey) {
   spec was = (old self).current()
-  claim if not was.is_over(now) { identical(self, old self) }
-  claim if was.is_over(now) {
+  spec is_over = not was.takes_calls_at(now)
+  claim if not is_over { identical(self, old self) }
+  claim if is_over { identical(@previous(), was) }
+  claim if is_over { @current().is_timed_from(now, plan.window_length, last: was) }
+  claim if is_over {
+    @current().starts <= now and (was.ends > now or was.ends <= @current().starts)
+  }
+
+  claim if window.is_on_clock(now.micros() + 1) { now < @current().ends }
+  claim if is_over {
     every caller: Caller {
       @current().usage(caller).estimate == 0
         and @current().usage(caller).counted == 0
@@ -69,6 +82,7 @@ pub fn Meter.record(edit self, caller: Caller, calls: Calls, plan: Plan) {
   }
 
   claim @current().listed_count() >= was.listed_count()  // So at most one caller is displaced.
+  claim @changes_only_counts_of(old self)
   claim if (old self).is_valid() { @is_valid() }
 
   was_heavy = @previous().usage(caller).estimate >= plan.near_limit
@@ -80,6 +94,7 @@ pub fn Meter.add_sponsor(edit self, caller: Caller) -> Bool {
   claim every other: Caller { @current().keeps_bounds_of(was, other) }
   claim every other: Caller { other == caller or @current().keeps_tally_of(was, other) }
   claim if was.usage(caller).tier is :sponsor { @current().keeps_tally_of(was, caller) }
+  claim @changes_only_counts_of(old self)
   claim if (old self).is_valid() { @is_valid() }
 
   @current_to_edit().add_sponsor(caller)
@@ -92,6 +107,7 @@ pub fn Meter.remove_sponsor(edit self, caller: Caller) -> Bool {
   }
 
   claim every other: Caller { other == caller or @current().keeps_tally_of(was, other) }
+  claim @changes_only_counts_of(old self)
   claim if (old self).is_valid() { @is_valid() }
 
   @current_to_edit().remove_sponsor(caller)

@@ -69,14 +69,44 @@ pub fn Window.was_opened(self) -> Bool { @starts < @ends }
 // end this one. One that's set back by more than its length does, or else a clock that was briefly
 // years ahead would keep callers at their limit for years.
 pub fn Window.is_over(self, now: Moment) -> Bool {
+  claim result == not @takes_calls_at(now)
+
   now >= @ends or now < @starts - (@ends - @starts)
 }
+
+// The rule in NOTES.md, in exact arithmetic, for claims to use in place of `is_over`.
+pub spec fn Window.takes_calls_at(self, now: Moment) -> Bool {
+  length = @ends.micros() - @starts.micros()
+  @starts.micros() - length <= now.micros() < @ends.micros()
+}
+
+// It ends at the first multiple of `length` after `now`. It starts one length before that, but not
+// before the end of `last`, unless the clock has been set back.
+pub spec fn Window.is_timed_from(self, now: Moment, length: Duration, last: Window) -> Bool {
+  starts = now.micros().floor_div(length.micros()) * length.micros()
+  ends = starts + length.micros()
+  if length > 0s and is_on_clock(starts) and is_on_clock(ends) {
+    @ends.micros() == ends
+      and @starts.micros()
+        == if last.ends <= now { max(starts, last.ends.micros()) } else { starts }
+  }
+}
+
+// A Moment can be about 18,000 years from 1970, and its arithmetic stops there.
+pub spec fn is_on_clock(micros: Int) -> Bool { -(1 << 59) <= micros <= 1 << 59 }
 
 // Anonymous callers take no more than their space, and no sponsor has a place on the list.
 pub spec fn Window.is_valid(self) -> Bool {
   @sketch.fits()
     and @listed.size() <= @places
     and every caller: Caller { @sponsors.row(caller) is none or @listed.row(caller) is none }
+}
+
+pub spec fn Window.has_shape_of(self, other: Window) -> Bool {
+  @starts == other.starts
+    and @ends == other.ends
+    and @places == other.places
+    and @sketch.page_count == other.sketch.page_count
 }
 
 // The caller's bounds are no tighter than in `before`, so they hold if the caller hasn't called.
@@ -119,6 +149,9 @@ pub spec fn Window.is_lightest(self, caller: Caller) -> Bool {
 // sponsors it keeps.
 pub fn Window.reopen(edit self, last: Window, now: Moment, plan: Plan, key: HashKey) {
   claim @is_valid() and @places == plan.list_places and @sketch.page_count == plan.sketch_pages
+  claim @is_timed_from(now, plan.window_length, last)
+  claim @starts <= now and (now < @ends or not is_on_clock(now.micros() + 1))
+  claim if last.ends <= now { last.ends <= @starts }
   claim every caller: Caller { @usage(caller).counted == 0 and @usage(caller).estimate == 0 }
   claim every caller: Caller {
     (@usage(caller).tier is :sponsor) == (last.usage(caller).tier is :sponsor)
