@@ -2,8 +2,8 @@
 // makes the same calls of the meter as the routes do, and follows one caller's true count, which
 // the meter itself can't afford to keep.
 import ./meter { Meter }
-import ./plan { Plan }
-import ./sketch { HashKey }
+import ./plan { Places, Plan }
+import ./sketch { HashKey, PageCount }
 import ./window { Caller, Calls, Window }
 
 pub type Action = report(Caller, Calls) | add_sponsor(Caller) | remove_sponsor(Caller)
@@ -107,4 +107,56 @@ spec fn accounts_for(window: Window, history: [Change], me: Caller) -> Bool {
 
 spec fn calls_between(history: [Change], me: Caller, starts: Moment, ends: Moment) -> Int {
   history.sum(change => if starts <= change.now < ends { change.calls_by(me) } else { 0 })
+}
+
+// The tables never outgrow the largest sizes that were ever configured.
+pub fn stays_within_size(history: [Change], size: TableSizes) -> ProofOnly<Bool> {
+  require every change in history { size.allows(change.plan) }
+  claim result
+
+  var meter = Meter()
+  for change in history {
+    invariant meter.is_valid() and size.limits(meter.current()) and size.limits(meter.previous())
+
+    // allow(lost-edit): this meter is only for the proof
+    apply(edit meter, change)
+  }
+
+  proof_only(size.holds(meter.current()) and size.holds(meter.previous()))
+}
+
+// However large the tables were, they're within smaller settings once two new windows have begun.
+pub fn shrinks_to_size(edit meter: Meter, history: [Change], size: TableSizes) -> ProofOnly<Bool> {
+  proved require meter.is_valid()
+  require every change in history { size.allows(change.plan) }
+  claim result
+
+  spec var new_windows = 0
+  for change in history {
+    invariant meter.is_valid()
+    invariant if new_windows >= 1 { size.limits(meter.current()) }
+    invariant if new_windows >= 2 { size.limits(meter.previous()) }
+
+    spec new_windows += if meter.current().takes_calls_at(change.now) { 0 } else { 1 }
+    apply(edit meter, change)
+  }
+
+  spec current_fits = if new_windows >= 1 { size.holds(meter.current()) }
+  spec previous_fits = if new_windows >= 2 { size.holds(meter.previous()) }
+  proof_only(current_fits and previous_fits)
+}
+
+pub data TableSizes { pages: PageCount, places: Places }
+
+fn TableSizes.allows(self, plan: Plan) -> Bool {
+  plan.sketch_pages <= @pages and plan.list_places <= @places
+}
+
+spec fn TableSizes.limits(self, window: Window) -> Bool {
+  window.sketch.page_count <= @pages and window.places <= @places
+}
+
+// This is about the rows that are really stored.
+spec fn TableSizes.holds(self, window: Window) -> Bool {
+  window.sketch.stored_pages() <= @pages and window.listed_count() <= @places
 }

@@ -228,17 +228,55 @@ test "keys are limited in number, and make way for new ones" {
   })
 }
 
+fn flood() {
+  for n in 0..60 { expect report("caller {n}", 1 + n % 12).status() == 200 }
+}
+
+// Returns how many of the sketches' pages are on disk, and how many listed callers.
+fn stored_sizes() -> (Int, Int) {
+  rows = stored_rows()
+  (
+    rows.count(row => row.table.ends_with("pages")),
+    rows.count(row => row.table.ends_with("listed")),
+  )
+}
+
 test "a flood of callers stores only the sketch and the list" {
   with_server(() => {
     kill()
     start(["SKETCH_KB=2"])
     for _ in 0..3 {
-      for n in 0..60 { expect report("caller {n}", 1 + n % 12).status() == 200 }
+      flood()
       move_clock(24h)
     }
 
-    rows = stored_rows()
-    expect rows.count(row => row.table.ends_with("pages")) == 2 * 2
-    expect rows.count(row => row.table.ends_with("listed")) == 2 * 3
+    expect stored_sizes() == (2 * 2, 2 * 3)
+  })
+}
+
+test "full tables shrink to smaller settings a window at a time, and lose no count meanwhile" {
+  with_server(() => {
+    start(["SKETCH_KB=3"])
+    flood()
+    move_clock(24h)
+    flood()
+    expect stored_sizes() == (3 + 3, 3 + 3)
+    counts = List.filled_by(60, n => maintainer().get("/callers/caller%20{n}").body)
+
+    start(["SKETCH_KB=1", "LIST_PLACES=1"])
+    expect List.filled_by(60, n => maintainer().get("/callers/caller%20{n}").body) == counts
+    flood()
+    expect stored_sizes() == (3 + 3, 3 + 3)
+
+    move_clock(24h)
+    flood()
+    expect stored_sizes() == (3 + 1, 3 + 1)
+    crowding = maintainer().get("/crowding")
+    expect crowding.int_at("sketch.counters") == 128
+    expect crowding.json_at("list") == `{"places":1,"used":1}`
+
+    move_clock(24h)
+    flood()
+    expect stored_sizes() == (1 + 1, 1 + 1)
   })
 }

@@ -38,6 +38,10 @@ pub fn Meter.advance(edit self, now: Moment, plan: Plan, key: HashKey) {
   spec is_over = not was.takes_calls_at(now)
   claim if not is_over { identical(self, old self) }
   claim if is_over { identical(@previous(), was) }
+  claim if is_over {
+    @current().places == plan.list_places and @current().sketch.page_count == plan.sketch_pages
+  }
+
   claim if is_over { @current().is_timed_from(now, plan.window_length, last: was) }
   claim if is_over {
     @current().starts <= now and (was.ends > now or was.ends <= @current().starts)

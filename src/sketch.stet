@@ -56,7 +56,13 @@ pub fn Sketch.reset(edit self, page_count: PageCount, key: HashKey) {
   @key = key
 }
 
-pub fn Sketch.stored_pages(self) -> Size { @pages.size() }
+pub fn Sketch.stored_pages(self) -> Size {
+  claim if @fits() { result <= @page_count } by {
+    pigeonhole_in_range(@pages.entries(), entry => entry.0, 0, @page_count)
+  }
+
+  @pages.size()
+}
 
 pub fn Sketch.estimate(self, caller: Str) -> Count {
   spot = locate(caller, @key, @page_count)
