@@ -124,6 +124,16 @@ test "a sponsor is counted exactly and never refused, day after day, until that 
   })
 }
 
+test "a sponsor's name is as long as a caller's may be, and no longer" {
+  with_server(() => {
+    longest = "é".repeat(64)
+    expect maintainer().put("/sponsors/{longest.percent_encode()}", "").status() == 204
+    expect maintainer().put("/sponsors/{longest.percent_encode()}a", "").status() == 400
+    expect maintainer().delete("/sponsors/{longest.percent_encode()}a").status() == 404
+    expect report(longest).text_at("tier") == "sponsor"
+  })
+}
+
 test "only the maintainer can use any route but the one for reports" {
   with_server(() => {
     for (method, route) in scenarios.served_routes() {

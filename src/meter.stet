@@ -95,9 +95,8 @@ pub fn Meter.record(edit self, caller: Caller, calls: Calls, plan: Plan) {
 
 pub fn Meter.add_sponsor(edit self, caller: Caller) -> Bool {
   spec was = (old self).current()
-  claim every other: Caller { @current().keeps_bounds_of(was, other) }
-  claim every other: Caller { other == caller or @current().keeps_tally_of(was, other) }
-  claim if was.usage(caller).tier is :sponsor { @current().keeps_tally_of(was, caller) }
+  claim result == was.can_sponsor(caller)
+  claim if result { @current().adds_sponsor_to(was, caller) } else { identical(self, old self) }
   claim @changes_only_counts_of(old self)
   claim if (old self).is_valid() { @is_valid() }
 
@@ -106,11 +105,9 @@ pub fn Meter.add_sponsor(edit self, caller: Caller) -> Bool {
 
 pub fn Meter.remove_sponsor(edit self, caller: Caller) -> Bool {
   spec was = (old self).current()
-  claim every other: Caller {
-    if was.is_valid() { @current().keeps_bounds_of(was, other) }
-  }
-
-  claim every other: Caller { other == caller or @current().keeps_tally_of(was, other) }
+  claim result == (was.usage(caller).tier is :sponsor)
+  claim if result and was.is_valid() { @current().drops_sponsor_of(was, caller) }
+  claim if not result { identical(self, old self) }
   claim @changes_only_counts_of(old self)
   claim if (old self).is_valid() { @is_valid() }
 

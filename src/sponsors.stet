@@ -3,6 +3,7 @@ import error
 import json { Json }
 import server/http { Request, Response, Staff, WithSlashes }
 import server/verbs { Verbs }
+import ./meter { Meter }
 import ./state
 import ./window { Caller }
 
@@ -19,17 +20,41 @@ fn list(_: Staff<Text>, request: Request) -> Sponsors {
 }
 
 fn add(maintainer: Staff<Text>, request: Request, caller: WithSlashes) -> Response {
+  claim before begin_sponsorship(_, named) { named == caller.text }
+
   name = Caller.of(caller.text) else fail error.bad_request("a caller's name has 1 to 128 bytes")
-  state.write(request, maintainer, (meter, _) => {
-    if not meter.add_sponsor(name) { fail error.conflict(code: "too_many_sponsors") }
-    http.empty(204)
-  })
+  state.write(request, maintainer, (meter, _) => begin_sponsorship(edit meter, name))
+}
+
+fn begin_sponsorship(edit meter: Meter, name: Caller) -> Response {
+  spec was = (old meter).current()
+  claim if was.can_sponsor(name) {
+    succeeds and result.status == 204 and meter.current().adds_sponsor_to(was, name)
+  } else {
+    fails error.Error { status: 409, .. } and identical(meter, old meter)
+  }
+
+  if not meter.add_sponsor(name) { fail error.conflict(code: "too_many_sponsors") }
+  http.empty(204)
 }
 
 fn remove(maintainer: Staff<Text>, request: Request, caller: WithSlashes) -> Response {
+  claim before end_sponsorship(_, named) { named == caller.text }
+
   name = error.found(Caller.of(caller.text))
-  state.write(request, maintainer, (meter, _) => {
-    if not meter.remove_sponsor(name) { fail error.not_found() }
-    http.empty(204)
-  })
+  state.write(request, maintainer, (meter, _) => end_sponsorship(edit meter, name))
+}
+
+fn end_sponsorship(edit meter: Meter, name: Caller) -> Response {
+  spec was = (old meter).current()
+  claim if was.usage(name).tier is :sponsor {
+    succeeds
+      and result.status == 204
+      and if was.is_valid() { meter.current().drops_sponsor_of(was, name) }
+  } else {
+    fails error.Error { status: 404, .. } and identical(meter, old meter)
+  }
+
+  if not meter.remove_sponsor(name) { fail error.not_found() }
+  http.empty(204)
 }

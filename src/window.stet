@@ -145,6 +145,24 @@ pub spec fn Window.is_lightest(self, caller: Caller) -> Bool {
   }
 }
 
+// README.md promises this many. It isn't `max_sponsors`, so that a slip there is noticed.
+pub spec fn Window.can_sponsor(self, caller: Caller) -> Bool {
+  @usage(caller).tier is :sponsor or @sponsors.size() < 10_000
+}
+
+// The caller is a sponsor, with the counts that they had, and nobody else is affected.
+pub spec fn Window.adds_sponsor_to(self, before: Window, caller: Caller) -> Bool {
+  @usage(caller) == Usage { ..before.usage(caller), tier: :sponsor }
+    and every other: Caller { other == caller or @usage(other) == before.usage(other) }
+}
+
+// The caller is back in the sketch, which can raise others' estimates, but changes no exact count.
+pub spec fn Window.drops_sponsor_of(self, before: Window, caller: Caller) -> Bool {
+  @usage(caller).tier is :estimated and every other: Caller {
+    @keeps_bounds_of(before, other) and (other == caller or @keeps_tally_of(before, other))
+  }
+}
+
 // Forgets every call, and becomes the window that has `now` in it and follows `last`, whose
 // sponsors it keeps.
 pub fn Window.reopen(edit self, last: Window, now: Moment, plan: Plan, key: HashKey) {
@@ -259,9 +277,8 @@ pub fn Window.sponsor_names(self) -> List<Caller> {
 // Returns false if there are too many sponsors. The caller keeps what's known of their calls.
 pub fn Window.add_sponsor(edit self, caller: Caller) -> Bool {
   claim result == (@usage(caller).tier is :sponsor)
-  claim every other: Caller { @keeps_bounds_of(old self, other) }
-  claim every other: Caller { other == caller or @keeps_tally_of(old self, other) }
-  claim if (old self).usage(caller).tier is :sponsor { @keeps_tally_of(old self, caller) }
+  claim result == (old self).can_sponsor(caller)
+  claim if result { @adds_sponsor_to(old self, caller) } else { identical(self, old self) }
   claim if (old self).is_valid() { @is_valid() }
 
   if @sponsors.has(caller) { return true }
@@ -276,12 +293,11 @@ pub fn Window.add_sponsor(edit self, caller: Caller) -> Bool {
 // Returns false if they aren't a sponsor. Their calls go to the sketch and not the list, so that
 // those they made as a sponsor never count toward a refusal.
 pub fn Window.remove_sponsor(edit self, caller: Caller) -> Bool {
-  claim every other: Caller {
-    if (old self).is_valid() { @keeps_bounds_of(old self, other) }
+  claim result == ((old self).usage(caller).tier is :sponsor)
+  claim if not result { identical(self, old self) }
+  claim if (old self).is_valid() {
+    @is_valid() and (not result or @drops_sponsor_of(old self, caller))
   }
-
-  claim every other: Caller { other == caller or @keeps_tally_of(old self, other) }
-  claim if (old self).is_valid() { @is_valid() }
 
   tally = @sponsors.get(caller) else return false
   @sketch.raise(caller, tally.estimate)

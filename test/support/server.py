@@ -24,14 +24,14 @@ def running(**settings):
             server.wait()
 
 
-def call(method, path, body=None):
+def call(method, path, body=None, statuses=(200, 204)):
     if not hasattr(local, "connection"):
         local.connection = http.client.HTTPConnection("127.0.0.1", int(os.environ["PORT"]))
     headers = {"authorization": f"Bearer {TOKEN}", "content-type": "application/json"}
     local.connection.request(method, path, body and json.dumps(body).encode(), headers)
     response = local.connection.getresponse()
     text = response.read()
-    assert response.status in (200, 204), (method, path, response.status, text)
+    assert response.status in statuses, (method, path, response.status, text)
     return json.loads(text) if text else None
 
 
