@@ -4,19 +4,23 @@
 import ./meter { Meter }
 import ./plan { Places, Plan }
 import ./sketch { HashKey, PageCount }
-import ./window { Caller, Calls, Window }
+import ./window { Caller, Calls, Usage, Window }
 
 pub type Action = report(Caller, Calls) | add_sponsor(Caller) | remove_sponsor(Caller)
 
 // The clock, the settings and the key may be anything at each change.
 pub data Change { now: Moment, plan: Plan, key: HashKey, action: Action }
 
-fn apply(edit meter: Meter, change: Change) {
+// Returns false if the route would refuse the change.
+fn apply(edit meter: Meter, change: Change) -> Bool {
   meter.advance(change.now, change.plan, change.key)
   match change.action {
-    :report(caller, calls) => meter.record(caller, calls, change.plan)
-    :add_sponsor(caller) => _ = meter.add_sponsor(caller)
-    :remove_sponsor(caller) => _ = meter.remove_sponsor(caller)
+    :report(caller, calls) => {
+      meter.record(caller, calls, change.plan)
+      true
+    }
+    :add_sponsor(caller) => meter.add_sponsor(caller)
+    :remove_sponsor(caller) => meter.remove_sponsor(caller)
   }
 }
 
@@ -28,39 +32,78 @@ pub fn keeps_promises(history: [Change], me: Caller, free_limit: plan.Limit) -> 
   claim result
 
   var meter = Meter()
-  spec var true_count = 0      // all of my calls in the current window
-  spec var is_sponsor = false  // whether I've been one for the whole of it
+  spec var true_count = 0          // all of my calls in the current window
+  spec var free_count = 0          // those that I made while I wasn't a sponsor
+  spec var is_sponsor = false      // whether I've been named, and not removed since
+  spec var always_sponsor = false  // whether I've been one for the whole window
   for change in history {
-    invariant meter.is_valid()
+    invariant meter.is_valid() and 0 <= free_count
     invariant meter.current().usage(me).counted <= true_count <= meter.current().usage(me).estimate
-    invariant if is_sponsor { is_exact(meter.current().usage(me), true_count) }
+    invariant is_sponsor == (meter.current().usage(me).tier is :sponsor)
+    invariant is_sponsor or meter.current().usage(me).counted <= free_count
+    invariant if always_sponsor { is_exact(meter.current().usage(me), true_count) }
 
     spec is_new_window = not meter.current().takes_calls_at(change.now)
-    spec true_count = if is_new_window { 0 } else { true_count }
-    spec is_sponsor = if is_new_window {
-      meter.current().usage(me).tier is :sponsor
-    } else {
-      is_sponsor
-    }
+    spec true_count = (if is_new_window { 0 } else { true_count }) + change.calls_by(me)
+    spec free_count = if is_new_window { 0 } else { free_count }
+    spec free_count += if is_sponsor { 0 } else { change.calls_by(me) }
+    spec always_sponsor = if is_new_window { is_sponsor } else { always_sponsor }
 
     // allow(lost-edit): this meter is only for the proof
-    apply(edit meter, change)
-    spec true_count += change.calls_by(me)
+    was_accepted = apply(edit meter, change)
+    spec is_sponsor = is_sponsor or (change.action == :add_sponsor(me) and was_accepted)
     spec is_sponsor = is_sponsor and change.action != :remove_sponsor(me)
+    spec always_sponsor = always_sponsor and is_sponsor
   }
 
   usage = meter.current().usage(me)
   spec never_underestimated = usage.estimate >= true_count
-  spec never_wrongly_refused = if usage.is_refused(free_limit) { true_count > free_limit }
-  spec sponsor_is_exact = if is_sponsor {
-    is_exact(usage, true_count) and not usage.is_refused(free_limit)
+  spec never_wrongly_refused = if usage.is_refused(free_limit) {
+    true_count > free_limit and free_count > free_limit and not is_sponsor
   }
 
-  proof_only(never_underestimated and never_wrongly_refused and sponsor_is_exact)
+  spec sponsor_if_named = (usage.tier is :sponsor) == is_sponsor
+  spec sponsor_is_exact = if always_sponsor { is_exact(usage, true_count) }
+  proof_only(
+    never_underestimated and never_wrongly_refused and sponsor_if_named and sponsor_is_exact
+  )
 }
 
-spec fn is_exact(usage: window.Usage, true_count: Int) -> Bool {
+spec fn is_exact(usage: Usage, true_count: Int) -> Bool {
   usage.tier is :sponsor and usage.counted == true_count and usage.estimate == true_count
+}
+
+// From any point in a window at which I'm listed or a sponsor, my count rises by just my own calls.
+// Only three things stop that, and each has a `return` here.
+pub fn counts_exactly(edit meter: Meter, history: [Change], me: Caller) -> ProofOnly<Bool> {
+  proved require meter.is_valid() and meter.current().usage(me).tier is not :estimated
+  claim result
+
+  spec at_first = meter.current().usage(me)
+  for done, change in history {
+    invariant meter.is_valid()
+      and has_added(meter.current().usage(me), at_first, history[..done], me)
+
+    if meter.current().is_over(change.now) { return proof_only(true) }
+
+    spec was = meter.current()
+    was_accepted = apply(edit meter, change)
+    if was_accepted and change.action == :remove_sponsor(me) { return proof_only(true) }
+    if meter.current().usage(me).tier is :estimated {
+      return proof_only(
+        change.action is :report(newcomer, _) and meter.current().has_displaced(was, me, newcomer),
+      )
+    }
+  }
+
+  proof_only(has_added(meter.current().usage(me), at_first, history, me))
+}
+
+spec fn has_added(usage: Usage, at_first: Usage, history: [Change], me: Caller) -> Bool {
+  calls = history.sum(change => change.calls_by(me))
+  usage.tier is not :estimated
+    and usage.counted == at_first.counted + calls
+    and usage.estimate == at_first.estimate + calls
 }
 
 // If the clock is never set back, each of the two windows accounts for just the calls that were
@@ -85,7 +128,7 @@ pub fn counts_by_the_clock(history: [Change], me: Caller) -> ProofOnly<Bool> {
     invariant accounts_for(meter.previous(), history[..done], me)
 
     // allow(lost-edit): this meter is only for the proof
-    apply(edit meter, change)
+    _ = apply(edit meter, change)
   }
 
   current = meter.current()
@@ -119,7 +162,7 @@ pub fn stays_within_size(history: [Change], size: TableSizes) -> ProofOnly<Bool>
     invariant meter.is_valid() and size.limits(meter.current()) and size.limits(meter.previous())
 
     // allow(lost-edit): this meter is only for the proof
-    apply(edit meter, change)
+    _ = apply(edit meter, change)
   }
 
   proof_only(size.holds(meter.current()) and size.holds(meter.previous()))
@@ -138,7 +181,7 @@ pub fn shrinks_to_size(edit meter: Meter, history: [Change], size: TableSizes) -
     invariant if new_windows >= 2 { size.limits(meter.previous()) }
 
     spec new_windows += if meter.current().takes_calls_at(change.now) { 0 } else { 1 }
-    apply(edit meter, change)
+    _ = apply(edit meter, change)
   }
 
   spec current_fits = if new_windows >= 1 { size.holds(meter.current()) }
