@@ -1,5 +1,6 @@
 // The route by which the front end reports calls.
 import json { Json }
+import settings
 import server/http { Request, Response, SignedIn }
 import server/verbs { Verbs }
 import ./meter { Meter }
@@ -23,6 +24,10 @@ data Answer is Json {
 
 // A refusal is a 200 too. It's the answer to the front end's question, and its calls are saved.
 fn report(front_end: SignedIn<Text>, request: Request, sent: Report) -> Response {
+  claim before count(_, counted, used_plan) {
+    counted == sent and any settings.Given<Plan>.get() returned given { given == used_plan }
+  }
+
   state.write(request, front_end, (meter, plan) => http.json_of(200, count(edit meter, sent, plan)))
 }
 
@@ -31,6 +36,14 @@ fn count(edit meter: Meter, sent: Report, plan: Plan) -> Answer {
     == Usage { tier: result.tier, counted: result.counted, estimate: result.estimate }
   claim result.estimate == (old meter).current().usage(sent.caller).estimate + sent.calls
   claim result.allowed == (result.tier is not :listed or result.counted <= plan.free_limit)
+  claim meter.current()
+    .usage(sent.caller)
+    .adds_calls_to((old meter).current().usage(sent.caller), sent.calls)
+  claim result.free_limit == plan.free_limit and result.resets_at == (old meter).current().ends
+  claim Meter.record.calls.size == 1
+  claim before Meter.record(_, caller, calls, used_plan) {
+    caller == sent.caller and calls == sent.calls and used_plan == plan
+  }
 
   meter.record(sent.caller, sent.calls, plan)
   usage = meter.current().usage(sent.caller)

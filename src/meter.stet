@@ -31,6 +31,18 @@ pub spec fn Meter.changes_only_counts_of(self, before: Meter) -> Bool {
   identical(@previous(), before.previous()) and @current().has_shape_of(before.current())
 }
 
+// No change forgets a call, except by ending a window that's over, which is then kept as it was.
+pub spec fn Meter.follows(self, before: Meter, now: Moment) -> Bool {
+  was = before.current()
+  if was.takes_calls_at(now) {
+    @changes_only_counts_of(before) and every caller: Caller {
+      @current().usage(caller).estimate >= was.usage(caller).estimate
+    }
+  } else {
+    identical(@previous(), was) and @current().starts <= now
+  }
+}
+
 // Begins a new window if the current one is over. Each has a new key, so callers who shared
 // counters in one window are unlikely to in the next.
 pub fn Meter.advance(edit self, now: Moment, plan: Plan, key: HashKey) {

@@ -19,6 +19,14 @@ pub fn write(
   by: any saved_state.Author,
   change: pure fn(edit Meter, Plan) -> Response fails error.Error,
 ) -> Response {
+  claim before Meter.advance(_, _, used_plan, _) {
+    any settings.Given<Plan>.get() returned given { given == used_plan }
+  }
+
+  claim before Meter.advance(_, _, _, used_key) {
+    any sketch.new_key() returned made { made == used_key }
+  }
+
   plan = settings.Given<Plan>.get()
   key = sketch.new_key()
   database.write(request, by, (state, tx) => {
@@ -55,6 +63,7 @@ pub State is saved_state.Stored {
 
     if not tx.skips_proof {
       proved require if before.meter.is_valid() { after.meter.is_valid() }
+      proved require if before.meter.is_valid() { after.meter.follows(before.meter, tx.now) }
     }
   }
 }
