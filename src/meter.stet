@@ -49,7 +49,10 @@ pub fn Meter.advance(edit self, now: Moment, plan: Plan, key: HashKey) {
   spec was = (old self).current()
   spec is_over = not was.takes_calls_at(now)
   claim if not is_over { identical(self, old self) }
-  claim if is_over { identical(@previous(), was) }
+  claim if is_over {
+    identical(@previous(), was) and @current().sketch.has_key(key)
+  }
+
   claim if is_over {
     @current().places == plan.list_places and @current().sketch.page_count == plan.sketch_pages
   }

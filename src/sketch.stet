@@ -40,6 +40,8 @@ pub spec fn Sketch.fits(self) -> Bool {
   every number: Int { @pages.row(number) is none or 0 <= number < @page_count }
 }
 
+pub spec fn Sketch.has_key(self, key: HashKey) -> Bool { @key == key }
+
 pub fn new_key() -> HashKey {
   var key: HashKey = [0; 16]
   for at, byte in Random.bytes(16) { key[at] = byte }
@@ -48,7 +50,7 @@ pub fn new_key() -> HashKey {
 
 // Forgets every call, and takes a new size and key.
 pub fn Sketch.reset(edit self, page_count: PageCount, key: HashKey) {
-  claim @fits() and @page_count == page_count
+  claim @fits() and @page_count == page_count and @has_key(key)
   claim every caller: Text { @estimate(caller) == 0 }
 
   @pages.clear()

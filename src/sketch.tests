@@ -41,3 +41,28 @@ test "crowding is what strangers really meet" {
   expect (crowding.share_near_limit - F64(met.count(n => n >= 15)) / 5000.0).abs() < 0.05
   expect (crowding.mean_overestimate - F64(met.sum()) / 5000.0).abs() < 1.0
 }
+
+test "every byte of a new key is random" {
+  keys = List.filled_by(64, _ => new_key())
+  for at in 0..16 { expect Set.of(keys.map(key => key[at])).size > 32 }
+  expect Set.of(keys.flat_map(key => [key[..8].be64(0), key[8..].be64(0)])).size == 128
+}
+
+test "names that were chosen to share a caller's page don't under any other key" {
+  key: HashKey = [7; 16]
+  names = List.filled_by(2000, n => "caller {n}")
+  chosen = names.filter(name => locate(name, key, 64).page == locate("ann", key, 64).page)
+  expect chosen.size > 20
+
+  var other = copy key
+  other[each(0..16)] = 8
+  expect chosen.count(name => locate(name, other, 64).page == locate("ann", other, 64).page) < 5
+}
+
+test "a sketch counts under the key that it was given" {
+  var first = sketch_of(1024), second = Sketch()
+  second.reset(1024, [8; 16])
+  first.add("ann", 1)
+  second.add("ann", 1)
+  expect first.pages.all().keys() != second.pages.all().keys()
+}

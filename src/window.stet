@@ -167,7 +167,7 @@ pub spec fn Window.drops_sponsor_of(self, before: Window, caller: Caller) -> Boo
 // sponsors it keeps.
 pub fn Window.reopen(edit self, last: Window, now: Moment, plan: Plan, key: HashKey) {
   claim @is_valid() and @places == plan.list_places and @sketch.page_count == plan.sketch_pages
-  claim @is_timed_from(now, plan.window_length, last)
+  claim @sketch.has_key(key) and @is_timed_from(now, plan.window_length, last)
   claim @starts <= now and (now < @ends or not is_on_clock(now.micros() + 1))
   claim if last.ends <= now { last.ends <= @starts }
   claim every caller: Caller { @usage(caller).counted == 0 and @usage(caller).estimate == 0 }
