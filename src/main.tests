@@ -4,18 +4,18 @@ import tasks
 import server/two_worlds
 import server/scenarios {
   Reply, TestClient, anonymous, as_user, checkpoint, count_writes_containing, kill, move_clock,
-  power_loss, start, stored_rows, wait,
+  power_loss, run_command, start, stored_rows, wait,
 }
 
 with scenarios
 
+const front_end_tokens = "FRONT_END_TOKENS=web:[REDACTED]"
+const maintainer_tokens = "MAINTAINER_TOKENS=mia:maintainer-token-0123456789"
+
 fn with_server(scenario: fn()) {
   scenarios.run(
     main,
-    settings: [
-      "FRONT_END_TOKENS=web:[REDACTED]",
-      "MAINTAINER_TOKENS=mia:maintainer-token-0123456789", "FREE_LIMIT=10", "LIST_PLACES=3",
-    ],
+    settings: [front_end_tokens, maintainer_tokens, "FREE_LIMIT=10", "LIST_PLACES=3"],
     scenario,
   )
 }
@@ -90,6 +90,76 @@ test "a higher limit applies at once" {
     kill()
     start(["FREE_LIMIT=12"])
     expect is_allowed(report("ann")) and not is_allowed(report("ann"))
+  })
+}
+
+test "the defaults are a limit of 1,000, listing at 800, and a list of 1,000 places" {
+  scenarios.run(main, settings: [front_end_tokens, maintainer_tokens], () => {
+    expect report("ann", 799).text_at("tier") == "estimated"
+    expect report("ann").text_at("tier") == "listed"
+    reply = report("ann", 999)
+    expect is_allowed(reply) and reply.int_at("counted") == 1000
+    expect reply.int_at("free_limit") == 1000
+    expect not is_allowed(report("ann"))
+    expect maintainer().get("/crowding").json_at("list") == `{"places":1000,"used":1}`
+  })
+}
+
+test "NEAR_LIMIT says when a caller is listed, and applies at once" {
+  with_server(() => {
+    expect report("ann", 3).text_at("tier") == "estimated"
+    start(["NEAR_LIMIT=4"])
+    expect report("ann").text_at("tier") == "listed"
+    expect report("bo", 3).text_at("tier") == "estimated"
+
+    start(["NEAR_LIMIT=10"])
+    expect report("bo", 6).text_at("tier") == "estimated"
+    expect report("bo").text_at("tier") == "listed"
+    expect report("ann").int_at("counted") == 2
+  })
+}
+
+test "a window of the configured length ends on time, and a new length waits for it" {
+  scenarios.run(main, settings: [front_end_tokens, maintainer_tokens, "WINDOW=20m"], () => {
+    reply = report("ann", 1001)  // A scene begins just after 09:00.
+    expect not is_allowed(reply) and reply.text_at("resets_at") == "2027-03-01T09:20:00.000Z"
+    move_clock(19m + 50s)
+    expect report("ann").int_at("counted") == 1002
+
+    move_clock(10s)
+    reply_next = report("ann")
+    expect is_allowed(reply_next) and reply_next.int_at("estimate") == 1
+    expect reply_next.text_at("resets_at") == "2027-03-01T09:40:00.000Z"
+    expect maintainer().get("/callers/ann?window=previous").int_at("counted") == 1002
+
+    start(["WINDOW=1h"])
+    expect report("ann").int_at("estimate") == 2
+    move_clock(20m)
+    expect report("ann").int_at("estimate") == 1
+    crowding = maintainer().get("/crowding")
+    expect crowding.text_at("starts") == "2027-03-01T09:40:00.000Z"
+    expect crowding.text_at("ends") == "2027-03-01T10:00:00.000Z"
+  })
+}
+
+test "a bad setting is named, and stops the server before it saves anything" {
+  setting = each(
+    "FREE_LIMIT=0",
+    "FREE_LIMIT=many",
+    "NEAR_LIMIT=0",
+    "NEAR_LIMIT=1001",
+    "WINDOW=999ms",
+    "WINDOW=-1h",
+    "SKETCH_KB=0",
+    "SKETCH_KB=16385",
+    "LIST_PLACES=0",
+    "LIST_PLACES=10001",
+    "RETRY_KEYS=0",
+  )
+  scenarios.run(main, autostart: false, settings: [front_end_tokens, maintainer_tokens], () => {
+    ended = run_command(setting)
+    expect ended.exit_code == 2 and ended.stderr.contains(setting.cut('=').0)
+    expect count_writes_containing("") == 0
   })
 }
 
