@@ -47,7 +47,7 @@ In `/crowding`, `mean_overestimate` is the estimate that a brand-new caller star
 
 | Setting | Default | Meaning |
 |-|-|-|
-| `MAINTAINER_TOKENS`, `FRONT_END_TOKENS` | required | `name:token` pairs, with commas between |
+| `MAINTAINER_TOKENS`, `FRONT_END_TOKENS` | required | `name:token` pairs, with commas between. No token may be in both |
 | `FREE_LIMIT` | 1000 | Free calls in a window |
 | `NEAR_LIMIT` | 80% of that | The estimate at which a caller is listed |
 | `WINDOW` | 24h | A window's length |

@@ -41,6 +41,10 @@ fn main() {
   port = settings.port("PORT") else 8080
   maintainers = config.tokens_from_env("MAINTAINER_TOKENS")
   front_ends = config.tokens_from_env("FRONT_END_TOKENS")
+  if front_ends.overlaps(maintainers) {
+    fail settings.invalid("FRONT_END_TOKENS", "has a token that's also in MAINTAINER_TOKENS")
+  }
+
   free_tier = plan.from_settings()
 
   // Idempotency keys are stored for each report, so they need a limit as the callers' counts do.

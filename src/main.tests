@@ -163,6 +163,14 @@ test "a bad setting is named, and stops the server before it saves anything" {
   })
 }
 
+test "the server doesn't start if the front end would have a maintainer's token" {
+  scenarios.run(main, autostart: false, settings: [maintainer_tokens], () => {
+    ended = run_command("FRONT_END_TOKENS=web:[REDACTED]")
+    expect ended.exit_code == 2 and ended.stderr.contains("FRONT_END_TOKENS")
+    expect not ended.stderr.contains("[REDACTED]")
+  })
+}
+
 test "when three reports race for the last free call, one gets it, and all are counted" {
   with_server(() => {
     _ = report("ann", 9)
