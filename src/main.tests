@@ -302,6 +302,36 @@ test "a report that was answered outlasts a power loss" {
   })
 }
 
+test "whatever fails, a sponsor is named wholly or not at all, and keeps their count" {
+  with_server(() => {
+    _ = report("ann", 11)
+    answered = simulate(() => maintainer().put("/sponsors/ann", "")).end is :status(204)
+    power_loss()
+    start([])
+    is_sponsor = maintainer().get("/sponsors").contains("ann")
+    expect is_sponsor or not answered
+    expect maintainer().get("/crowding").int_at("list.used") == if is_sponsor { 0 } else { 1 }
+    reply = report("ann")
+    expect reply.int_at("counted") == 12 and is_allowed(reply) == is_sponsor
+  })
+}
+
+test "when reports and a sponsorship race to begin a window, only one window begins" {
+  with_server(() => {
+    _ = report("ann", 11)
+    move_clock(24h)
+    replies = simulate(only: [], () => tasks.map_index(3, n => {
+      if n == 0 { maintainer().put("/sponsors/ann", "") } else { report("ann", n) }
+    }))
+
+    expect replies.map(reply => reply.status()) == [204, 200, 200]
+    expect maintainer().get("/callers/ann").body
+      == `{"caller":"ann","tier":"sponsor","counted":3,"estimate":3}`
+    expect maintainer().get("/callers/ann?window=previous").body
+      == `{"caller":"ann","tier":"listed","counted":11,"estimate":11}`
+  })
+}
+
 test "keys are limited in number, and make way for new ones" {
   with_server(() => {
     kill()
@@ -460,5 +490,79 @@ test "reports leave nothing in the log, and a light caller's name is never writt
     expect since.log_lines() == []
     expect count_writes_containing("203.0.113.7") == 0
     expect count_writes_containing("203.0.113.8") > 0
+  })
+}
+
+// Three callers fit on the list and share no counters, so a plain record of each gives every reply.
+type Who = ann | bo | cy
+type FewCalls = Int where 1 <= it <= 12
+type Step = call(Who, FewCalls) | sponsor(Who) | end_sponsorship(Who) | next_day | crash
+type Steps = List<Step> where it.size <= 24
+data Record { tier: Text = "estimated", counted: Int = 0, calls: Int = 0 }
+
+fn Record.is_shown_in(self, reply: Reply) -> Bool {
+  reply.text_at("tier") == @tier
+    and reply.int_at("counted") == @counted
+    and reply.int_at("estimate") == @calls
+}
+
+test "the server agrees with a plain record of each caller" (steps: Steps) {
+  with_server(() => {
+    var today = List.filled(3, Record {}), previous = List<Record>(), has_saved_today = false
+    for step in steps {
+      match step {
+        :call(who, calls) => {
+          edit record = today[Int(who)]
+          record.calls += calls
+          is_heavy = record.calls >= 8 or (previous.get(Int(who))?.calls else 0) >= 8
+          if record.tier == "estimated" and is_heavy { record.tier = "listed" }
+          if record.tier != "estimated" { record.counted += calls }
+
+          reply = report(who.name, calls)
+          expect record.is_shown_in(reply)
+          expect is_allowed(reply) == (record.tier == "sponsor" or record.counted <= 10)
+          has_saved_today = true
+        }
+        :sponsor(who) => {
+          expect maintainer().put("/sponsors/{who.name}", "").status() == 204
+          today[Int(who)].tier = "sponsor"
+          has_saved_today = true
+        }
+        :end_sponsorship(who) => {
+          was_sponsor = today[Int(who)].tier == "sponsor"
+          status = maintainer().delete("/sponsors/{who.name}").status()
+          expect status == if was_sponsor { 204 } else { 404 }
+          if was_sponsor {
+            today[Int(who)] = Record { calls: today[Int(who)].calls }
+            has_saved_today = true
+          }
+        }
+        :next_day => {
+          move_clock(24h)
+          if has_saved_today { previous = today }
+          today = today.map(it => if it.tier == "sponsor" {
+            Record { tier: "sponsor" }
+          } else {
+            Record {}
+          })
+
+          has_saved_today = false
+        }
+        :crash => {
+          power_loss()
+          start([])
+        }
+      }
+
+      for who in Who.all {
+        expect today[Int(who)].is_shown_in(maintainer().get("/callers/{who.name}"))
+        earlier = maintainer().get("/callers/{who.name}?window=previous")
+        if previous.get(Int(who)) is some(record) {
+          expect record.is_shown_in(earlier)
+        } else {
+          expect earlier.status() == 404
+        }
+      }
+    }
   })
 }
