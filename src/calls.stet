@@ -32,14 +32,12 @@ fn report(front_end: SignedIn<Text>, request: Request, sent: Report) -> Response
 }
 
 fn count(edit meter: Meter, sent: Report, plan: Plan) -> Answer {
-  claim meter.current().usage(sent.caller)
-    == Usage { tier: result.tier, counted: result.counted, estimate: result.estimate }
-  claim result.estimate == (old meter).current().usage(sent.caller).estimate + sent.calls
+  spec was = (old meter).current()
+  spec answered = Usage { tier: result.tier, counted: result.counted, estimate: result.estimate }
+  claim answered == meter.current().usage(sent.caller)
+  claim answered.adds_calls_to(was.usage(sent.caller), sent.calls)
   claim result.allowed == (result.tier is not :listed or result.counted <= plan.free_limit)
-  claim meter.current()
-    .usage(sent.caller)
-    .adds_calls_to((old meter).current().usage(sent.caller), sent.calls)
-  claim result.free_limit == plan.free_limit and result.resets_at == (old meter).current().ends
+  claim result.free_limit == plan.free_limit and result.resets_at == was.ends
   claim Meter.record.calls.size == 1
   claim before Meter.record(_, caller, calls, used_plan) {
     caller == sent.caller and calls == sent.calls and used_plan == plan

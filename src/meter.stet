@@ -57,9 +57,10 @@ pub fn Meter.advance(edit self, now: Moment, plan: Plan, key: HashKey) {
     @current().places == plan.list_places and @current().sketch.page_count == plan.sketch_pages
   }
 
+  // These say when the new window starts and ends, and that it doesn't overlap the last.
   claim if is_over { @current().is_timed_from(now, plan.window_length, last: was) }
   claim if is_over {
-    @current().starts <= now and (was.ends > now or was.ends <= @current().starts)
+    @current().starts <= now and if was.ends <= now { was.ends <= @current().starts }
   }
 
   claim if window.is_on_clock(now.micros() + 1) { now < @current().ends }

@@ -59,6 +59,7 @@ pub fn Sketch.reset(edit self, page_count: PageCount, key: HashKey) {
 }
 
 pub fn Sketch.stored_pages(self) -> Size {
+  claim result == @pages.entries().size
   claim if @fits() { result <= @page_count } by {
     pigeonhole_in_range(@pages.entries(), entry => entry.0, 0, @page_count)
   }

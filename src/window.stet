@@ -252,7 +252,11 @@ pub fn Window.is_within_size(self) -> Bool {
   @sketch.stored_pages() <= @sketch.page_count and @listed.size() <= @places
 }
 
-pub fn Window.listed_count(self) -> Size { @listed.size() }
+pub fn Window.listed_count(self) -> Size {
+  claim result == @listed.entries().size
+
+  @listed.size()
+}
 
 // Returns up to `limit` listed callers and sponsors who have called, highest estimate first.
 pub fn Window.heaviest(self, limit: Size) -> List<(Caller, Usage)> {
