@@ -23,7 +23,8 @@
 - A window begins at a multiple of its length since 1970, so a daily one begins at midnight UTC.
   After `WINDOW` is changed, the first one may be shorter, so that it doesn't overlap the last.
 - If the clock is set back, calls go on counting in the current window. If it's set back to more
-  than a window's length before that window's start, a new window begins.
+  than a window's length before that window's start, the next report or change of sponsors begins a
+  new window. A running server ignores a step back of up to a minute.
 - Refused calls are counted too. A report of several calls is allowed or refused as a whole.
 - Callers' names are compared byte for byte, so the front end has to spell each one the same way.
 - When the exact list is full, a newcomer takes the place of the caller with the lowest estimate,

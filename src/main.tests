@@ -142,6 +142,18 @@ test "a window of the configured length ends on time, and a new length waits for
   })
 }
 
+test "when the clock is set back, the maintainer sees the window that reports are counted in" {
+  (length, step) = each(("10s", 30s), ("1h", 30m), ("1h", 3h))
+  with_server(() => {
+    start(["WINDOW={length}"])
+    _ = report("ann", 5)
+    move_clock(-step)
+    estimate = report("ann").int_at("estimate")
+    expect estimate == if step == 3h { 1 } else { 6 }
+    expect maintainer().get("/callers/ann").int_at("estimate") == estimate
+  })
+}
+
 test "a bad setting is named, and stops the server before it saves anything" {
   setting = each(
     "FREE_LIMIT=0",

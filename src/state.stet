@@ -48,9 +48,19 @@ pub fn read<T: Copy + Owned>(
     var meter = copy state.meter
 
     // allow(lost-edit): a read saves nothing
-    meter.advance(now, plan, key)
+    advance_for_read(edit meter, now, plan, key)
     view(meter, plan)
   })
+}
+
+// A read's `now` can be behind a write's: it's taken before the data is, and `tx.now` stands still
+// while the clock is set back by up to a minute. So only a write may decide that the clock was set
+// back far enough to end a window, or a read could hide calls that are still being counted.
+fn advance_for_read(edit meter: Meter, now: Moment, plan: Plan, key: sketch.HashKey) {
+  spec was = (old meter).current()
+  claim if now < was.ends { identical(meter, old meter) } else { identical(meter.previous(), was) }
+
+  if now >= meter.current().ends { meter.advance(now, plan, key) }
 }
 
 pub proof fn new_state_is_valid() { claim State {}.meter.is_valid() }
