@@ -8,6 +8,9 @@
   settings that's up to 799 extra calls, once, for a caller who then stays heavy.
 - **Is the configured size the tables, or the whole data folder?** Here it's the tables. The store's
   journal makes the folder larger, by an amount that doesn't grow with the number of callers.
+- **Must a smaller size apply at once?** Here it doesn't, since counters can't be merged without
+  crowding them, nor listed callers dropped without losing exact counts. Until it ends, the current
+  window can still fill up to its old size, and then it's kept for one more.
 - **Do sponsors have a limit?** SPEC.md gives none, so they're never refused.
 
 ## What must always hold
@@ -18,6 +21,9 @@
 4. As a sponsor, each of my calls is counted exactly, and none is refused.
 5. A report that was answered is never lost, and a retry under its key isn't counted twice.
 6. Only my front end and I can report calls. Only I can see who is calling, or name a sponsor.
+7. As a listed caller, I keep my place and my exact count for the window, unless the list is full and
+   someone twice as heavy needs it.
+8. Each window has a new, secret hash key, so nobody can pick in advance names that share my counters.
 
 ## Other rules
 - A window begins at a multiple of its length since 1970, so a daily one begins at midnight UTC.
@@ -27,12 +33,15 @@
   new window. A running server ignores a step back of up to a minute.
 - Refused calls are counted too. A report of several calls is allowed or refused as a whole.
 - Callers' names are compared byte for byte, so the front end has to spell each one the same way.
+- A name that has a control character, or `.` or `..` as a part between slashes, is metered like any
+  other. It can't go in a path, though, so it can't be looked up by name or made a sponsor.
 - When the exact list is full, a newcomer takes the place of the caller with the lowest estimate,
   but only if their own is at least twice that. Otherwise they stay estimated, and aren't refused.
   A caller who loses their place keeps their estimate, but their exact count begins again.
 - A sponsor's count is exact from the moment that they're named. Calls that were only estimated
   before that stay in their estimate until the window ends.
-- When a sponsorship ends, the calls made under it don't count toward a refusal.
+- When a sponsorship ends, the calls made under it don't count toward a refusal, and the caller's
+  exact count begins again.
 - The previous window is the last one in which anything was saved, so it skips idle ones.
 - An `idempotency-key` lasts ten minutes, and then holds its place until the store sweeps it away.
   A retry after that is counted again.

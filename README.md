@@ -69,18 +69,50 @@ A 4 KB sketch stayed under 6 MB through 60,000 callers. With every size at its l
 stayed under 100 MB, and the report that began a new window took 0.2 s.
 
 ## What's proved, and what's tested
-These are proved for every sequence of reports, sponsorships, clock readings and settings
-(src/history.stet), assuming that the store's tables work as documented:
+The proofs assume that the store and its tables work as documented.
+
+**Proved for every sequence of reports, sponsorships, clock readings and settings**
+(src/history.stet):
 - An estimate is never below the caller's true count for the window.
-- A caller is refused only if they really made more calls than the limit in the window.
-- Someone who has been a sponsor for the whole window has exactly their true count, and isn't refused.
+- A caller is refused only if they really made more calls than the limit in the window, not counting
+  those made as a sponsor. A sponsor is never refused.
+- A caller is a sponsor from when they're named until they're removed, and at no other time. Someone
+  who has been one for the whole window has exactly their true count.
+- From the moment that a caller is listed or named, their count rises by exactly their own calls.
+  That lasts until the window ends, their sponsorship ends, or they're the lightest caller on a full
+  list and a newcomer who is twice as heavy takes their place.
+- If the clock is never set back, the current window has the time of the latest change in it. In
+  both windows, the calls made between its start and its end are between `counted` and `estimate`.
+- A window never stores more counters or listed callers than the largest settings so far allow.
+  After the settings are lowered, both windows are within them once two new windows have begun.
 
-It's also proved that a caller who reaches `NEAR_LIMIT` is listed if a place is free, that a listed
-caller is refused once their exact count is over the limit, and that no route can give a window more
-counters or listed callers than its size. Each write checks that size again as it runs.
+**Proved of each change** (src/meter.stet, src/calls.stet and src/sponsors.stet):
+- A window ends when the clock reaches its end, or is set back as NOTES.md says, and at no other
+  time. It becomes the previous window, unchanged. The new one has no calls, the same sponsors and
+  the configured sizes, and ends at the next multiple of `WINDOW` (if that's before the year
+  20,000).
+- A caller whose estimate reaches `NEAR_LIMIT`, or did in the previous window, is listed if a place
+  is free or they're twice as heavy as someone who has one. No other caller is.
+- A report is counted once, and answered with that caller's counts. A listed caller is refused once
+  their exact count is over the limit.
+- Naming a sponsor succeeds unless there are 10,000 others, keeps their counts, and affects nobody
+  else. Removing one succeeds if they're a sponsor, and changes nobody else's exact count.
 
-These are only tested: that the routes pass each request and the time on to the meter, when windows
-begin and end, who loses a place on a full list, the heaviest callers and the crowding figures, who
-may use each route, the JSON, and that counts survive crashes, disk faults, retries and races. The
-size of the data folder, journal included, is measured by test/flood.py and slow/largest.py, and
+**Proved of every route that saves** (src/state.stet): none gives a window more counters or listed
+callers than its size, lowers an estimate within a window, ends a window early, or edits the
+previous one. Each write also checks the size as it runs.
+
+**Where the proofs stop.** The sequences are made of the meter's calls, and not of HTTP requests.
+It's proved that when the three routes that save make those calls, they pass the name and the calls
+that were sent, and the settings that were read. These are only tested:
+- That each route does make its call, and sends the answer as JSON, and how the settings are read.
+- What the `GET` routes show, including the heaviest callers and the crowding figures.
+- That estimates are close to the truth, and not merely above it.
+- Who may use each route, and that neither strangers nor the front end can see who is calling. The
+  answer to a report does show the front end that caller's counts.
+- That each window's hash key is random, and that replies don't depend on it while no counters are
+  shared. In a crowded sketch, estimates do show which callers share counters.
+- That counts survive crashes, disk faults, retries and races, and the limit on idempotency keys.
+
+The size of the data folder, journal included, is measured by test/flood.py and slow/largest.py, and
 isn't enforced.
