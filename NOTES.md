@@ -21,9 +21,9 @@
 4. As a sponsor, each of my calls is counted exactly, and none is refused.
 5. A report that was answered is never lost, and a retry under its key isn't counted twice.
 6. Only my front end and I can report calls. Only I can see who is calling, or name a sponsor.
-7. As a listed caller, I keep my place and my exact count for the window, unless the list is full and
-   someone twice as heavy needs it.
-8. Each window has a new, secret hash key, so nobody can pick in advance names that share my counters.
+7. As a listed caller, I keep my place and my exact count for the window, unless the list is full
+   and someone twice as heavy needs it.
+8. Each window has a new, secret hash key, so nobody can work out names that share my counters.
 
 ## Other rules
 - A window begins at a multiple of its length since 1970, so a daily one begins at midnight UTC.

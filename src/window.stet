@@ -236,6 +236,8 @@ pub fn Window.record(edit self, caller: Caller, calls: Calls, near_limit: Limit,
 // take the lightest caller's, but only by being twice as heavy. Without that margin, callers of
 // equal weight would push each other out in turn, and none would be counted long enough to refuse.
 fn Window.make_room(edit self, estimate: Count) -> Bool {
+  claim if (old self).has_place_for(estimate) { result }
+
   if @listed.size() < @places { return true }
 
   [lightest] = @listed.all_by(it => it.estimate).limit(1).keys() else panic("the list is full")
