@@ -266,6 +266,19 @@ test "the maintainer sees the heaviest callers, of this window and the last" {
   })
 }
 
+test "a crowd of light callers neither hides a heavy one nor gets them served again" {
+  with_server(() => {
+    start(["SKETCH_KB=1"])
+    expect not is_allowed(report("ann", 15))
+    for n in 0..1500 { _ = report("visitor {n}", 2) }
+    expect maintainer().get("/callers/stranger").int_at("estimate") > 2 * 15
+
+    expect maintainer().get("/heaviest?limit=1").json_at("callers")
+      == `[{"caller":"ann","tier":"listed","counted":15,"estimate":15}]`
+    expect not is_allowed(report("ann"))
+  })
+}
+
 test "the maintainer sees how full the sketch and the list are" {
   with_server(() => {
     _ = report("ann", 2)
