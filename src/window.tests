@@ -79,6 +79,35 @@ test "a heavy caller is caught in the middle of a flood that swamps the sketch" 
   expect window.usage("ann").is_refused(10)
 }
 
+type CrowdSize = Int where 0 <= it <= 3000
+type LightCalls = Int where 1 <= it <= 3
+
+fn Window.let_in_crowd(edit self, name: Str, size: CrowdSize, most_calls: LightCalls) {
+  for n in 0..size { _ = @call("{name} {n}", 1 + n % most_calls) }
+}
+
+// Who is heavy is judged here by the calls that were really made, and not by any estimate.
+test "whenever crowds come, those who really call the most are listed, stay so and rank first" (
+  key: HashKey,
+  crowds: [CrowdSize; 3],
+  most_calls: LightCalls,
+) {
+  var window = Window()
+  window.reopen(Window(), Moment.epoch(), Plan { ..small, list_places: 3 }, key)
+  var kept = List<(Caller, Usage)>()
+  for at, heavy in ["ann", "bo"] {
+    window.let_in_crowd("before {heavy}", crowds[at], most_calls)
+    for _ in 0..60 { _ = window.call(heavy, 1) }
+    expect window.usage(heavy).is_refused(10)
+    kept.push((heavy, window.usage(heavy)))
+  }
+
+  window.let_in_crowd("last", crowds[2], most_calls)
+  expect window.add_sponsor("sam")
+  _ = window.call("sam", 1)
+  expect window.heaviest(2).sorted_by(((caller, _)) => caller[..]) == kept
+}
+
 type FewCalls = Int where 1 <= it <= 40
 
 // The model is one plain count for every caller, which is what the maintainer can't afford.
