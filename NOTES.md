@@ -35,9 +35,9 @@
 - Callers' names are compared byte for byte, so the front end has to spell each one the same way.
 - A name that has a control character, or `.` or `..` as a part between slashes, is metered like any
   other. It can't go in a path, though, so it can't be looked up by name or made a sponsor.
-- When the exact list is full, a newcomer takes the place of the caller with the lowest estimate,
-  but only if their own is at least twice that. Otherwise they stay estimated, and aren't refused.
-  A caller who loses their place keeps their estimate, but their exact count begins again.
+- When the exact list is full, a newcomer takes the place of the lightest caller, but only if
+  they're at least twice as heavy, as README.md defines it. Otherwise they stay estimated, and aren't
+  refused. A caller who loses their place keeps their estimate, but their exact count begins again.
 - A sponsor's count is exact from the moment that they're named. Calls that were only estimated
   before that stay in their estimate until the window ends.
 - When a sponsorship ends, the calls made under it don't count toward a refusal, and the caller's

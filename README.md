@@ -33,13 +33,16 @@ them. If you retry reports, send each with an `idempotency-key` header, or it ma
 |-|-|
 | `POST /calls` | Counts `calls` (1 to 1,000,000, and 1 by default) for `caller` (1 to 128 bytes) |
 | `GET /callers/NAME` | Shows one caller's counts. Write a slash in a name as %2F |
-| `GET /heaviest?limit=20` | Shows up to 1,000 listed callers and sponsors, highest estimate first |
+| `GET /heaviest?limit=20` | Shows up to 1,000 listed callers and sponsors, heaviest first |
 | `GET /crowding` | Shows how full the sketch and the list are |
 | `GET /sponsors` | Lists the sponsors |
 | `PUT`, `DELETE /sponsors/NAME` | Begins or ends a sponsorship. There may be 10,000 |
 | `GET /healthz` | Says that the server is up, and needs no token |
 
 A front end's token can only report calls. The three routes that show counts take `window=previous`.
+
+How heavy a caller is means their estimate, less the part that a brand-new caller would have had too.
+It's never less than `counted`. It sets the order of `/heaviest`, and who keeps a place on a full list.
 
 In `/crowding`, `mean_overestimate` is the estimate that a brand-new caller starts with, and
 `share_near_limit` is the chance that they already appear near the limit. If those climb, raise
@@ -107,7 +110,8 @@ It's proved that when the three routes that save make those calls, they pass the
 that were sent, and the settings that were read. These are only tested:
 - That each route does make its call, and sends the answer as JSON, and how the settings are read.
 - What the `GET` routes show, including the heaviest callers and the crowding figures.
-- That estimates are close to the truth, and not merely above it.
+- That estimates are close to the truth, and not merely above it, and that the callers who are taken
+  to be heaviest are those who really call the most. In a crowded sketch, a few may be misjudged.
 - Who may use each route, and that neither strangers nor the front end can see who is calling. The
   answer to a report does show the front end that caller's counts.
 - That each window's hash key is random, and that replies don't depend on it while no counters are

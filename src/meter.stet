@@ -87,7 +87,7 @@ pub fn Meter.record(edit self, caller: Caller, calls: Calls, plan: Plan) {
 
   // A caller who is near the limit, or was in the last window, is listed if a place is free or if
   // they're twice as heavy as someone who has one. Nobody else is.
-  claim if is_heavy and was.has_place_for(estimate) {
+  claim if is_heavy and was.has_place_for(was.weight(caller) + calls) {
     @current().usage(caller).tier is not :estimated
   }
 

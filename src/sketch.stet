@@ -73,6 +73,15 @@ pub fn Sketch.estimate(self, caller: Str) -> Count {
   page.lowest(spot.columns)
 }
 
+// Returns how much of an estimate the crowd explains: the average for someone on this caller's page
+// who hasn't called, measured at the same spots as in `crowding`.
+pub fn Sketch.crowd_around(self, caller: Str) -> Count {
+  page = @pages.get(locate(caller, @key, @page_count).page) else return 0
+  var total: Count = 0
+  for column in 0..columns { total += page.lowest([column; rows]) }
+  total / columns
+}
+
 // Makes the caller's estimate at least `count`. Counters that are high enough already are left
 // alone ("conservative update"), which crowds the others less than adding to all four would.
 pub fn Sketch.raise(edit self, caller: Str, count: Count) {

@@ -31,8 +31,15 @@ pub spec fn Usage.adds_calls_to(self, was: Usage, calls: Int) -> Bool {
     and (@tier == was.tier or (was.tier is :estimated and @tier is :listed))
 }
 
-// `counted` is the calls since the tally began. `estimate` adds the caller's estimate until then.
-data Tally { counted: Count = 0, estimate: Count = 0 }
+data Tally {
+  counted: Count = 0,   // the calls since the tally began
+  estimate: Count = 0,  // those, and the caller's estimate until then
+  crowd: Count = 0,     // how much of that earlier estimate a stranger would have had too
+}
+
+// How heavy the caller is. In a crowded sketch an estimate is mostly other people's calls, so
+// comparing estimates would put whoever came last above those who really call the most.
+fn Tally.weight(self) -> Count { max(@estimate - @crowd, @counted) }
 
 fn Tally.add(edit self, calls: Calls) {
   @counted += calls
@@ -41,10 +48,10 @@ fn Tally.add(edit self, calls: Calls) {
 
 fn Tally.usage(self, tier: Tier) -> Usage { Usage { tier, counted: @counted, estimate: @estimate } }
 
-data ByWeight { estimate: store.Index<Int> }
+data ByWeight { weight: store.Index<Int> }
 
 ByWeight is store.Indexes<Caller, Tally> {
-  fn add_keys(edit self, _caller: Caller, tally: Tally) { @estimate.add(tally.estimate) }
+  fn add_keys(edit self, _caller: Caller, tally: Tally) { @weight.add(tally.weight()) }
 }
 
 type Tallies = store.Table<Caller, Tally, store.InMemory, ByWeight>
@@ -118,13 +125,13 @@ pub spec fn Window.keeps_bounds_of(self, before: Window, caller: Caller) -> Bool
 // If the caller is listed or a sponsor in either, nothing about them differs.
 pub spec fn Window.keeps_tally_of(self, before: Window, caller: Caller) -> Bool {
   if @usage(caller).tier is not :estimated or before.usage(caller).tier is not :estimated {
-    @usage(caller) == before.usage(caller)
+    @usage(caller) == before.usage(caller) and @weight(caller) == before.weight(caller)
   }
 }
 
-pub spec fn Window.has_place_for(self, estimate: Int) -> Bool {
+pub spec fn Window.has_place_for(self, weight: Int) -> Bool {
   @listed_count() < @places or any other: Caller {
-    @usage(other).tier is :listed and estimate >= 2 * @usage(other).estimate
+    @usage(other).tier is :listed and weight >= 2 * @weight(other)
   }
 }
 
@@ -136,12 +143,12 @@ pub spec fn Window.has_displaced(self, before: Window, caller: Caller, newcomer:
     and @usage(caller).tier is :estimated
     and before.usage(newcomer).tier is :estimated
     and @usage(newcomer).tier is :listed
-    and @usage(newcomer).estimate >= 2 * before.usage(caller).estimate
+    and @weight(newcomer) >= 2 * before.weight(caller)
 }
 
 pub spec fn Window.is_lightest(self, caller: Caller) -> Bool {
   @usage(caller).tier is :listed and every other: Caller {
-    if @usage(other).tier is :listed { @usage(caller).estimate <= @usage(other).estimate }
+    if @usage(other).tier is :listed { @weight(caller) <= @weight(other) }
   }
 }
 
@@ -200,13 +207,24 @@ pub fn Window.usage(self, caller: Caller) -> Usage {
   Usage { tier: :estimated, counted: 0, estimate: @sketch.estimate(caller) }
 }
 
+pub fn Window.weight(self, caller: Caller) -> Count {
+  claim @usage(caller).counted <= result
+
+  (@sponsors.get(caller) else @listed.get(caller) else @new_tally(caller)).weight()
+}
+
+// Returns the tally that a caller who is only in the sketch would begin with.
+fn Window.new_tally(self, caller: Caller) -> Tally {
+  Tally { estimate: @sketch.estimate(caller), crowd: @sketch.crowd_around(caller) }
+}
+
 // Counts calls, even ones that will be refused. A caller who `was_heavy` in the last window is
 // listed without having to near the limit again.
 pub fn Window.record(edit self, caller: Caller, calls: Calls, near_limit: Limit, was_heavy: Bool) {
   spec was = (old self).usage(caller)
   spec is_heavy = was_heavy or was.estimate + calls >= near_limit
   claim @usage(caller).adds_calls_to(was, calls)
-  claim if is_heavy and (old self).has_place_for(was.estimate + calls) {
+  claim if is_heavy and (old self).has_place_for((old self).weight(caller) + calls) {
     @usage(caller).tier is not :estimated
   }
 
@@ -224,25 +242,26 @@ pub fn Window.record(edit self, caller: Caller, calls: Calls, near_limit: Limit,
   if @sponsors.update(caller, tally => tally.add(calls)) { return }
   if @listed.update(caller, tally => tally.add(calls)) { return }
 
-  tally = Tally { counted: calls, estimate: @sketch.estimate(caller) + calls }
-  if (was_heavy or tally.estimate >= near_limit) and @make_room(tally.estimate) {
+  var tally = @new_tally(caller)
+  tally.add(calls)
+  if (was_heavy or tally.estimate >= near_limit) and @make_room(tally.weight()) {
     @listed.insert(caller, tally)
   } else {
     @sketch.raise(caller, tally.estimate)
   }
 }
 
-// Returns whether the list has a place for a newcomer with this estimate. If it's full, they can
+// Returns whether the list has a place for a newcomer of this weight. If it's full, they can
 // take the lightest caller's, but only by being twice as heavy. Without that margin, callers of
 // equal weight would push each other out in turn, and none would be counted long enough to refuse.
-fn Window.make_room(edit self, estimate: Count) -> Bool {
-  claim if (old self).has_place_for(estimate) { result }
+fn Window.make_room(edit self, weight: Count) -> Bool {
+  claim if (old self).has_place_for(weight) { result }
 
   if @listed.size() < @places { return true }
 
-  [lightest] = @listed.all_by(it => it.estimate).limit(1).keys() else panic("the list is full")
+  [lightest] = @listed.all_by(it => it.weight).limit(1).keys() else panic("the list is full")
   tally = @listed.get(lightest) else panic("the index has only listed callers")
-  if estimate / 2 < tally.estimate { return false }
+  if weight / 2 < tally.weight() { return false }
 
   // The sketch hasn't seen the calls that were counted on the list.
   @sketch.raise(lightest, tally.estimate)
@@ -260,18 +279,18 @@ pub fn Window.listed_count(self) -> Size {
   @listed.size()
 }
 
-// Returns up to `limit` listed callers and sponsors who have called, highest estimate first.
+// Returns up to `limit` listed callers and sponsors who have called, heaviest first.
 pub fn Window.heaviest(self, limit: Size) -> List<(Caller, Usage)> {
   callers = top_of(@listed, limit) + top_of(@sponsors, limit)
   var ranked = callers.map(caller => (copy caller, @usage(caller)))
   ranked.retain(((_, usage)) => usage.estimate > 0)
-  ranked.sort_by(((_, usage)) => -usage.estimate)
+  ranked.sort_by(((caller, _)) => -@weight(caller))
   ranked.truncate(limit)
   ranked
 }
 
 fn top_of(tallies: Tallies, limit: Size) -> List<Caller> {
-  tallies.all_by(it => it.estimate).reversed().limit(limit).keys()
+  tallies.all_by(it => it.weight).reversed().limit(limit).keys()
 }
 
 pub fn Window.sponsor_names(self) -> List<Caller> {
@@ -290,7 +309,7 @@ pub fn Window.add_sponsor(edit self, caller: Caller) -> Bool {
   if @sponsors.has(caller) { return true }
   if @sponsors.size() >= max_sponsors { return false }
 
-  tally = @listed.get(caller) else Tally { estimate: @sketch.estimate(caller) }
+  tally = @listed.get(caller) else @new_tally(caller)
   @listed.remove(caller)
   @sponsors.insert(caller, tally)
   true
