@@ -154,6 +154,23 @@ test "when the clock is set back, the maintainer sees the window that reports ar
   })
 }
 
+test "a clock that's days out for one report loses none of today's counts" {
+  error = each(3 * 24h, -3 * 24h)
+  with_server(() => {
+    _ = maintainer().put("/sponsors/sam", "")
+    for (caller, calls) in [("ann", 5), ("bo", 11), ("sam", 20)] { _ = report(caller, calls) }
+    move_clock(error)
+    _ = report("cy")
+    move_clock(-error)
+
+    reply = report("ann")
+    expect reply.text_at("resets_at") == "2027-03-02T00:00:00.000Z"
+    expect reply.int_at("estimate") == 6
+    expect not is_allowed(report("bo"))
+    expect report("sam").int_at("counted") == 21
+  })
+}
+
 test "a bad setting is named, and stops the server before it saves anything" {
   setting = each(
     "FREE_LIMIT=0",
