@@ -43,6 +43,11 @@ pub spec fn Meter.follows(self, before: Meter, now: Moment) -> Bool {
   }
 }
 
+// Whatever the clock has said meanwhile, the calls of the window that it's in now are kept.
+pub spec fn Meter.remembers(self, before: Meter, now: Moment) -> Bool {
+  @even.remembers(before.even, now) and @odd.remembers(before.odd, now)
+}
+
 // Begins a new window if the current one is over. Each has a new key, so callers who shared
 // counters in one window are unlikely to in the next.
 pub fn Meter.advance(edit self, now: Moment, plan: Plan, key: HashKey) {

@@ -74,6 +74,7 @@ pub State is saved_state.Stored {
     if not tx.skips_proof {
       proved require if before.meter.is_valid() { after.meter.is_valid() }
       proved require if before.meter.is_valid() { after.meter.follows(before.meter, tx.now) }
+      proved require if before.meter.is_valid() { after.meter.remembers(before.meter, tx.now) }
     }
   }
 }

@@ -116,6 +116,14 @@ pub spec fn Window.has_shape_of(self, other: Window) -> Bool {
     and @sketch.page_count == other.sketch.page_count
 }
 
+// If `before` has the present time in it, this is still that window, and has forgotten no call.
+pub spec fn Window.remembers(self, before: Window, now: Moment) -> Bool {
+  if before.starts <= now < before.ends {
+    @has_shape_of(before)
+      and every caller: Caller { @usage(caller).estimate >= before.usage(caller).estimate }
+  }
+}
+
 // The caller's bounds are no tighter than in `before`, so they hold if the caller hasn't called.
 pub spec fn Window.keeps_bounds_of(self, before: Window, caller: Caller) -> Bool {
   @usage(caller).estimate >= before.usage(caller).estimate
