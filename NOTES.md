@@ -29,8 +29,10 @@
 - A window begins at a multiple of its length since 1970, so a daily one begins at midnight UTC.
   After `WINDOW` is changed, the first one may be shorter, so that it doesn't overlap the last.
 - If the clock is set back, calls go on counting in the current window. If it's set back to more
-  than a window's length before that window's start, the next report or change of sponsors begins a
-  new window. A running server ignores a step back of up to a minute.
+  than a window's length before that window's start, the next report or change of sponsors ends the
+  window. A running server ignores a step back of up to a minute.
+- If a window ends while the clock is in the previous one, as when a wrong clock is put right, the
+  two change places. The calls that were made meanwhile stay in the window that counted them.
 - Refused calls are counted too. A report of several calls is allowed or refused as a whole.
 - Callers' names are compared byte for byte, so the front end has to spell each one the same way.
 - A name that has a control character, or `.` or `..` as a part between slashes, is metered like any
@@ -42,6 +44,6 @@
   before that stay in their estimate until the window ends.
 - When a sponsorship ends, the calls made under it don't count toward a refusal, and the caller's
   exact count begins again.
-- The previous window is the last one in which anything was saved, so it skips idle ones.
+- The previous window is the last other one in which anything was saved, so it skips idle ones.
 - An `idempotency-key` lasts ten minutes, and then holds its place until the store sweeps it away.
   A retry after that is counted again.

@@ -76,7 +76,8 @@ The proofs assume that the store and its tables work as documented.
 
 **Proved for every sequence of reports, sponsorships, clock readings and settings**
 (src/history.stet):
-- An estimate is never below the caller's true count for the window.
+- An estimate is never below the caller's true count for the window. That holds even if the clock is
+  wrong for a while, unless two other windows begin meanwhile, since only two are kept.
 - A caller is refused only if they really made more calls than the limit in the window, not counting
   those made as a sponsor. A sponsor is never refused.
 - A caller is a sponsor from when they're named until they're removed, and at no other time. Someone
@@ -87,13 +88,15 @@ The proofs assume that the store and its tables work as documented.
 - If the clock is never set back, the current window has the time of the latest change in it. In
   both windows, the calls made between its start and its end are between `counted` and `estimate`.
 - A window never stores more counters or listed callers than the largest settings so far allow.
-  After the settings are lowered, both windows are within them once two new windows have begun.
+  After the settings are lowered, both windows are within them once two new windows have begun in
+  a row.
 
 **Proved of each change** (src/meter.stet, src/calls.stet and src/sponsors.stet):
 - A window ends when the clock reaches its end, or is set back as NOTES.md says, and at no other
   time. It becomes the previous window, unchanged. The new one has no calls, the same sponsors and
   the configured sizes, and ends at the next multiple of `WINDOW` (if that's before the year
-  20,000).
+  20,000). But if the clock is back in the previous window, that one carries on in place of a new
+  one, with its counts and the latest sponsors.
 - A caller whose estimate reaches `NEAR_LIMIT`, or did in the previous window, is listed if a place
   is free or they're twice as heavy as someone who has one. No other caller is.
 - A report is counted once, and answered with that caller's counts. A listed caller is refused once
@@ -102,8 +105,9 @@ The proofs assume that the store and its tables work as documented.
   else. Removing one succeeds if they're a sponsor, and changes nobody else's exact count.
 
 **Proved of every route that saves** (src/state.stet): none gives a window more counters or listed
-callers than its size, lowers an estimate within a window, ends a window early, or edits the
-previous one. Each write also checks the size as it runs.
+callers than its size, lowers an estimate within a window, ends a window early, edits one while
+it's the previous one, or discards one that the clock is in. Each write also checks the size as it
+runs.
 
 **Where the proofs stop.** The sequences are made of the meter's calls, and not of HTTP requests.
 It's proved that when the three routes that save make those calls, they pass the name and the calls

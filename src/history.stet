@@ -28,42 +28,64 @@ spec fn Change.calls_by(self, me: Caller) -> Int {
   if @action is :report(caller, calls) and caller == me { calls } else { 0 }
 }
 
+// What I really did in one window.
+spec data Truth {
+  calls: Int = 0,
+  free_calls: Int = 0,           // those that I made while I wasn't a sponsor
+  always_sponsor: Bool = false,  // whether I've been one for the whole window
+}
+
+spec fn Truth.fits(self, usage: Usage) -> Bool {
+  usage.counted <= @calls <= usage.estimate
+    and 0 <= @free_calls
+    and (usage.tier is :sponsor or usage.counted <= @free_calls)
+    and if @always_sponsor { is_exact(usage, @calls) }
+}
+
 pub fn keeps_promises(history: [Change], me: Caller, free_limit: plan.Limit) -> ProofOnly<Bool> {
   claim result
 
   var meter = Meter()
-  spec var true_count = 0          // all of my calls in the current window
-  spec var free_count = 0          // those that I made while I wasn't a sponsor
-  spec var is_sponsor = false      // whether I've been named, and not removed since
-  spec var always_sponsor = false  // whether I've been one for the whole window
+  spec var truth = Truth {}
+  spec var earlier_truth = Truth {}  // for the previous window, which the clock may come back to
+  spec var is_sponsor = false        // whether I've been named, and not removed since
   for change in history {
-    invariant meter.is_valid() and 0 <= free_count
-    invariant meter.current().usage(me).counted <= true_count <= meter.current().usage(me).estimate
+    invariant meter.is_valid()
+    invariant truth.fits(meter.current().usage(me))
+    invariant earlier_truth.fits(meter.previous().usage(me))
     invariant is_sponsor == (meter.current().usage(me).tier is :sponsor)
-    invariant is_sponsor or meter.current().usage(me).counted <= free_count
-    invariant if always_sponsor { is_exact(meter.current().usage(me), true_count) }
 
-    spec is_new_window = not meter.current().takes_calls_at(change.now)
-    spec true_count = (if is_new_window { 0 } else { true_count }) + change.calls_by(me)
-    spec free_count = if is_new_window { 0 } else { free_count }
-    spec free_count += if is_sponsor { 0 } else { change.calls_by(me) }
-    spec always_sponsor = if is_new_window { is_sponsor } else { always_sponsor }
+    spec is_over = not meter.current().takes_calls_at(change.now)
+    spec so_far = if not is_over {
+      truth
+    } else if meter.previous().has_time(change.now) {
+      earlier_truth
+    } else {
+      Truth { always_sponsor: true }
+    }
+
+    spec was_sponsor = is_sponsor
 
     // allow(lost-edit): this meter is only for the proof
     was_accepted = apply(edit meter, change)
     spec is_sponsor = is_sponsor or (change.action == :add_sponsor(me) and was_accepted)
     spec is_sponsor = is_sponsor and change.action != :remove_sponsor(me)
-    spec always_sponsor = always_sponsor and is_sponsor
+    spec earlier_truth = if is_over { truth } else { earlier_truth }
+    spec truth = Truth {
+      calls: so_far.calls + change.calls_by(me),
+      free_calls: so_far.free_calls + if was_sponsor { 0 } else { change.calls_by(me) },
+      always_sponsor: so_far.always_sponsor and was_sponsor and is_sponsor,
+    }
   }
 
   usage = meter.current().usage(me)
-  spec never_underestimated = usage.estimate >= true_count
+  spec never_underestimated = usage.estimate >= truth.calls
   spec never_wrongly_refused = if usage.is_refused(free_limit) {
-    true_count > free_limit and free_count > free_limit and not is_sponsor
+    truth.calls > free_limit and truth.free_calls > free_limit and not is_sponsor
   }
 
   spec sponsor_if_named = (usage.tier is :sponsor) == is_sponsor
-  spec sponsor_is_exact = if always_sponsor { is_exact(usage, true_count) }
+  spec sponsor_is_exact = if truth.always_sponsor { is_exact(usage, truth.calls) }
   proof_only(
     never_underestimated and never_wrongly_refused and sponsor_if_named and sponsor_is_exact
   )
@@ -168,7 +190,8 @@ pub fn stays_within_size(history: [Change], size: TableSizes) -> ProofOnly<Bool>
   proof_only(size.holds(meter.current()) and size.holds(meter.previous()))
 }
 
-// However large the tables were, they're within smaller settings once two new windows have begun.
+// However large the tables were, they're within smaller settings once two new windows have begun,
+// unless the clock goes back to the last of the old ones in between.
 pub fn shrinks_to_size(edit meter: Meter, history: [Change], size: TableSizes) -> ProofOnly<Bool> {
   proved require meter.is_valid()
   require every change in history { size.allows(change.plan) }
@@ -180,7 +203,14 @@ pub fn shrinks_to_size(edit meter: Meter, history: [Change], size: TableSizes) -
     invariant if new_windows >= 1 { size.limits(meter.current()) }
     invariant if new_windows >= 2 { size.limits(meter.previous()) }
 
-    spec new_windows += if meter.current().takes_calls_at(change.now) { 0 } else { 1 }
+    spec new_windows = if meter.current().takes_calls_at(change.now) {
+      new_windows
+    } else if new_windows < 2 and meter.previous().has_time(change.now) {
+      0
+    } else {
+      new_windows + 1
+    }
+
     _ = apply(edit meter, change)
   }
 

@@ -49,27 +49,28 @@ pub spec fn Meter.remembers(self, before: Meter, now: Moment) -> Bool {
 }
 
 // Begins a new window if the current one is over. Each has a new key, so callers who shared
-// counters in one window are unlikely to in the next.
+// counters in one window are unlikely to in the next. But if the clock was wrong for a while, and
+// is now back in the previous window, that one carries on.
 pub fn Meter.advance(edit self, now: Moment, plan: Plan, key: HashKey) {
   spec was = (old self).current()
+  spec earlier = (old self).previous()
   spec is_over = not was.takes_calls_at(now)
-  claim if not is_over { identical(self, old self) }
-  claim if is_over {
-    identical(@previous(), was) and @current().sketch.has_key(key)
-  }
-
-  claim if is_over {
+  spec is_back = is_over and earlier.starts <= now < earlier.ends
+  spec is_new = is_over and not is_back
+  claim if is_over { identical(@previous(), was) } else { identical(self, old self) }
+  claim if is_new { @current().sketch.has_key(key) }
+  claim if is_new {
     @current().places == plan.list_places and @current().sketch.page_count == plan.sketch_pages
   }
 
   // These say when the new window starts and ends, and that it doesn't overlap the last.
-  claim if is_over { @current().is_timed_from(now, plan.window_length, last: was) }
-  claim if is_over {
+  claim if is_new { @current().is_timed_from(now, plan.window_length, last: was) }
+  claim if is_new {
     @current().starts <= now and if was.ends <= now { was.ends <= @current().starts }
   }
 
   claim if window.is_on_clock(now.micros() + 1) { now < @current().ends }
-  claim if is_over {
+  claim if is_new {
     every caller: Caller {
       @current().usage(caller).estimate == 0
         and @current().usage(caller).counted == 0
@@ -77,10 +78,20 @@ pub fn Meter.advance(edit self, now: Moment, plan: Plan, key: HashKey) {
     }
   }
 
+  claim if is_back { @current().has_shape_of(earlier) }
+  claim if is_back and (old self).is_valid() {
+    every caller: Caller { @current().resumes_for(caller, before: earlier, last: was) }
+  }
+
   claim if (old self).is_valid() { @is_valid() }
 
   if not @current().is_over(now) { return }
-  if @is_odd { @even.reopen(@odd, now, plan, key) } else { @odd.reopen(@even, now, plan, key) }
+  if @previous().has_time(now) {
+    if @is_odd { @even.resume(@odd) } else { @odd.resume(@even) }
+  } else {
+    if @is_odd { @even.reopen(@odd, now, plan, key) } else { @odd.reopen(@even, now, plan, key) }
+  }
+
   @is_odd = not @is_odd
 }
 

@@ -46,6 +46,30 @@ test "a clock that was years ahead doesn't leave a window that lasts for years" 
   expect meter.span() == (0h, 1h)
 }
 
+test "when the clock is put right, its window carries on with the sponsors as they are now" {
+  var meter = Meter()
+  for caller in ["ann", "bo", "cy", "di"] {
+    meter.call_at(0m, caller, 8)
+    if caller is "ann" | "bo" { expect meter.add_sponsor(caller) }
+  }
+
+  meter.call_at(each(100h, -100h), "di", 1)
+  expect meter.remove_sponsor("bo") and meter.add_sponsor("cy")
+
+  meter.call_at(5m, "ann", 1)
+  resumed = meter.current()
+  expect meter.span() == (0h, 1h) and resumed.sponsor_names() == ["ann", "cy"]
+  expect ["ann", "bo", "cy", "di"].map(caller => resumed.usage(caller)) == [
+    window.Usage { tier: :sponsor, counted: 9, estimate: 9 },
+    window.Usage { tier: :estimated, counted: 0, estimate: 8 },
+    window.Usage { tier: :sponsor, counted: 8, estimate: 8 },
+    window.Usage { tier: :listed, counted: 8, estimate: 8 },
+  ]
+
+  meter.call_at(1h, "di", 1)
+  expect meter.span() == (1h, 2h) and meter.previous().usage("di").counted == 8
+}
+
 test "a new length and size wait for the next window, which doesn't overlap the last" {
   daily = Plan { ..hourly, window_length: 24h, sketch_pages: 9 }
   var meter = Meter()

@@ -72,9 +72,11 @@ pub fn Window.new() -> Window { Window {} }
 // A new store's windows have no length until their first turn.
 pub fn Window.was_opened(self) -> Bool { @starts < @ends }
 
-// Returns whether a call at `now` belongs in a new window. A clock that's set back a little doesn't
-// end this one. One that's set back by more than its length does, or else a clock that was briefly
-// years ahead would keep callers at their limit for years.
+pub fn Window.has_time(self, now: Moment) -> Bool { @starts <= now < @ends }
+
+// Returns whether a call at `now` belongs in another window. A clock that's set back a little
+// doesn't end this one. One that's set back by more than its length does, or else a clock that was
+// briefly years ahead would keep callers at their limit for years.
 pub fn Window.is_over(self, now: Moment) -> Bool {
   claim result == not @takes_calls_at(now)
 
@@ -175,6 +177,63 @@ pub spec fn Window.adds_sponsor_to(self, before: Window, caller: Caller) -> Bool
 pub spec fn Window.drops_sponsor_of(self, before: Window, caller: Caller) -> Bool {
   @usage(caller).tier is :estimated and every other: Caller {
     @keeps_bounds_of(before, other) and (other == caller or @keeps_tally_of(before, other))
+  }
+}
+
+// The caller is a sponsor if they were one in `last`, and otherwise keeps any place on the list.
+// Only the end of a sponsorship loses them an exact count.
+pub spec fn Window.resumes_for(self, caller: Caller, before: Window, last: Window) -> Bool {
+  was = before.usage(caller)
+  usage = @usage(caller)
+  @keeps_bounds_of(before, caller)
+    and if last.usage(caller).tier is :sponsor {
+      usage.tier is :sponsor
+        and (was.tier is :estimated or usage == Usage { ..was, tier: :sponsor })
+    } else if was.tier is :listed {
+      usage == was
+    } else {
+      usage.tier is :estimated
+    }
+}
+
+// Carries on with its counts after `last` was current for a while, and takes that one's sponsors.
+pub fn Window.resume(edit self, last: Window) {
+  claim @has_shape_of(old self)
+  claim if (old self).is_valid() {
+    @is_valid() and every caller: Caller { @resumes_for(caller, old self, last) }
+  }
+
+  ended = @sponsor_names().filter(name => not last.sponsors.has(name))
+  for done, name in ended {
+    invariant @has_shape_of(old self)
+    invariant if (old self).is_valid() {
+      @is_valid() and every caller: Caller {
+        @keeps_bounds_of(old self, caller)
+          and if ended[..done].has(caller) {
+            @usage(caller).tier is :estimated
+          } else {
+            @keeps_tally_of(old self, caller)
+          }
+      }
+    }
+
+    _ = @remove_sponsor(name)
+  }
+
+  spec between = self
+  names = last.sponsor_names()
+  for done, name in names {
+    invariant @has_shape_of(old self) and if (old self).is_valid() { @is_valid() }
+    invariant every caller: Caller {
+      @usage(caller)
+        == if names[..done].has(caller) {
+          Usage { ..between.usage(caller), tier: :sponsor }
+        } else {
+          between.usage(caller)
+        }
+    }
+
+    @make_sponsor(name)
   }
 }
 
@@ -314,13 +373,19 @@ pub fn Window.add_sponsor(edit self, caller: Caller) -> Bool {
   claim if result { @adds_sponsor_to(old self, caller) } else { identical(self, old self) }
   claim if (old self).is_valid() { @is_valid() }
 
-  if @sponsors.has(caller) { return true }
-  if @sponsors.size() >= max_sponsors { return false }
+  if not @sponsors.has(caller) and @sponsors.size() >= max_sponsors { return false }
+  @make_sponsor(caller)
+  true
+}
 
+fn Window.make_sponsor(edit self, caller: Caller) {
+  claim @adds_sponsor_to(old self, caller)
+  claim if (old self).is_valid() { @is_valid() }
+
+  if @sponsors.has(caller) { return }
   tally = @listed.get(caller) else @new_tally(caller)
   @listed.remove(caller)
   @sponsors.insert(caller, tally)
-  true
 }
 
 // Returns false if they aren't a sponsor. Their calls go to the sketch and not the list, so that
