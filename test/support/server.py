@@ -10,7 +10,7 @@ local = threading.local()
 def running(**settings):
     """Yields a function that returns the size of the server's data folder, in bytes."""
     with tempfile.TemporaryDirectory(dir=".") as folder:
-        data = os.path.join(folder, "data")
+        data = settings.pop("DATA", os.path.join(folder, "data"))
         env = dict(os.environ, DATA=data, BACKUP_SENT="none", MAINTAINER_TOKENS=f"mia:{TOKEN}",
                    FRONT_END_TOKENS="web:front-end-token-0123456789",
                    **{name: str(value) for name, value in settings.items()})
@@ -24,10 +24,12 @@ def running(**settings):
             server.wait()
 
 
-def call(method, path, body=None, statuses=(200, 204)):
+def call(method, path, body=None, statuses=(200, 204), key=None):
     if not hasattr(local, "connection"):
         local.connection = http.client.HTTPConnection("127.0.0.1", int(os.environ["PORT"]))
     headers = {"authorization": f"Bearer {TOKEN}", "content-type": "application/json"}
+    if key:
+        headers["idempotency-key"] = key
     local.connection.request(method, path, body and json.dumps(body).encode(), headers)
     response = local.connection.getresponse()
     text = response.read()
