@@ -5,13 +5,28 @@
   caller can use one window's allowance just before midnight and the next one's just after.
 - **May a new heavy caller get more than the limit?** Here they do. Calls made before a caller is on
   the exact list were only estimated, so they can't count toward a refusal. With the default
-  settings that's up to 799 extra calls, once, for a caller who then stays heavy.
+  settings that's up to 799 extra calls, once, for a caller who then stays heavy. If the list is
+  full, they also have to be twice as heavy as someone on it, and until then they're never refused.
 - **Is the configured size the tables, or the whole data folder?** Here it's the tables. The store's
   journal makes the folder larger, by an amount that doesn't grow with the number of callers.
 - **Must a smaller size apply at once?** Here it doesn't, since counters can't be merged without
   crowding them, nor listed callers dropped without losing exact counts. Until it ends, the current
   window can still fill up to its old size, and then it's kept for one more.
 - **Do sponsors have a limit?** SPEC.md gives none, so they're never refused.
+- **Should a report be counted when there's no room for its `idempotency-key`?** Here it isn't, so a
+  front end that sends a key with over 33 reports a second has to raise `RETRY_KEYS`, or the rest go
+  unmetered. Counting them without the key would let a retry count twice toward a refusal.
+- **Which is to be believed when the clock goes back a little?** Here it's the later reading. So a
+  clock that strays into tomorrow begins tomorrow's window early, and the rest of today is counted in
+  it too. Going back to today's would refuse people for yesterday's calls if the clock was set back
+  by mistake.
+- **Should a shorter `WINDOW` end the current one?** Here it doesn't, though a new `FREE_LIMIT` applies
+  at once. So going from 1,000 a day to 50 an hour means 50 for the rest of that day, and a mistyped
+  `WINDOW=365d` lasts until it ends. Ending it early would give everyone a new allowance.
+- **Must every name be able to become a sponsor?** One that has a control character, or a part that
+  looks like `.` or `..` (as in `a/../b`, `a\..\b` or `..;`), is metered like any other, but gets 400
+  in a path. So it can't be looked up or made a sponsor, unless the front end encodes its names.
+  The alternative is for those routes to take the name in a query.
 
 ## What must always hold
 1. I'm never refused on an estimate: only when more calls of mine than the free limit were counted
@@ -35,8 +50,6 @@
   two change places. The calls that were made meanwhile stay in the window that counted them.
 - Refused calls are counted too. A report of several calls is allowed or refused as a whole.
 - Callers' names are compared byte for byte, so the front end has to spell each one the same way.
-- A name that has a control character, or `.` or `..` as a part between slashes, is metered like any
-  other. It can't go in a path, though, so it can't be looked up by name or made a sponsor.
 - When the exact list is full, a newcomer takes the place of the lightest caller, but only if
   they're at least twice as heavy, as README.md defines it. Otherwise they stay estimated, and aren't
   refused. A caller who loses their place keeps their estimate, but their exact count begins again.

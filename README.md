@@ -28,6 +28,7 @@ most `estimate`. Their `tier` is `estimated`, `listed` or `sponsor`.
 
 **Refuse a caller only on `"allowed":false`.** An error status is about the report, and not about
 them. If you retry reports, send each with an `idempotency-key` header, or it may be counted twice.
+The default `RETRY_KEYS` is enough for 33 such reports a second.
 
 | Route | What it does |
 |-|-|
@@ -45,8 +46,9 @@ How heavy a caller is means their estimate, less the part that a brand-new calle
 It's never less than `counted`. It sets the order of `/heaviest`, and who keeps a place on a full list.
 
 In `/crowding`, `mean_overestimate` is the estimate that a brand-new caller starts with, and
-`share_near_limit` is the chance that they already appear near the limit. If those climb, raise
-`SKETCH_KB`. If the list is full, raise `LIST_PLACES`, since a caller who isn't on it is never refused.
+`share_near_limit` is the chance that they already appear near the limit. Both come from a sample
+of the counters. If they climb, raise `SKETCH_KB`. If the list is full, raise `LIST_PLACES`, since a
+caller who isn't on it is never refused.
 
 | Setting | Default | Meaning |
 |-|-|-|
@@ -110,14 +112,17 @@ it's the previous one, or discards one that the clock is in. Each write also che
 runs.
 
 **Where the proofs stop.** The sequences are made of the meter's calls, and not of HTTP requests.
+A call belongs to the window that's current when it's reported, so a wrong clock can put two days'
+calls in one. A few odd names can't be sent in a path, so they can't be sponsors. NOTES.md has both.
+
 It's proved that when the three routes that save make those calls, they pass the name and the calls
 that were sent, and the settings that were read. These are only tested:
 - That each route does make its call, and sends the answer as JSON, and how the settings are read.
 - What the `GET` routes show, including the heaviest callers and the crowding figures.
 - That estimates are close to the truth, and not merely above it, and that the callers who are taken
   to be heaviest are those who really call the most. In a crowded sketch, a few may be misjudged.
-- Who may use each route, and that neither strangers nor the front end can see who is calling. The
-  answer to a report does show the front end that caller's counts.
+- Who may use each route or read the data folder, and that neither strangers nor the front end can
+  see who is calling. The answer to a report does show the front end that caller's counts.
 - That each window's hash key is random, and that replies don't depend on it while no counters are
   shared. In a crowded sketch, estimates do show which callers share counters.
 - That counts survive crashes, disk faults, retries and races, and the limit on idempotency keys.
