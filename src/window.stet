@@ -205,7 +205,6 @@ pub fn Window.resume(edit self, last: Window) {
 
   ended = @sponsor_names().filter(name => not last.sponsors.has(name))
   for done, name in ended {
-    invariant @has_shape_of(old self)
     invariant if (old self).is_valid() {
       @is_valid() and every caller: Caller {
         @keeps_bounds_of(old self, caller)
@@ -223,7 +222,6 @@ pub fn Window.resume(edit self, last: Window) {
   spec between = self
   names = last.sponsor_names()
   for done, name in names {
-    invariant @has_shape_of(old self) and if (old self).is_valid() { @is_valid() }
     invariant every caller: Caller {
       @usage(caller)
         == if names[..done].has(caller) {
