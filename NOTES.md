@@ -14,7 +14,7 @@
   window can still fill up to its old size, and then it's kept for one more.
 - **Do sponsors have a limit?** SPEC.md gives none, so they're never refused.
 - **Should a report be counted when there's no room for its `idempotency-key`?** Here it isn't, so a
-  front end that sends a key with over 33 reports a second has to raise `RETRY_KEYS`, or the rest go
+  front end that sends a key with over 30 reports a second has to raise `RETRY_KEYS`, or the rest go
   unmetered. Counting them without the key would let a retry count twice toward a refusal.
 - **Which is to be believed when the clock goes back a little?** Here it's the later reading. So a
   clock that strays into tomorrow begins tomorrow's window early, and the rest of today is counted in

@@ -28,7 +28,7 @@ most `estimate`. Their `tier` is `estimated`, `listed` or `sponsor`.
 
 **Refuse a caller only on `"allowed":false`.** An error status is about the report, and not about
 them. If you retry reports, send each with an `idempotency-key` header, or it may be counted twice.
-The default `RETRY_KEYS` is enough for 33 such reports a second.
+The default `RETRY_KEYS` is enough for about 30 such reports a second.
 
 | Route | What it does |
 |-|-|
@@ -42,8 +42,8 @@ The default `RETRY_KEYS` is enough for 33 such reports a second.
 
 A front end's token can only report calls. The three routes that show counts take `window=previous`.
 
-How heavy a caller is means their estimate, less the part that a brand-new caller would have had too.
-It's never less than `counted`. It sets the order of `/heaviest`, and who keeps a place on a full list.
+A caller is as heavy as their estimate, less the part that a brand-new caller would have had too.
+That is never less than `counted`. It sets the order of `/heaviest`, and who keeps a place on a full list.
 
 In `/crowding`, `mean_overestimate` is the estimate that a brand-new caller starts with, and
 `share_near_limit` is the chance that they already appear near the limit. Both come from a sample
