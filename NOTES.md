@@ -1,32 +1,12 @@
 # Notes
 
 ## Open questions
-- **Is the window fixed or sliding?** SPEC.md doesn't say. It's fixed, a UTC day by default, so a
-  caller can use one window's allowance just before midnight and the next one's just after.
-- **May a new heavy caller get more than the limit?** Here they do. Calls made before a caller is on
-  the exact list were only estimated, so they can't count toward a refusal. With the default
-  settings that's up to 799 extra calls, once, for a caller who then stays heavy. If the list is
-  full, they also have to be twice as heavy as someone on it, and until then they're never refused.
-- **Is the configured size the tables, or the whole data folder?** Here it's the tables. The store's
-  journal makes the folder larger, by an amount that doesn't grow with the number of callers.
-- **Must a smaller size apply at once?** Here it doesn't, since counters can't be merged without
-  crowding them, nor listed callers dropped without losing exact counts. Until it ends, the current
-  window can still fill up to its old size, and then it's kept for one more.
-- **Do sponsors have a limit?** SPEC.md gives none, so they're never refused.
 - **Should a report be counted when there's no room for its `idempotency-key`?** Here it isn't, so a
   front end that sends a key with over 30 reports a second has to raise `RETRY_KEYS`, or the rest go
   unmetered. Counting them without the key would let a retry count twice toward a refusal.
-- **Which is to be believed when the clock goes back a little?** Here it's the later reading. So a
-  clock that strays into tomorrow begins tomorrow's window early, and the rest of today is counted in
-  it too. Going back to today's would refuse people for yesterday's calls if the clock was set back
-  by mistake.
 - **Should a shorter `WINDOW` end the current one?** Here it doesn't, though a new `FREE_LIMIT` applies
   at once. So going from 1,000 a day to 50 an hour means 50 for the rest of that day, and a mistyped
   `WINDOW=365d` lasts until it ends. Ending it early would give everyone a new allowance.
-- **Must every name be able to become a sponsor?** One that has a control character, or a part that
-  looks like `.` or `..` (as in `a/../b`, `a\..\b` or `..;`), is metered like any other, but gets 400
-  in a path. So it can't be looked up or made a sponsor, unless the front end encodes its names.
-  The alternative is for those routes to take the name in a query.
 
 ## What must always hold
 1. I'm never refused on an estimate: only when more calls of mine than the free limit were counted
@@ -41,15 +21,24 @@
 8. Each window has a new, secret hash key, so nobody can work out names that share my counters.
 
 ## Other rules
-- A window begins at a multiple of its length since 1970, so a daily one begins at midnight UTC.
-  After `WINDOW` is changed, the first one may be shorter, so that it doesn't overlap the last.
-- If the clock is set back, calls go on counting in the current window. If it's set back to more
-  than a window's length before that window's start, the next report or change of sponsors ends the
-  window. A running server ignores a step back of up to a minute.
+- Windows are fixed, and don't slide. One begins at a multiple of its length since 1970, so a daily
+  one begins at midnight UTC. After `WINDOW` is changed, the first one may be shorter, so that it
+  doesn't overlap the last.
+- Sponsors have no limit on their calls.
+- Calls that were only estimated never count toward a refusal. So a new heavy caller gets extra
+  calls, and more if the list is full.
+- The configured size bounds the tables, and the store's journal has its own allowance. A smaller
+  size applies from the next window.
+- If the clock is set back a little, the later reading is believed, and calls go on counting in the
+  current window. If it's set back to more than that window's length before its start, the next
+  report or change of sponsors ends the window. A running server ignores a step back of up to a
+  minute.
 - If a window ends while the clock is in the previous one, as when a wrong clock is put right, the
   two change places. The calls that were made meanwhile stay in the window that counted them.
 - Refused calls are counted too. A report of several calls is allowed or refused as a whole.
 - Callers' names are compared byte for byte, so the front end has to spell each one the same way.
+- A name that can't be sent in a path is metered, but can't be looked up or sponsored. The front end
+  has to encode such names.
 - When the exact list is full, a newcomer takes the place of the lightest caller, but only if
   they're at least twice as heavy, as README.md defines it. Otherwise they stay estimated, and aren't
   refused. A caller who loses their place keeps their estimate, but their exact count begins again.

@@ -64,6 +64,18 @@ caller who isn't on it is never refused.
 A new `WINDOW`, `SKETCH_KB` or `LIST_PLACES` applies from the next window. The two that are already
 stored keep their size until they're replaced.
 
+## Limits
+- Windows are fixed, so a caller can use one allowance just before a window ends, and the next just
+  after. Sponsors have no limit at all.
+- Calls that were only estimated never count toward a refusal. With the defaults, a new heavy caller
+  gets up to 799 extra calls while the list has room. If it's full, they aren't refused until
+  they're twice as heavy as someone on it, and have then passed the limit there.
+- When the clock goes back a little, the later reading is believed. So a clock that strays into
+  tomorrow begins tomorrow's window early, and the rest of today is counted in it too.
+- A name with a control character, or with a part that looks like `.` or `..` (as in `a/../b`,
+  `a\..\b` or `..;`), is metered, but gets 400 in a path. So it can't be looked up or sponsored. If
+  your callers can have such names, have the front end encode them, for example in base64url.
+
 ## Disk space
 The stored rows take at most `SKETCH_KB` for each of the two windows, plus about 200 bytes for each
 place and sponsor in each, plus about 500 for each idempotency key. The store also keeps a journal,
@@ -113,7 +125,7 @@ runs.
 
 **Where the proofs stop.** The sequences are made of the meter's calls, and not of HTTP requests.
 A call belongs to the window that's current when it's reported, so a wrong clock can put two days'
-calls in one. A few odd names can't be sent in a path, so they can't be sponsors. NOTES.md has both.
+calls in one. A few odd names can't be sent in a path, so they can't be sponsors.
 
 It's proved that when the three routes that save make those calls, they pass the name and the calls
 that were sent, and the settings that were read. These are only tested:
