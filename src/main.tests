@@ -312,8 +312,9 @@ test "the maintainer sees how full the sketch and the list are" {
   })
 }
 
-fn report_with_key(key: Str) -> Reply {
-  front_end().with_header("idempotency-key", key).post("/calls", `{"caller":"ann","calls":8}`)
+fn report_with_key(key: Str, caller: Str = "ann", calls: Int = 8) -> Reply {
+  body = json.object().put("caller", caller).put("calls", calls).finish()
+  front_end().with_header("idempotency-key", key).post("/calls", body)
 }
 
 fn counted(caller: Str) -> Int { maintainer().get("/callers/{caller}").int_at("counted") }
@@ -387,6 +388,61 @@ test "keys are limited in number, and make way for new ones" {
 
     wait(2m)  // A key lasts ten minutes, and then holds its place until the store's next sweep.
     expect report_with_key("c").status() == 200 and counted("ann") == 24
+  })
+}
+
+fn verdict(reply: Reply) -> (Int, Bool) { (reply.status(), is_allowed(reply)) }
+
+test "a report with no room for its key isn't counted, but says who is over the limit" {
+  with_server(() => {
+    start(["RETRY_KEYS=2"])
+    expect verdict(report_with_key("a", "ann", 11)) == (200, false) and counted("ann") == 11
+    first = report_with_key("b", "bo", 10)
+    expect verdict(first) == (200, true) and first.int_at("counted") == 10
+
+    refusal = report_with_key("c", "ann", 1)
+    expect refusal.status() == 429 and refusal.header("retry-after") == "600"
+    expect refusal.body == `{"error":"too_many","message":"too_many","allowed":false}`
+    expect maintainer().get("/callers/ann").body
+      == `{"caller":"ann","tier":"listed","counted":11,"estimate":11}`
+
+    expect verdict(report_with_key("d", "bo", 1)) == (429, true)
+    expect verdict(report_with_key("e", "cy", 500)) == (429, true)
+    expect maintainer().get("/callers/cy").int_at("estimate") == 0
+    _ = maintainer().put("/sponsors/ann", "")
+    expect verdict(report_with_key("f", "ann", 1)) == (429, true)
+
+    keyless = report("bo")
+    expect verdict(keyless) == (200, false) and keyless.int_at("counted") == 11
+    repeat = report_with_key("b", "bo", 10)
+    expect repeat.status() == 200 and repeat.body == first.body and counted("bo") == 11
+    expect verdict(report_with_key("g", "bo", 1)) == (429, false)
+  })
+}
+
+test "a report with no room for its key refuses nobody for a window that has ended" {
+  with_server(() => {
+    start(["RETRY_KEYS=1", "WINDOW=5s"])
+    expect verdict(report_with_key("a", "ann", 11)) == (200, false)
+    wait(5s)
+    expect verdict(report_with_key("b", "ann", 1)) == (429, true)
+  })
+}
+
+test "other errors say nothing of the caller, however full the keys are" {
+  with_server(() => {
+    start(["RETRY_KEYS=1"])
+    _ = report_with_key("a", "ann", 11)
+    sponsor = maintainer().with_header("idempotency-key", "a").put("/sponsors/sam", "")
+    replies = [
+      report_with_key("a", "ann", 1),
+      report_with_key("b", "ann", 0),
+      anonymous().with_header("idempotency-key", "b").post("/calls", `{"caller":"ann"}`),
+      maintainer().with_header("idempotency-key", "b").put("/sponsors/ann", ""),
+    ]
+
+    expect sponsor.status() == 204 and replies.map(reply => reply.status()) == [409, 400, 401, 429]
+    expect replies.all(reply => not reply.body.contains("allowed"))
   })
 }
 
