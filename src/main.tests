@@ -664,3 +664,45 @@ test "the server agrees with a plain record of each caller" (steps: Steps) {
     }
   })
 }
+
+// These take under ten minutes in all, so the one key is held throughout. A tick is ten seconds.
+type Ticks = Int where -12 <= it <= 4
+
+type Event =
+  | call(Who, FewCalls)
+  | sponsor(Who)
+  | end_sponsorship(Who)
+  | move_clock(Ticks)
+  | set_limit(FewCalls)
+
+// After each event, someone makes a report that has no room for its key.
+type Events = List<(Event, Who)> where it.size <= 12
+
+// What's right is judged by a report with no key, whose answer shows the count that it added to.
+test "with no room for keys, just those who are counted over the limit are told no" (
+  events: Events,
+  has_room_for_all: Bool,
+) {
+  with_server(() => {
+    start(["RETRY_KEYS=1", "WINDOW=30s", "LIST_PLACES={if has_room_for_all { 3 } else { 1 }}"])
+    _ = report_with_key("held", "ann", 11)
+    for (event, asker) in events {
+      match event {
+        :call(who, calls) => _ = report(who.name, calls)
+        :sponsor(who) => _ = maintainer().put("/sponsors/{who.name}", "")
+        :end_sponsorship(who) => _ = maintainer().delete("/sponsors/{who.name}")
+        :move_clock(ticks) => move_clock(10s * ticks)
+        :set_limit(limit) => start(["FREE_LIMIT={limit}"])
+      }
+
+      rows = stored_rows()
+      turned_away = report_with_key("new", asker.name, 1000)
+      expect turned_away.status() == 429 and stored_rows() == rows
+
+      next = report(asker.name)
+      was_over =
+        next.text_at("tier") == "listed" and next.int_at("counted") - 1 > next.int_at("free_limit")
+      expect is_allowed(turned_away) == not was_over
+    }
+  })
+}
