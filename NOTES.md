@@ -1,9 +1,6 @@
 # Notes
 
 ## Open questions
-- **Should a report be counted when there's no room for its `idempotency-key`?** Here it isn't, so a
-  front end that sends a key with over 30 reports a second has to raise `RETRY_KEYS`, or the rest go
-  unmetered. Counting them without the key would let a retry count twice toward a refusal.
 - **Should a shorter `WINDOW` end the current one?** Here it doesn't, though a new `FREE_LIMIT` applies
   at once. So going from 1,000 a day to 50 an hour means 50 for the rest of that day, and a mistyped
   `WINDOW=365d` lasts until it ends. Ending it early would give everyone a new allowance.
@@ -19,6 +16,8 @@
 7. As a listed caller, I keep my place and my exact count for the window, unless the list is full
    and someone twice as heavy needs it.
 8. Each window has a new, secret hash key, so nobody can work out names that share my counters.
+9. However full the retry keys are, a caller who is exactly counted over the limit is told no, and a
+   report that gets 429 refuses nobody else and changes no count.
 
 ## Other rules
 - Windows are fixed, and don't slide. One begins at a multiple of its length since 1970, so a daily

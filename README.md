@@ -28,7 +28,15 @@ most `estimate`. Their `tier` is `estimated`, `listed` or `sponsor`.
 
 **Refuse a caller only on `"allowed":false`.** An error status is about the report, and not about
 them. If you retry reports, send each with an `idempotency-key` header, or it may be counted twice.
-The default `RETRY_KEYS` is enough for about 30 such reports a second.
+
+The default `RETRY_KEYS` is enough for about 30 such reports a second. A report that has no room for
+its key gets 429 and isn't counted. **Obey `allowed` in that answer too.** It's false if the caller
+is listed and was already over the limit in this window, whatever the report's own `calls` were.
+
+    {"error":"too_many","message":"too_many","allowed":false}
+
+Send that report once more without a key to get it counted. Otherwise a caller who isn't yet over
+the limit is served until there's room for keys again.
 
 | Route | What it does |
 |-|-|
@@ -115,6 +123,8 @@ The proofs assume that the store and its tables work as documented.
   is free or they're twice as heavy as someone who has one. No other caller is.
 - A report is counted once, and answered with that caller's counts. A listed caller is refused once
   their exact count is over the limit.
+- The check for a report with no room for its key finds a caller over the limit just if they're
+  listed and their exact count is over it, in the window that the report would have been counted in.
 - Naming a sponsor succeeds unless there are 10,000 others, keeps their counts, and affects nobody
   else. Removing one succeeds if they're a sponsor, and changes nobody else's exact count.
 
@@ -130,6 +140,7 @@ calls in one. A few odd names can't be sent in a path, so they can't be sponsors
 It's proved that when the three routes that save make those calls, they pass the name and the calls
 that were sent, and the settings that were read. These are only tested:
 - That each route does make its call, and sends the answer as JSON, and how the settings are read.
+- That a report with no room for its key gets 429, has that check's answer in it, and saves nothing.
 - What the `GET` routes show, including the heaviest callers and the crowding figures.
 - That estimates are close to the truth, and not merely above it, and that the callers who are taken
   to be heaviest are those who really call the most. In a crowded sketch, a few may be misjudged.

@@ -22,13 +22,25 @@ data Answer is Json {
   resets_at: Moment,
 }
 
+data NoRoomForKey is Json { error: Text = "too_many", message: Text = "too_many", allowed: Bool }
+
 // A refusal is a 200 too. It's the answer to the front end's question, and its calls are saved.
 fn report(front_end: SignedIn<Text>, request: Request, sent: Report) -> Response {
   claim before count(_, counted, used_plan) {
     counted == sent and any settings.Given<Plan>.get() returned given { given == used_plan }
   }
 
-  state.write(request, front_end, (meter, plan) => http.json_of(200, count(edit meter, sent, plan)))
+  claim before state.is_refused(asked, _) { asked == sent.caller }
+
+  state.write(request, front_end, (meter, plan) => {
+    http.json_of(200, count(edit meter, sent, plan))
+  }) catch e {
+    if e.server_kind() is not :too_many_keys { fail e }
+
+    // Without `allowed`, a caller could turn the limit off by using up the keys.
+    allowed = not state.is_refused(sent.caller, front_end)
+    http.json(429, json.encode(NoRoomForKey { allowed })).with_failure(e)
+  }
 }
 
 fn count(edit meter: Meter, sent: Report, plan: Plan) -> Answer {

@@ -95,6 +95,18 @@ spec fn is_exact(usage: Usage, true_count: Int) -> Bool {
   usage.tier is :sponsor and usage.counted == true_count and usage.estimate == true_count
 }
 
+// A report that has no room for its key is told no just if I'm listed and over the limit in the
+// window that it would have been counted in. `keeps_promises` shows that I then really am.
+pub fn refuses_as_a_report_would(edit meter: Meter, change: Change, me: Caller) -> ProofOnly<Bool> {
+  proved require meter.is_valid()
+  claim result
+
+  is_refused = meter.refuses(me, change.now, change.plan)
+  meter.advance(change.now, change.plan, change.key)
+  usage = meter.current().usage(me)
+  proof_only(is_refused == (usage.tier is :listed and usage.counted > change.plan.free_limit))
+}
+
 // From any point in a window at which I'm listed or a sponsor, my count rises by just my own calls.
 // Only three things stop that, and each has a `return` here.
 pub fn counts_exactly(edit meter: Meter, history: [Change], me: Caller) -> ProofOnly<Bool> {

@@ -429,6 +429,16 @@ test "a report with no room for its key refuses nobody for a window that has end
   })
 }
 
+test "when three reports race for the last key, one is counted, and all are told no" {
+  with_server(() => {
+    start(["RETRY_KEYS=1"])
+    _ = report("ann", 11)
+    replies = simulate(only: [], () => tasks.map_index(3, n => report_with_key("{n}", "ann", 1)))
+    expect replies.map(verdict).sorted() == [(200, false), (429, false), (429, false)]
+    expect counted("ann") == 12
+  })
+}
+
 test "other errors say nothing of the caller, however full the keys are" {
   with_server(() => {
     start(["RETRY_KEYS=1"])

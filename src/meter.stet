@@ -95,6 +95,17 @@ pub fn Meter.advance(edit self, now: Moment, plan: Plan, key: HashKey) {
   @is_odd = not @is_odd
 }
 
+// Returns whether the caller is already over the limit in the window that `advance` would leave
+// current. It doesn't call that, since beginning a window is too slow to do for every report.
+pub fn Meter.refuses(self, caller: Caller, now: Moment, plan: Plan) -> Bool {
+  usage = @current().usage(caller)
+  if not @current().is_over(now) { return usage.is_refused(plan.free_limit) }
+
+  @previous().has_time(now)
+    and usage.tier is not :sponsor
+    and @previous().usage(caller).is_refused(plan.free_limit)
+}
+
 pub fn Meter.record(edit self, caller: Caller, calls: Calls, plan: Plan) {
   spec was = (old self).current()
   spec estimate = was.usage(caller).estimate + calls

@@ -7,6 +7,7 @@ import server/store
 import ./meter { Meter }
 import ./plan { Plan }
 import ./sketch
+import ./window { Caller }
 
 pub type State { meter: Meter = Meter() }
 pub State is store.Tables
@@ -32,6 +33,20 @@ pub fn write(
   database.write(request, by, (state, tx) => {
     state.meter.advance(tx.now, plan, key)
     change(edit state.meter, plan)
+  })
+}
+
+// Returns whether a write would now find the caller over the limit, and saves nothing. It's a
+// change and not a read, because only a change has the time that writes go by.
+pub fn is_refused(caller: Caller, by: any saved_state.Author) -> Bool {
+  claim before Meter.refuses(_, asked, _, used_plan) {
+    asked == caller and any settings.Given<Plan>.get() returned given { given == used_plan }
+  }
+
+  plan = settings.Given<Plan>.get()
+  database.change(by, (state, tx) => {
+    tx.rollback()
+    state.meter.refuses(caller, tx.now, plan)
   })
 }
 
@@ -71,7 +86,7 @@ pub State is saved_state.Stored {
     fits = after.meter.even.is_within_size() and after.meter.odd.is_within_size()
     tx.guard_rule("anonymous callers stay within their space", fits)
 
-    if not tx.skips_proof {
+    if not tx.skips_proof and not tx.saves_nothing() {
       proved require if before.meter.is_valid() { after.meter.is_valid() }
       proved require if before.meter.is_valid() { after.meter.follows(before.meter, tx.now) }
       proved require if before.meter.is_valid() { after.meter.remembers(before.meter, tx.now) }
