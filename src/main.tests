@@ -142,6 +142,55 @@ test "a window of the configured length ends on time, and a new length waits for
   })
 }
 
+test "a shorter WINDOW ends the window at once, and keeps its counts and the sponsors" {
+  with_server(() => {
+    start(["WINDOW=365d"])
+    _ = maintainer().put("/sponsors/acme", "")
+    _ = report("acme", 3)
+    expect not is_allowed(report("ann", 11))
+
+    start(["WINDOW=24h"])
+    expect maintainer().get("/callers/ann").int_at("estimate") == 0
+    expect maintainer().get("/callers/ann?window=previous").int_at("counted") == 11
+    expect report("ann").body
+      == (
+        `{"allowed":true,"tier":"listed","counted":1,"estimate":1,`
+          + `"free_limit":10,"resets_at":"2027-03-02T00:00:00.000Z"}`
+      )
+
+    expect maintainer().get("/callers/acme").body
+      == `{"caller":"acme","tier":"sponsor","counted":0,"estimate":0}`
+    expect maintainer().get("/callers/acme?window=previous").int_at("counted") == 3
+    cut_at = maintainer().get("/crowding?window=previous").text_at("ends")
+    expect cut_at.starts_with("2027-03-01T09:00:")
+    expect maintainer().get("/crowding").text_at("starts") == cut_at
+
+    // A WINDOW that's at least as long as the new window ends nothing.
+    for restarts, length in ["24h", "48h", "15h"] {
+      kill()
+      start(["WINDOW={length}"])
+      reply = report("ann")
+      expect reply.int_at("counted") == 2 + restarts
+      expect reply.text_at("resets_at") == "2027-03-02T00:00:00.000Z"
+      expect maintainer().get("/callers/ann?window=previous").int_at("counted") == 11
+    }
+  })
+}
+
+test "on going from 1,000 a day to 50 an hour, the day's calls don't count against the 50" {
+  scenarios.run(main, settings: [front_end_tokens, maintainer_tokens], () => {
+    move_clock(5h + 9m)
+    _ = report("ann", 900)
+    move_clock(1m)
+    start(["WINDOW=1h", "FREE_LIMIT=50"])
+    reply = report("ann", 50)
+    expect is_allowed(reply) and reply.text_at("tier") == "listed" and reply.int_at("counted") == 50
+    expect reply.text_at("resets_at") == "2027-03-01T15:00:00.000Z"
+    next = report("ann")
+    expect not is_allowed(next) and next.int_at("counted") == 51
+  })
+}
+
 test "when the clock is set back, the maintainer sees the window that reports are counted in" {
   (length, step) = each(("10s", 30s), ("1h", 30m), ("1h", 3h))
   with_server(() => {
