@@ -186,6 +186,16 @@ spec fn calls_between(history: [Change], me: Caller, starts: Moment, ends: Momen
   history.sum(change => if starts <= change.now < ends { change.calls_by(me) } else { 0 })
 }
 
+// Whatever the settings and the clock have been, the window that a report is counted in is no longer
+// than the WINDOW that the server has now. So my calls aren't held against me for longer than that.
+pub fn keeps_to_window(edit meter: Meter, change: Change) -> ProofOnly<Bool> {
+  claim result
+
+  _ = apply(edit meter, change)
+  length = change.plan.window_length
+  proof_only(meter.current().ends.micros() - meter.current().starts.micros() <= length.micros())
+}
+
 // The tables never outgrow the largest sizes that were ever configured.
 pub fn stays_within_size(history: [Change], size: TableSizes) -> ProofOnly<Bool> {
   require every change in history { size.allows(change.plan) }
