@@ -1,9 +1,10 @@
 # Notes
 
 ## Open questions
-- **Should a shorter `WINDOW` end the current one?** Here it doesn't, though a new `FREE_LIMIT` applies
-  at once. So going from 1,000 a day to 50 an hour means 50 for the rest of that day, and a mistyped
-  `WINDOW=365d` lasts until it ends. Ending it early would give everyone a new allowance.
+- **What if the clock comes back to a previous window that's longer than `WINDOW`?** It can't carry
+  on, so a new one has to begin, and there's only room for two. Here the long one is discarded, and
+  the one that was current is kept, in case it's the latest reading that's wrong. That takes a wrong
+  clock and a shorter `WINDOW` together.
 
 ## What must always hold
 1. I'm never refused on an estimate: only when more calls of mine than the free limit were counted
@@ -18,11 +19,15 @@
 8. Each window has a new, secret hash key, so nobody can work out names that share my counters.
 9. However full the retry keys are, a caller who is exactly counted over the limit is told no, and a
    report that gets 429 refuses nobody else and changes no count.
+10. A window is cut short only by a `WINDOW` that's shorter than it, and then it keeps every count,
+    and I keep every sponsor.
 
 ## Other rules
 - Windows are fixed, and don't slide. One begins at a multiple of its length since 1970, so a daily
   one begins at midnight UTC. After `WINDOW` is changed, the first one may be shorter, so that it
   doesn't overlap the last.
+- `WINDOW` is compared with the current window's own length, from its `starts` to its `ends`. If the
+  clock is before the start of a window that's cut short, its `starts` becomes that time too.
 - Sponsors have no limit on their calls.
 - Calls that were only estimated never count toward a refusal. So a new heavy caller gets extra
   calls, and more if the list is full.
@@ -33,7 +38,8 @@
   report or change of sponsors ends the window. A running server ignores a step back of up to a
   minute.
 - If a window ends while the clock is in the previous one, as when a wrong clock is put right, the
-  two change places. The calls that were made meanwhile stay in the window that counted them.
+  two change places, unless the previous one is longer than `WINDOW`. The calls that were made
+  meanwhile stay in the window that counted them.
 - Refused calls are counted too. A report of several calls is allowed or refused as a whole.
 - Callers' names are compared byte for byte, so the front end has to spell each one the same way.
 - A name that can't be sent in a path is metered, but can't be looked up or sponsored. The front end

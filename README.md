@@ -69,8 +69,12 @@ caller who isn't on it is never refused.
 | `RETRY_KEYS` | 20000 | The idempotency keys that one token may hold, each for ten minutes. Past that, a report with a new key gets 429 and isn't counted |
 | `HOST`, `PORT`, `DATA` | 127.0.0.1, 8080, data | Where it listens, and its data folder |
 
-A new `WINDOW`, `SKETCH_KB` or `LIST_PLACES` applies from the next window. The two that are already
-stored keep their size until they're replaced.
+**Shortening `WINDOW` starts everyone afresh.** If it's shorter than the current window, that one
+ends at once, and becomes the previous window with all of its counts. The new one has the same
+sponsors, and runs to the next multiple of `WINDOW`.
+
+Any other `WINDOW` applies from the next window, as does a new `SKETCH_KB` or `LIST_PLACES`. The two
+that are already stored keep their size until they're replaced. A new `FREE_LIMIT` applies at once.
 
 ## Limits
 - Windows are fixed, so a caller can use one allowance just before a window ends, and the next just
@@ -99,7 +103,8 @@ The proofs assume that the store and its tables work as documented.
 **Proved for every sequence of reports, sponsorships, clock readings and settings**
 (src/history.stet):
 - An estimate is never below the caller's true count for the window. That holds even if the clock is
-  wrong for a while, unless two other windows begin meanwhile, since only two are kept.
+  wrong for a while, unless two other windows begin meanwhile, since only two are kept, or `WINDOW`
+  is made shorter than that window.
 - A caller is refused only if they really made more calls than the limit in the window, not counting
   those made as a sponsor. A sponsor is never refused.
 - A caller is a sponsor from when they're named until they're removed, and at no other time. Someone
@@ -109,16 +114,19 @@ The proofs assume that the store and its tables work as documented.
   list and a newcomer who is twice as heavy takes their place.
 - If the clock is never set back, the current window has the time of the latest change in it. In
   both windows, the calls made between its start and its end are between `counted` and `estimate`.
+  That assumes that the clock moves on during a restart with a shorter `WINDOW`.
+- No report is counted in a window that's longer than the present `WINDOW`.
 - A window never stores more counters or listed callers than the largest settings so far allow.
   After the settings are lowered, both windows are within them once two new windows have begun in
   a row.
 
 **Proved of each change** (src/meter.stet, src/calls.stet and src/sponsors.stet):
-- A window ends when the clock reaches its end, or is set back as NOTES.md says, and at no other
-  time. It becomes the previous window, unchanged. The new one has no calls, the same sponsors and
-  the configured sizes, and ends at the next multiple of `WINDOW` (if that's before the year
-  20,000). But if the clock is back in the previous window, that one carries on in place of a new
-  one, with its counts and the latest sponsors.
+- A window ends when the clock reaches its end or is set back as NOTES.md says, or when `WINDOW` is
+  shorter than it, and at no other time. It becomes the previous window, unchanged but for its times
+  if it was cut short. The new one has no calls, the same sponsors and the configured sizes, and ends
+  at the next multiple of `WINDOW` (if that's before the year 20,000). Unless the clock was set back,
+  the two don't overlap. But if the clock is back in the previous window, and that's no longer than
+  `WINDOW`, it carries on in place of a new one, with its counts and the latest sponsors.
 - A caller whose estimate reaches `NEAR_LIMIT`, or did in the previous window, is listed if a place
   is free or they're twice as heavy as someone who has one. No other caller is.
 - A report is counted once, and answered with that caller's counts. A listed caller is refused once
@@ -129,9 +137,10 @@ The proofs assume that the store and its tables work as documented.
   else. Removing one succeeds if they're a sponsor, and changes nobody else's exact count.
 
 **Proved of every route that saves** (src/state.stet): none gives a window more counters or listed
-callers than its size, lowers an estimate within a window, ends a window early, edits one while
-it's the previous one, or discards one that the clock is in. Each write also checks the size as it
-runs.
+callers than its size, lowers an estimate within a window, or edits one while it's the previous
+one. None ends a window early, or discards a previous one that the clock is in, except to make way
+for a shorter one, and a window that's ended early keeps every count. Each write also checks the
+size as it runs.
 
 **Where the proofs stop.** The sequences are made of the meter's calls, and not of HTTP requests.
 A call belongs to the window that's current when it's reported, so a wrong clock can put two days'

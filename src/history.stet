@@ -55,10 +55,10 @@ pub fn keeps_promises(history: [Change], me: Caller, free_limit: plan.Limit) -> 
     invariant earlier_truth.fits(meter.previous().usage(me))
     invariant is_sponsor == (meter.current().usage(me).tier is :sponsor)
 
-    spec is_over = not meter.current().takes_calls_at(change.now)
+    spec is_over = not meter.current().carries_on(change.now, change.plan)
     spec so_far = if not is_over {
       truth
-    } else if meter.previous().has_time(change.now) {
+    } else if meter.previous().suits(change.now, change.plan) {
       earlier_truth
     } else {
       Truth { always_sponsor: true }
@@ -108,7 +108,7 @@ pub fn refuses_as_a_report_would(edit meter: Meter, change: Change, me: Caller) 
 }
 
 // From any point in a window at which I'm listed or a sponsor, my count rises by just my own calls.
-// Only three things stop that, and each has a `return` here.
+// Only four things stop that, and each has a `return` here.
 pub fn counts_exactly(edit meter: Meter, history: [Change], me: Caller) -> ProofOnly<Bool> {
   proved require meter.is_valid() and meter.current().usage(me).tier is not :estimated
   claim result
@@ -119,6 +119,7 @@ pub fn counts_exactly(edit meter: Meter, history: [Change], me: Caller) -> Proof
       and has_added(meter.current().usage(me), at_first, history[..done], me)
 
     if meter.current().is_over(change.now) { return proof_only(true) }
+    if meter.current().is_longer_than(change.plan.window_length) { return proof_only(true) }
 
     spec was = meter.current()
     was_accepted = apply(edit meter, change)
@@ -144,6 +145,11 @@ spec fn has_added(usage: Usage, at_first: Usage, history: [Change], me: Caller) 
 // made between its start and its end. This doesn't ask the meter when a new window is due.
 pub fn counts_by_the_clock(history: [Change], me: Caller) -> ProofOnly<Bool> {
   require every at in 1..history.size { history[at - 1].now <= history[at].now }
+  require every at in 1..history.size {  // A restart with a shorter WINDOW takes some time.
+    history[at - 1].now < history[at].now
+      or history[at - 1].plan.window_length <= history[at].plan.window_length
+  }
+
   require every change in history { 0 <= change.now.micros() < 1 << 59 }  // 1970 to about 20,000
   claim result
 
@@ -154,6 +160,7 @@ pub fn counts_by_the_clock(history: [Change], me: Caller) -> ProofOnly<Bool> {
       meter.current().starts == Moment.epoch() and meter.current().ends == Moment.epoch()
     } else {
       meter.current().starts <= history[done - 1].now
+        and meter.current().length_micros() <= history[done - 1].plan.window_length.micros()
     }
 
     invariant meter.current().starts <= meter.current().ends
@@ -186,8 +193,9 @@ spec fn calls_between(history: [Change], me: Caller, starts: Moment, ends: Momen
   history.sum(change => if starts <= change.now < ends { change.calls_by(me) } else { 0 })
 }
 
-// Whatever the settings and the clock have been, the window that a report is counted in is no longer
-// than the WINDOW that the server has now. So my calls aren't held against me for longer than that.
+// Whatever the settings and the clock have been, the window that a report is counted in is no
+// longer than the WINDOW that the server has now. So my calls aren't held against me for longer
+// than that.
 pub fn keeps_to_window(edit meter: Meter, change: Change) -> ProofOnly<Bool> {
   claim result
 
@@ -225,9 +233,9 @@ pub fn shrinks_to_size(edit meter: Meter, history: [Change], size: TableSizes) -
     invariant if new_windows >= 1 { size.limits(meter.current()) }
     invariant if new_windows >= 2 { size.limits(meter.previous()) }
 
-    spec new_windows = if meter.current().takes_calls_at(change.now) {
+    spec new_windows = if meter.current().carries_on(change.now, change.plan) {
       new_windows
-    } else if new_windows < 2 and meter.previous().has_time(change.now) {
+    } else if new_windows < 2 and meter.previous().suits(change.now, change.plan) {
       0
     } else {
       new_windows + 1

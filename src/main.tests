@@ -119,7 +119,7 @@ test "NEAR_LIMIT says when a caller is listed, and applies at once" {
   })
 }
 
-test "a window of the configured length ends on time, and a new length waits for it" {
+test "a window of the configured length ends on time, and a longer one waits for it" {
   scenarios.run(main, settings: [front_end_tokens, maintainer_tokens, "WINDOW=20m"], () => {
     reply = report("ann", 1001)  // A scene begins just after 09:00.
     expect not is_allowed(reply) and reply.text_at("resets_at") == "2027-03-01T09:20:00.000Z"

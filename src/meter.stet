@@ -31,42 +31,59 @@ pub spec fn Meter.changes_only_counts_of(self, before: Meter) -> Bool {
   identical(@previous(), before.previous()) and @current().has_shape_of(before.current())
 }
 
-// No change forgets a call, except by ending a window that's over, which is then kept as it was.
+// No change forgets a call, except by ending a window, which is then kept with all of its counts.
+// One that isn't over can only make way for a shorter one.
 pub spec fn Meter.follows(self, before: Meter, now: Moment) -> Bool {
   was = before.current()
-  if was.takes_calls_at(now) {
+  if not was.takes_calls_at(now) {
+    identical(@previous(), was) and @current().starts <= now
+  } else if @is_odd != before.is_odd {
+    @previous().is_cut_from(was, now)
+      and @current().starts <= now
+      and @current().length_micros() < was.length_micros()
+  } else {
     @changes_only_counts_of(before) and every caller: Caller {
       @current().usage(caller).estimate >= was.usage(caller).estimate
     }
-  } else {
-    identical(@previous(), was) and @current().starts <= now
   }
 }
 
-// Whatever the clock has said meanwhile, the calls of the window that it's in now are kept.
+// Whatever the clock has said meanwhile, the calls of the window that it's in now are kept. But
+// the previous window may make way for a shorter one.
 pub spec fn Meter.remembers(self, before: Meter, now: Moment) -> Bool {
-  @even.remembers(before.even, now) and @odd.remembers(before.odd, now)
+  (@even.remembers(before.even, now) and @odd.remembers(before.odd, now))
+    or (@previous().remembers(before.current(), now)
+      and @current().length_micros() < before.previous().length_micros())
 }
 
-// Begins a new window if the current one is over. Each has a new key, so callers who shared
-// counters in one window are unlikely to in the next. But if the clock was wrong for a while, and
-// is now back in the previous window, that one carries on.
+// Begins a new window if the current one is over, or is longer than the plan's. Each has a new key,
+// so callers who shared counters in one window are unlikely to in the next. But if the clock was
+// wrong for a while, and is now back in the previous window, that one carries on if it isn't too
+// long.
 pub fn Meter.advance(edit self, now: Moment, plan: Plan, key: HashKey) {
   spec was = (old self).current()
   spec earlier = (old self).previous()
-  spec is_over = not was.takes_calls_at(now)
-  spec is_back = is_over and earlier.starts <= now < earlier.ends
+  spec is_over = not was.carries_on(now, plan)
+  spec is_cut = is_over and was.takes_calls_at(now)
+  spec is_back = is_over and earlier.suits(now, plan)
   spec is_new = is_over and not is_back
-  claim if is_over { identical(@previous(), was) } else { identical(self, old self) }
+  claim if not is_over { identical(self, old self) }
+  claim if is_over and not is_cut { identical(@previous(), was) }
+  claim if is_cut { @previous().is_cut_from(was, now) }
+  claim @current().length_micros() <= plan.window_length.micros()
   claim if is_new { @current().sketch.has_key(key) }
   claim if is_new {
     @current().places == plan.list_places and @current().sketch.page_count == plan.sketch_pages
   }
 
   // These say when the new window starts and ends, and that it doesn't overlap the last.
-  claim if is_new { @current().is_timed_from(now, plan.window_length, last: was) }
   claim if is_new {
-    @current().starts <= now and if was.ends <= now { was.ends <= @current().starts }
+    @current().is_timed_from(now, plan.window_length, last: @previous())
+  }
+
+  claim if is_new {
+    @current().starts <= now
+      and if @previous().ends <= now { @previous().ends <= @current().starts }
   }
 
   claim if window.is_on_clock(now.micros() + 1) { now < @current().ends }
@@ -85,8 +102,12 @@ pub fn Meter.advance(edit self, now: Moment, plan: Plan, key: HashKey) {
 
   claim if (old self).is_valid() { @is_valid() }
 
-  if not @current().is_over(now) { return }
-  if @previous().has_time(now) {
+  if not @current().is_over(now) {
+    if not @current().is_longer_than(plan.window_length) { return }
+    @current_to_edit().cut_short(now)
+  }
+
+  if @previous().suits(now, plan) {
     if @is_odd { @even.resume(@odd) } else { @odd.resume(@even) }
   } else {
     if @is_odd { @even.reopen(@odd, now, plan, key) } else { @odd.reopen(@even, now, plan, key) }
@@ -99,9 +120,11 @@ pub fn Meter.advance(edit self, now: Moment, plan: Plan, key: HashKey) {
 // current. It doesn't call that, since beginning a window is too slow to do for every report.
 pub fn Meter.refuses(self, caller: Caller, now: Moment, plan: Plan) -> Bool {
   usage = @current().usage(caller)
-  if not @current().is_over(now) { return usage.is_refused(plan.free_limit) }
+  if not @current().is_over(now) and not @current().is_longer_than(plan.window_length) {
+    return usage.is_refused(plan.free_limit)
+  }
 
-  @previous().has_time(now)
+  @previous().suits(now, plan)
     and usage.tier is not :sponsor
     and @previous().usage(caller).is_refused(plan.free_limit)
 }

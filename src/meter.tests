@@ -70,14 +70,58 @@ test "when the clock is put right, its window carries on with the sponsors as th
   expect meter.span() == (1h, 2h) and meter.previous().usage("di").counted == 8
 }
 
-test "a new length and size wait for the next window, which doesn't overlap the last" {
-  daily = Plan { ..hourly, window_length: 24h, sketch_pages: 9 }
+const daily = Plan { ..hourly, window_length: 24h }
+
+test "a window that's cut short is followed by one with the new sizes" {
+  var meter = Meter()
+  meter.call_at(10m, "ann", 11, daily)
+  meter.advance(midnight + 90m, Plan { ..hourly, sketch_pages: 9, list_places: 5 }, [8; 16])
+  expect meter.span() == (90m, 2h) and meter.previous().ends == midnight + 90m
+  expect meter.current().sketch.page_count == 9 and meter.current().places == 5
+  expect meter.previous().usage("ann").counted == 11 and meter.previous().places == 2
+}
+
+test "a window is judged by its own length, and not by the WINDOW that it began under" {
+  var meter = Meter()
+  meter.call_at(22h, "ann", 1)
+  meter.call_at(23h, "ann", 1, daily)
+  meter.call_at(23h + 1m, "ann", 1)
+  expect meter.span() == (23h, 24h) and meter.current().usage("ann").estimate == 2
+
+  meter.call_at(23h + 2m, "ann", 1, Plan { ..hourly, window_length: 1h - 1us })
+  expect meter.current().usage("ann").estimate == 1
+}
+
+test "a window that's cut short at or before its start is still kept, and isn't overlapped" {
+  time = each(24h, 24h - 5m)
+  var meter = Meter()
+  meter.call_at(23h, "ann", 20, daily)
+  meter.call_at(24h, "ann", 11, daily)
+  for _ in 0..2 { meter.call_at(time, "ann", 1) }
+  expect meter.current().usage("ann").counted == 2 and meter.span().0 == time
+  expect meter.previous().was_opened() and meter.previous().ends == midnight + time
+  expect meter.previous().usage("ann").counted == 11
+}
+
+test "a clock that strays into a window that was cut short neither revives it nor loses counts" {
+  var meter = Meter()
+  meter.call_at(10h, "ann", 11, daily)
+  meter.call_at(14h + 10m, "ann", 2)
+  meter.call_at(11h, "ann", 1)
+  expect meter.span() == (11h, 12h) and meter.current().usage("ann").estimate == 1
+
+  meter.call_at(14h + 11m, "ann", 1)
+  expect meter.span() == (14h + 10m, 15h) and meter.current().usage("ann").counted == 3
+}
+
+test "a longer length and a new size wait for the next window, which doesn't overlap the last" {
+  larger = Plan { ..daily, sketch_pages: 9 }
   var meter = Meter()
   meter.call_at(0m, "ann", 1)
-  meter.call_at(30m, "ann", 1, daily)
+  meter.call_at(30m, "ann", 1, larger)
   expect meter.span() == (0h, 1h) and meter.current().usage("ann").estimate == 2
 
-  meter.call_at(3h, "ann", 1, daily)
+  meter.call_at(3h, "ann", 1, larger)
   expect meter.span() == (1h, 24h) and meter.current().sketch.page_count == 9
 }
 

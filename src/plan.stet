@@ -13,8 +13,9 @@ pub data Plan {
   free_limit: Limit,
   near_limit: Limit,  // A caller whose estimate reaches this moves to the exact list.
 
-  // A window keeps the length and the size that it began with, since its counts depend on them.
-  window_length: WindowLength,
+  window_length: WindowLength,  // A window that's longer than this is cut short.
+
+  // A window keeps the size that it began with, since its counts depend on it.
   sketch_pages: PageCount,
   list_places: Places,
 }

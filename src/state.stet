@@ -73,9 +73,17 @@ pub fn read<T: Copy + Owned>(
 // back far enough to end a window, or a read could hide calls that are still being counted.
 fn advance_for_read(edit meter: Meter, now: Moment, plan: Plan, key: sketch.HashKey) {
   spec was = (old meter).current()
-  claim if now < was.ends { identical(meter, old meter) } else { identical(meter.previous(), was) }
+  claim if now < was.ends and was.length_micros() <= plan.window_length.micros() {
+    identical(meter, old meter)
+  } else if was.takes_calls_at(now) {
+    meter.previous().is_cut_from(was, now)
+  } else {
+    identical(meter.previous(), was)
+  }
 
-  if now >= meter.current().ends { meter.advance(now, plan, key) }
+  if now >= meter.current().ends or meter.current().is_longer_than(plan.window_length) {
+    meter.advance(now, plan, key)
+  }
 }
 
 pub proof fn new_state_is_valid() { claim State {}.meter.is_valid() }

@@ -2,7 +2,7 @@
 // appear to be near the limit, and an exact count for each sponsor.
 import json { Json }
 import server/store
-import ./plan { Limit, Places, Plan }
+import ./plan { Limit, Places, Plan, WindowLength }
 import ./sketch { Count, HashKey, Sketch }
 
 // Whatever the front end knows a caller by, such as an address or an API key's id.
@@ -69,10 +69,23 @@ pub Window is store.Tables
 
 pub fn Window.new() -> Window { Window {} }
 
-// A new store's windows have no length until their first turn.
-pub fn Window.was_opened(self) -> Bool { @starts < @ends }
+// A new store's windows have no times until their first turn.
+pub fn Window.was_opened(self) -> Bool { @starts != Moment.epoch() or @ends != Moment.epoch() }
 
-pub fn Window.has_time(self, now: Moment) -> Bool { @starts <= now < @ends }
+pub fn Window.is_longer_than(self, length: WindowLength) -> Bool {
+  claim result == (@length_micros() > length.micros())
+
+  @ends - @starts > length
+}
+
+pub spec fn Window.length_micros(self) -> Int { @ends.micros() - @starts.micros() }
+
+// Returns whether the clock is in this window, and the settings still allow one of its length.
+pub fn Window.suits(self, now: Moment, plan: Plan) -> Bool {
+  claim result == (@starts <= now < @ends and @length_micros() <= plan.window_length.micros())
+
+  @starts <= now < @ends and not @is_longer_than(plan.window_length)
+}
 
 // Returns whether a call at `now` belongs in another window. A clock that's set back a little
 // doesn't end this one. One that's set back by more than its length does, or else a clock that was
@@ -85,8 +98,17 @@ pub fn Window.is_over(self, now: Moment) -> Bool {
 
 // The rule in NOTES.md, in exact arithmetic, for claims to use in place of `is_over`.
 pub spec fn Window.takes_calls_at(self, now: Moment) -> Bool {
-  length = @ends.micros() - @starts.micros()
-  @starts.micros() - length <= now.micros() < @ends.micros()
+  @starts.micros() - @length_micros() <= now.micros() < @ends.micros()
+}
+
+// Neither the clock nor a shorter WINDOW ends it.
+pub spec fn Window.carries_on(self, now: Moment, plan: Plan) -> Bool {
+  @takes_calls_at(now) and @length_micros() <= plan.window_length.micros()
+}
+
+// It's `before` with every count and sponsor, but it ends at `now`.
+pub spec fn Window.is_cut_from(self, before: Window, now: Moment) -> Bool {
+  identical(self, Window { ..before, starts: min(before.starts, now), ends: now })
 }
 
 // It ends at the first multiple of `length` after `now`. It starts one length before that, but not
@@ -121,7 +143,7 @@ pub spec fn Window.has_shape_of(self, other: Window) -> Bool {
 // If `before` has the present time in it, this is still that window, and has forgotten no call.
 pub spec fn Window.remembers(self, before: Window, now: Moment) -> Bool {
   if before.starts <= now < before.ends {
-    @has_shape_of(before)
+    (@has_shape_of(before) or @is_cut_from(before, now))
       and every caller: Caller { @usage(caller).estimate >= before.usage(caller).estimate }
   }
 }
@@ -196,6 +218,14 @@ pub spec fn Window.resumes_for(self, caller: Caller, before: Window, last: Windo
     }
 }
 
+// Ends it now. If the clock has been set back to before its start, that leaves it no length.
+pub fn Window.cut_short(edit self, now: Moment) {
+  claim @is_cut_from(old self, now)
+
+  @starts = min(@starts, now)
+  @ends = now
+}
+
 // Carries on with its counts after `last` was current for a while, and takes that one's sponsors.
 pub fn Window.resume(edit self, last: Window) {
   claim @has_shape_of(old self)
@@ -242,6 +272,7 @@ pub fn Window.reopen(edit self, last: Window, now: Moment, plan: Plan, key: Hash
   claim @sketch.has_key(key) and @is_timed_from(now, plan.window_length, last)
   claim @starts <= now and (now < @ends or not is_on_clock(now.micros() + 1))
   claim if last.ends <= now { last.ends <= @starts }
+  claim @length_micros() <= plan.window_length.micros()
   claim every caller: Caller { @usage(caller).counted == 0 and @usage(caller).estimate == 0 }
   claim every caller: Caller {
     (@usage(caller).tier is :sponsor) == (last.usage(caller).tier is :sponsor)
