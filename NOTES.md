@@ -26,8 +26,10 @@
 - Windows are fixed, and don't slide. One begins at a multiple of its length since 1970, so a daily
   one begins at midnight UTC. After `WINDOW` is changed, the first one may be shorter, so that it
   doesn't overlap the last.
-- `WINDOW` is compared with the current window's own length, from its `starts` to its `ends`. If the
-  clock is before the start of a window that's cut short, its `starts` becomes that time too.
+- `WINDOW` is compared with the current window's own length, from its `starts` to its `ends`. One
+  that's too long is cut short as the server starts, so going back to the old `WINDOW` doesn't undo
+  that. If that can't be saved, the server still starts, and the next report or change of sponsors
+  does it. If the clock is then before the window's start, its `starts` becomes that time too.
 - Sponsors have no limit on their calls.
 - Calls that were only estimated never count toward a refusal. So a new heavy caller gets extra
   calls, and more if the list is full.

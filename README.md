@@ -100,7 +100,7 @@ stayed under 100 MB, and the report that began a new window took 0.2 s.
 ## What's proved, and what's tested
 The proofs assume that the store and its tables work as documented.
 
-**Proved for every sequence of reports, sponsorships, clock readings and settings**
+**Proved for every sequence of reports, sponsorships, restarts, clock readings and settings**
 (src/history.stet):
 - An estimate is never below the caller's true count for the window. That holds even if the clock is
   wrong for a while, unless two other windows begin meanwhile, since only two are kept, or `WINDOW`
@@ -112,7 +112,7 @@ The proofs assume that the store and its tables work as documented.
 - From the moment that a caller is listed or named, their count rises by exactly their own calls.
   That lasts until the window ends, their sponsorship ends, or they're the lightest caller on a full
   list and a newcomer who is twice as heavy takes their place.
-- If the clock is never set back, the current window has the time of the latest change in it. In
+- If the clock is never set back, a report or sponsorship goes in a window that has its time. In
   both windows, the calls made between its start and its end are between `counted` and `estimate`.
   That assumes that the clock moves on during a restart with a shorter `WINDOW`.
 - No report is counted in a window that's longer than the present `WINDOW`.
@@ -136,10 +136,10 @@ The proofs assume that the store and its tables work as documented.
 - Naming a sponsor succeeds unless there are 10,000 others, keeps their counts, and affects nobody
   else. Removing one succeeds if they're a sponsor, and changes nobody else's exact count.
 
-**Proved of every route that saves** (src/state.stet): none gives a window more counters or listed
+**Proved of every change that's saved** (src/state.stet): none gives a window more counters or listed
 callers than its size, lowers an estimate within a window, or edits one while it's the previous
-one. None ends a window early, or discards a previous one that the clock is in, except to make way
-for a shorter one, and a window that's ended early keeps every count. Each write also checks the
+one. A window that's ended early keeps every count and sponsor. One that the clock is in is never
+discarded, unless it's the previous one and makes way for a shorter one. Each write also checks the
 size as it runs.
 
 **Where the proofs stop.** The sequences are made of the meter's calls, and not of HTTP requests.
@@ -150,6 +150,7 @@ It's proved that when the three routes that save make those calls, they pass the
 that were sent, and the settings that were read. These are only tested:
 - That each route does make its call, and sends the answer as JSON, and how the settings are read.
 - That a report with no room for its key gets 429, has that check's answer in it, and saves nothing.
+- That a window which is too long is cut short as the server starts, and not only at the next write.
 - What the `GET` routes show, including the heaviest callers and the crowding figures.
 - That estimates are close to the truth, and not merely above it, and that the callers who are taken
   to be heaviest are those who really call the most. In a crowded sketch, a few may be misjudged.

@@ -7,7 +7,7 @@ limits src/main.stet
   // `including` lets an operator link a subfolder to another disk, which they name in MORE_DATA.
   may edit ($DATA or data) including $MORE_DATA
   // The proofs in src/history.stet cover these calls of the meter, so a new one belongs there too.
-  only src/state, src/history may use src/meter.Meter.advance
+  only src/state, src/history may use src/meter.Meter.advance, src/meter.Meter.shorten
   only src/calls, src/history may use src/meter.Meter.record
   only src/sponsors, src/history may use src/meter.Meter.add_sponsor, src/meter.Meter.remove_sponsor
   only src/state may use saved_state.Database.write, saved_state.Database.change

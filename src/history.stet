@@ -1,20 +1,21 @@
 // The promises to callers, proved for every history of changes. The server never runs this. It
-// makes the same calls of the meter as the routes do, and follows one caller's true count, which
-// the meter itself can't afford to keep.
+// makes the same calls of the meter as main and the routes do, and follows one caller's true count,
+// which the meter itself can't afford to keep.
 import ./meter { Meter }
 import ./plan { Places, Plan }
 import ./sketch { HashKey, PageCount }
 import ./window { Caller, Calls, Usage, Window }
 
-pub type Action = report(Caller, Calls) | add_sponsor(Caller) | remove_sponsor(Caller)
+pub type Action = report(Caller, Calls) | add_sponsor(Caller) | remove_sponsor(Caller) | start
 
 // The clock, the settings and the key may be anything at each change.
 pub data Change { now: Moment, plan: Plan, key: HashKey, action: Action }
 
-// Returns false if the route would refuse the change.
+// Returns false if the route would refuse the change, or a start has nothing to save.
 fn apply(edit meter: Meter, change: Change) -> Bool {
-  meter.advance(change.now, change.plan, change.key)
+  if change.action is not :start { meter.advance(change.now, change.plan, change.key) }
   match change.action {
+    :start => meter.shorten(change.now, change.plan)
     :report(caller, calls) => {
       meter.record(caller, calls, change.plan)
       true
@@ -26,6 +27,11 @@ fn apply(edit meter: Meter, change: Change) -> Bool {
 
 spec fn Change.calls_by(self, me: Caller) -> Int {
   if @action is :report(caller, calls) and caller == me { calls } else { 0 }
+}
+
+// A start can cut a window short, but it's the next change that leaves it for another.
+spec fn Change.leaves(self, current: Window) -> Bool {
+  @action is not :start and not current.carries_on(@now, @plan)
 }
 
 // What I really did in one window.
@@ -55,7 +61,7 @@ pub fn keeps_promises(history: [Change], me: Caller, free_limit: plan.Limit) -> 
     invariant earlier_truth.fits(meter.previous().usage(me))
     invariant is_sponsor == (meter.current().usage(me).tier is :sponsor)
 
-    spec is_over = not meter.current().carries_on(change.now, change.plan)
+    spec is_over = change.leaves(meter.current())
     spec so_far = if not is_over {
       truth
     } else if meter.previous().suits(change.now, change.plan) {
@@ -160,13 +166,25 @@ pub fn counts_by_the_clock(history: [Change], me: Caller) -> ProofOnly<Bool> {
       meter.current().starts == Moment.epoch() and meter.current().ends == Moment.epoch()
     } else {
       meter.current().starts <= history[done - 1].now
-        and meter.current().length_micros() <= history[done - 1].plan.window_length.micros()
+        and (meter.current().ends <= history[done - 1].now
+          or meter.current().length_micros() <= history[done - 1].plan.window_length.micros())
     }
 
     invariant meter.current().starts <= meter.current().ends
-    invariant every earlier in history[..done] { earlier.now < meter.current().ends }
+    invariant every earlier in history[..done] {
+      earlier.action is :start or earlier.now < meter.current().ends
+    }
+
     invariant accounts_for(meter.current(), history[..done], me)
     invariant accounts_for(meter.previous(), history[..done], me)
+
+    spec was = meter.current()
+    prove if was.ends > change.now and was.length_micros() > change.plan.window_length.micros() {
+      calls_between(history[..done], me, was.starts, change.now)
+        == calls_between(history[..done], me, was.starts, was.ends)
+    } by {
+      cutting_loses_no_call(history[..done], me, was.starts, change.now, was.ends)
+    }
 
     // allow(lost-edit): this meter is only for the proof
     _ = apply(edit meter, change)
@@ -174,7 +192,7 @@ pub fn counts_by_the_clock(history: [Change], me: Caller) -> ProofOnly<Bool> {
 
   current = meter.current()
   spec has_the_present = if history.last() is some(last) {
-    current.starts <= last.now < current.ends
+    last.action is :start or current.starts <= last.now < current.ends
   }
 
   proof_only(
@@ -193,10 +211,22 @@ spec fn calls_between(history: [Change], me: Caller, starts: Moment, ends: Momen
   history.sum(change => if starts <= change.now < ends { change.calls_by(me) } else { 0 })
 }
 
+proof fn cutting_loses_no_call(
+  history: [Change],
+  me: Caller,
+  starts: Moment,
+  cut: Moment,
+  ends: Moment,
+) {
+  require cut <= ends and every change in history { change.action is :start or change.now < cut }
+  claim calls_between(history, me, starts, cut) == calls_between(history, me, starts, ends)
+}
+
 // Whatever the settings and the clock have been, the window that a report is counted in is no
 // longer than the WINDOW that the server has now. So my calls aren't held against me for longer
 // than that.
 pub fn keeps_to_window(edit meter: Meter, change: Change) -> ProofOnly<Bool> {
+  require change.action is not :start
   claim result
 
   _ = apply(edit meter, change)
@@ -233,7 +263,7 @@ pub fn shrinks_to_size(edit meter: Meter, history: [Change], size: TableSizes) -
     invariant if new_windows >= 1 { size.limits(meter.current()) }
     invariant if new_windows >= 2 { size.limits(meter.previous()) }
 
-    spec new_windows = if meter.current().carries_on(change.now, change.plan) {
+    spec new_windows = if not change.leaves(meter.current()) {
       new_windows
     } else if new_windows < 2 and meter.previous().suits(change.now, change.plan) {
       0

@@ -63,6 +63,7 @@ fn main() {
   // Check the settings first, since opening the data may upgrade it, and that can't be undone.
   http_config.validate(host)
   with saved_state.Store = database.open(store_options), settings.Given = settings.give(free_tier) {
+    state.shorten_window(free_tier)
     cores.each(config.core_count(port), _ => {
       http.serve(
         host,

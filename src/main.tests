@@ -1,6 +1,7 @@
 // These tests run the real server on a simulated network, disk and clock.
 import json
 import tasks
+import time
 import server/two_worlds
 import server/scenarios {
   Reply, TestClient, anonymous, as_user, checkpoint, count_writes_containing, kill, move_clock,
@@ -174,6 +175,53 @@ test "a shorter WINDOW ends the window at once, and keeps its counts and the spo
       expect reply.text_at("resets_at") == "2027-03-02T00:00:00.000Z"
       expect maintainer().get("/callers/ann?window=previous").int_at("counted") == 11
     }
+  })
+}
+
+test "a window is cut short as the server starts, and stays so with no report" {
+  with_server(() => {
+    start(["RETRY_KEYS=1"])
+    _ = report_with_key("a", "ann", 11)
+    start(["WINDOW=1h"])
+    current = maintainer().get("/crowding")
+    wait(1m)
+    expect verdict(report_with_key("b", "ann", 1)) == (429, true)
+    expect maintainer().get("/crowding?window=previous").text_at("ends")
+      == current.text_at("starts")
+
+    power_loss()
+    start(["WINDOW=24h"])
+    expect report("ann").int_at("counted") == 1
+    expect maintainer().get("/crowding").text_at("starts") == current.text_at("starts")
+  })
+}
+
+test "whatever fails while a window is cut short, it keeps its counts and the sponsors" {
+  with_server(() => {
+    _ = maintainer().put("/sponsors/acme", "")
+    _ = report("ann", 11)
+    kill()
+    simulate(() => {
+      start(["WINDOW=1h"])
+      _ = report_with_key("key")
+    })
+
+    expect is_allowed(report_with_key("key")) and counted("ann") == 8
+    expect maintainer().get("/callers/ann?window=previous").int_at("counted") == 11
+    expect maintainer().get("/sponsors").body == `{"sponsors":["acme"]}`
+  })
+}
+
+test "when reports and a sponsorship race after WINDOW is shortened, only one window begins" {
+  with_server(() => {
+    _ = report("ann", 11)
+    start(["WINDOW=1h"])
+    _ = simulate(only: [], () => tasks.map_index(3, n => {
+      if n == 0 { maintainer().put("/sponsors/ann", "") } else { report("ann", n) }
+    }))
+
+    expect counted("ann") == 3
+    expect maintainer().get("/callers/ann?window=previous").int_at("counted") == 11
   })
 }
 
@@ -653,7 +701,21 @@ test "reports leave nothing in the log, and a light caller's name is never writt
 // Three callers fit on the list and share no counters, so a plain record of each gives every reply.
 type Who = ann | bo | cy
 type FewCalls = Int where 1 <= it <= 12
-type Step = call(Who, FewCalls) | sponsor(Who) | end_sponsorship(Who) | next_day | crash
+
+table Span  | minutes: Int {
+  hour      | 60
+  six_hours | 360
+  day       | 1440
+}
+
+type Step =
+  | call(Who, FewCalls)
+  | sponsor(Who)
+  | end_sponsorship(Who)
+  | pass(Span)
+  | crash
+  | set_window(Span)
+
 type Steps = List<Step> where it.size <= 24
 data Record { tier: Text = "estimated", counted: Int = 0, calls: Int = 0 }
 
@@ -663,9 +725,19 @@ fn Record.is_shown_in(self, reply: Reply) -> Bool {
     and reply.int_at("estimate") == @calls
 }
 
+// Returns one of the current window's times, in minutes from the scene's first midnight.
+fn minutes_at(field: Str) -> Int {
+  shown = time.parse(maintainer().get("/heaviest").text_at(field)) else panic("it isn't a time")
+  (shown - Moment.from_seconds(1_803_859_200)).seconds() / 60
+}
+
 test "the server agrees with a plain record of each caller" (steps: Steps) {
   with_server(() => {
     var today = List.filled(3, Record {}), previous = List<Record>(), has_saved_today = false
+
+    // These are in minutes from the first midnight. "Today" is the current window, however long.
+    move_clock(30m)
+    var now = 9 * 60 + 30, length = 24 * 60, starts = 0, ends = 24 * 60, previous_ends = 0
     for step in steps {
       match step {
         :call(who, calls) => {
@@ -694,23 +766,36 @@ test "the server agrees with a plain record of each caller" (steps: Steps) {
             has_saved_today = true
           }
         }
-        :next_day => {
-          move_clock(24h)
-          if has_saved_today { previous = today }
-          today = today.map(it => if it.tier == "sponsor" {
-            Record { tier: "sponsor" }
-          } else {
-            Record {}
-          })
-
-          has_saved_today = false
+        :pass(span) => {
+          move_clock(1m * span.minutes)
+          now += span.minutes
         }
         :crash => {
           power_loss()
           start([])
         }
+        :set_window(span) => {
+          start(["WINDOW={span.minutes}m"])
+          length = span.minutes
+          if length < ends - starts { ends = now }
+        }
       }
 
+      if has_saved_today and now >= ends {
+        previous = today
+        previous_ends = ends
+        has_saved_today = false
+        today =
+          today.map(it => if it.tier == "sponsor" { Record { tier: "sponsor" } } else { Record {} })
+      }
+
+      // A window's times aren't fixed until something is saved in it.
+      if not has_saved_today {
+        starts = max(now - now % length, previous_ends)
+        ends = now - now % length + length
+      }
+
+      expect minutes_at("starts") == starts and minutes_at("ends") == ends
       for who in Who.all {
         expect today[Int(who)].is_shown_in(maintainer().get("/callers/{who.name}"))
         earlier = maintainer().get("/callers/{who.name}?window=previous")

@@ -31,8 +31,14 @@ pub spec fn Meter.changes_only_counts_of(self, before: Meter) -> Bool {
   identical(@previous(), before.previous()) and @current().has_shape_of(before.current())
 }
 
+pub spec fn Meter.only_cuts_short(self, before: Meter, now: Moment) -> Bool {
+  @is_odd == before.is_odd
+    and identical(@previous(), before.previous())
+    and @current().is_cut_from(before.current(), now)
+}
+
 // No change forgets a call, except by ending a window, which is then kept with all of its counts.
-// One that isn't over can only make way for a shorter one.
+// One that isn't over is cut short first, and if a new one begins at once, that's shorter.
 pub spec fn Meter.follows(self, before: Meter, now: Moment) -> Bool {
   was = before.current()
   if not was.takes_calls_at(now) {
@@ -41,6 +47,8 @@ pub spec fn Meter.follows(self, before: Meter, now: Moment) -> Bool {
     @previous().is_cut_from(was, now)
       and @current().starts <= now
       and @current().length_micros() < was.length_micros()
+  } else if @current().ends != was.ends {
+    @only_cuts_short(before, now)
   } else {
     @changes_only_counts_of(before) and every caller: Caller {
       @current().usage(caller).estimate >= was.usage(caller).estimate
@@ -54,6 +62,19 @@ pub spec fn Meter.remembers(self, before: Meter, now: Moment) -> Bool {
   (@even.remembers(before.even, now) and @odd.remembers(before.odd, now))
     or (@previous().remembers(before.current(), now)
       and @current().length_micros() < before.previous().length_micros())
+}
+
+// Cuts the current window short if it's longer than the plan's, and returns whether it did. That
+// leaves it over, for `advance` to replace.
+pub fn Meter.shorten(edit self, now: Moment, plan: Plan) -> Bool {
+  spec was = (old self).current()
+  claim result == (was.takes_calls_at(now) and was.length_micros() > plan.window_length.micros())
+  claim if result { @only_cuts_short(old self, now) } else { identical(self, old self) }
+  claim if (old self).is_valid() { @is_valid() }
+
+  if @current().is_over(now) or not @current().is_longer_than(plan.window_length) { return false }
+  @current_to_edit().cut_short(now)
+  true
 }
 
 // Begins a new window if the current one is over, or is longer than the plan's. Each has a new key,
@@ -102,11 +123,8 @@ pub fn Meter.advance(edit self, now: Moment, plan: Plan, key: HashKey) {
 
   claim if (old self).is_valid() { @is_valid() }
 
-  if not @current().is_over(now) {
-    if not @current().is_longer_than(plan.window_length) { return }
-    @current_to_edit().cut_short(now)
-  }
-
+  _ = @shorten(now, plan)
+  if not @current().is_over(now) { return }
   if @previous().suits(now, plan) {
     if @is_odd { @even.resume(@odd) } else { @odd.resume(@even) }
   } else {

@@ -2,6 +2,7 @@
 import error
 import settings
 import server/http { Request, Response, SignedIn }
+import server/rules
 import server/saved_state { Tx }
 import server/store
 import ./meter { Meter }
@@ -13,6 +14,18 @@ pub type State { meter: Meter = Meter() }
 pub State is store.Tables
 
 pub const database = saved_state.Database<State>.new()
+
+// Call this as the server starts. Each write would cut a long window short anyway, but saving that
+// now fixes its `ends`, which would otherwise move with every read until then.
+pub fn shorten_window(plan: Plan) {
+  claim before Meter.shorten(_, _, used_plan) { used_plan == plan }
+
+  database.change(rules.no_caller(), (state, tx) => {
+    if not state.meter.shorten(tx.now, plan) { tx.rollback() }
+  }) catch e {
+    Log.line("couldn't save the end of a window that's longer than WINDOW: {e}")
+  }
+}
 
 // Makes a route's change to the meter, in the window that has the present time.
 pub fn write(
