@@ -116,6 +116,8 @@ The proofs assume that the store and its tables work as documented.
   both windows, the calls made between its start and its end are between `counted` and `estimate`.
   That assumes that the clock moves on during a restart with a shorter `WINDOW`.
 - No report is counted in a window that's longer than the present `WINDOW`.
+- The check for a report with no room for its key finds a caller over the limit just if they're
+  listed and their exact count is over it, in the window that the report would have been counted in.
 - A window never stores more counters or listed callers than the largest settings so far allow.
   After the settings are lowered, both windows are within them once two new windows have begun in
   a row.
@@ -123,24 +125,22 @@ The proofs assume that the store and its tables work as documented.
 **Proved of each change** (src/meter.stet, src/calls.stet and src/sponsors.stet):
 - A window ends when the clock reaches its end or is set back as NOTES.md says, or when `WINDOW` is
   shorter than it, and at no other time. It becomes the previous window, unchanged but for its times
-  if it was cut short. The new one has no calls, the same sponsors and the configured sizes, and ends
-  at the next multiple of `WINDOW` (if that's before the year 20,000). Unless the clock was set back,
-  the two don't overlap. But if the clock is back in the previous window, and that's no longer than
-  `WINDOW`, it carries on in place of a new one, with its counts and the latest sponsors.
+  if it was cut short. The new one has no calls, the same sponsors and the configured sizes, and
+  ends at the next multiple of `WINDOW` (if that's before the year 20,000). Unless the clock was set
+  back, the two don't overlap. But if the clock is back in the previous window, and that's no longer
+  than `WINDOW`, it carries on in place of a new one, with its counts and the latest sponsors.
 - A caller whose estimate reaches `NEAR_LIMIT`, or did in the previous window, is listed if a place
   is free or they're twice as heavy as someone who has one. No other caller is.
 - A report is counted once, and answered with that caller's counts. A listed caller is refused once
   their exact count is over the limit.
-- The check for a report with no room for its key finds a caller over the limit just if they're
-  listed and their exact count is over it, in the window that the report would have been counted in.
 - Naming a sponsor succeeds unless there are 10,000 others, keeps their counts, and affects nobody
   else. Removing one succeeds if they're a sponsor, and changes nobody else's exact count.
 
-**Proved of every change that's saved** (src/state.stet): none gives a window more counters or listed
-callers than its size, lowers an estimate within a window, or edits one while it's the previous
-one. A window that's ended early keeps every count and sponsor. One that the clock is in is never
-discarded, unless it's the previous one and makes way for a shorter one. Each write also checks the
-size as it runs.
+**Proved of every change that's saved** (src/state.stet): none gives a window more counters or
+listed callers than its size, lowers an estimate within a window, or edits one while it's the
+previous one. A window that's ended early keeps every count and sponsor. One that the clock is in is
+never discarded, unless it's the previous one and makes way for a shorter one. Each write also
+checks the size as it runs.
 
 **Where the proofs stop.** The sequences are made of the meter's calls, and not of HTTP requests.
 A call belongs to the window that's current when it's reported, so a wrong clock can put two days'

@@ -196,6 +196,25 @@ test "a window is cut short as the server starts, and stays so with no report" {
   })
 }
 
+test "a cut that the start couldn't make is shown at once, and is saved by the first report" {
+  trouble = each("full disk", "wrong clock")
+  with_server(() => {
+    start(["RETRY_KEYS=1"])
+    _ = report_with_key("a", "ann", 11)
+    kill()
+    if trouble == "full disk" { scenarios.set_disk_fault(:full) } else { move_clock(-72h) }
+    start(["WINDOW=1h"])
+    if trouble == "full disk" { scenarios.set_disk_fault(:ok) } else { move_clock(72h) }
+
+    expect counted("ann") == 0
+    expect maintainer().get("/callers/ann?window=previous").int_at("counted") == 11
+    wait(1m)
+    expect verdict(report_with_key("b", "ann", 1)) == (429, true)
+    expect report("ann").int_at("counted") == 1
+    expect maintainer().get("/crowding?window=previous").text_at("ends").contains("T09:01:")
+  })
+}
+
 test "whatever fails while a window is cut short, it keeps its counts and the sponsors" {
   with_server(() => {
     _ = maintainer().put("/sponsors/acme", "")

@@ -15,7 +15,7 @@ with tempfile.TemporaryDirectory(dir=".") as folder:
     data = pathlib.Path(folder, "data")
     with running(DATA=str(data), WINDOW="36500d"):
         answers = in_parallel(report_with_key, range(20_000))
-        turned_away = in_parallel(lambda number: report_with_key(number, 429), range(20_000, 30_000))
+        turned_away = in_parallel(lambda n: report_with_key(n, status=429), range(20_000, 30_000))
         assert all(answer["allowed"] is False for answer in turned_away)
         assert report_with_key(0) == answers[0]
         assert report("ann")["estimate"] == 20_001
