@@ -1,26 +1,34 @@
 # Notes
 
 ## Open questions
-- **What if the clock comes back to a previous window that's longer than `WINDOW`?** It can't carry
-  on, so a new one has to begin, and there's only room for two. Here the long one is discarded, and
-  the one that was current is kept, in case it's the latest reading that's wrong. That takes a wrong
-  clock and a shorter `WINDOW` together.
+- **Should a limit come back if it lapsed only because the clock was wrong?** A clock that strays
+  ahead begins a new window, which leaves out the limits whose `until` has passed by its start. Here
+  they're gone for good, so they're also missing from the window that carries on when the clock is
+  put right, and have to be set again. Limits with no `until` aren't affected.
 
 ## What must always hold
-1. I'm never refused on an estimate: only when more calls of mine than the free limit were counted
-   exactly in this window.
+1. I'm never refused on an estimate: only when more calls of mine than my limit were counted exactly
+   in this window. That's the free limit, unless I have one of my own.
 2. An estimate is never below the number of calls that the caller really made in the window.
 3. However many anonymous callers come, they never take more space than I configured.
 4. As a sponsor, each of my calls is counted exactly, and none is refused.
 5. A report that was answered is never lost, and a retry under its key isn't counted twice.
-6. Only my front end and I can report calls. Only I can see who is calling, or name a sponsor.
+6. Only my front end and I can report calls. Only I can see who is calling, name a sponsor, or see
+   or change a caller's own limit.
 7. As a listed caller, I keep my place and my exact count for the window, unless the list is full
-   and someone twice as heavy needs it.
+   and someone twice as heavy needs it. If I'm made a sponsor or given a limit, I bring the count
+   along, and free the place.
 8. Each window has a new, secret hash key, so nobody can work out names that share my counters.
-9. However full the retry keys are, a caller who is exactly counted over the limit is told no, and a
-   report that gets 429 refuses nobody else and changes no count.
+9. However full the retry keys are, a caller who is exactly counted over their limit is told no, and
+   a report that gets 429 refuses nobody else and changes no count.
 10. A window is cut short only by a `WINDOW` that's shorter than it, and then it keeps every count,
-    and I keep every sponsor.
+    and I keep every sponsor, and every limit that hasn't lapsed.
+11. With a limit of my own, I'm refused just when my exact count is over it, however crowded the
+    sketch and the list are.
+12. Setting, changing or removing a limit lowers no estimate, and changes nobody else's exact count.
+13. A limit lasts until I remove it, make the caller a sponsor, or a new window starts at or after
+    its `until`. It's then gone for good.
+14. Nobody is both a sponsor and limited.
 
 ## Other rules
 - Windows are fixed, and don't slide. One begins at a multiple of its length since 1970, so a daily
@@ -29,7 +37,8 @@
 - `WINDOW` is compared with the current window's own length, from its `starts` to its `ends`. One
   that's too long is cut short as the server starts, so going back to the old `WINDOW` doesn't undo
   that. If that can't be saved, the server still starts, and the next report or change of sponsors
-  does it. If the clock is then before the window's start, its `starts` becomes that time too.
+  or limits does it. If the clock is then before the window's start, its `starts` becomes that time
+  too.
 - Sponsors have no limit on their calls.
 - Calls that were only estimated never count toward a refusal. So a new heavy caller gets extra
   calls, and more if the list is full.
@@ -37,15 +46,18 @@
   size applies from the next window.
 - If the clock is set back a little, the later reading is believed, and calls go on counting in the
   current window. If it's set back to more than that window's length before its start, the next
-  report or change of sponsors ends the window. A running server ignores a step back of up to a
-  minute.
+  report or change of sponsors or limits ends the window. A running server ignores a step back of up
+  to a minute.
 - If a window ends while the clock is in the previous one, as when a wrong clock is put right, the
-  two change places, unless the previous one is longer than `WINDOW`. The calls that were made
-  meanwhile stay in the window that counted them.
+  two change places. The calls that were made meanwhile stay in the window that counted them.
+- If that previous window is longer than `WINDOW`, it can't carry on. It's discarded for a new one,
+  and the one that was current is kept, in case it's the latest reading that's wrong.
+- A window that carries on takes the latest sponsors and limits, as if each difference were made
+  then. It isn't a new window, so no `until` is looked at.
 - Refused calls are counted too. A report of several calls is allowed or refused as a whole.
 - Callers' names are compared byte for byte, so the front end has to spell each one the same way.
-- A name that can't be sent in a path is metered, but can't be looked up or sponsored. The front end
-  has to encode such names.
+- A name that can't be sent in a path is metered, but can't be looked up, sponsored or limited.
+  The front end has to encode such names.
 - When the exact list is full, a newcomer takes the place of the lightest caller, but only if
   they're at least twice as heavy, as README.md defines it. Otherwise they stay estimated, and aren't
   refused. A caller who loses their place keeps their estimate, but their exact count begins again.
@@ -53,6 +65,18 @@
   before that stay in their estimate until the window ends.
 - When a sponsorship ends, the calls made under it don't count toward a refusal, and the caller's
   exact count begins again.
+- A limited caller's count is exact from when the limit is set. A listed one brings their count
+  along, and an estimated one keeps their estimate and begins at 0. A changed limit keeps the counts.
+- When a limit is removed, the caller keeps their estimate, and their exact count begins again.
+- Making a limited caller a sponsor keeps their counts. If there's no room for another sponsor, they
+  keep their limit.
+- `PUT /limits/NAME` is refused first for a bad name or body, then for a sponsor, and then for there
+  being 1,000 other limits. An `until` of null means none, and one that isn't after the present
+  moment is a bad body.
+- A limit whose `until` has passed still applies, and is one of the 1,000, until its window ends.
+- Reads show a limit as lapsed at once, but that's only saved with the new window's first report or
+  change. If the clock is set back or `WINDOW` is changed before then, the limit is judged by the
+  window that does begin.
 - The previous window is the last other one in which anything was saved, so it skips idle ones.
 - An `idempotency-key` lasts ten minutes, and then holds its place until the store sweeps it away.
   A retry after that is counted again.
