@@ -4,7 +4,7 @@ import settings
 import server/http { Request, Response, SignedIn }
 import server/verbs { Verbs }
 import ./meter { Meter }
-import ./plan { Limit, Plan }
+import ./plan { Plan }
 import ./sketch { Count }
 import ./state
 import ./window { Caller, Calls, Tier, Usage }
@@ -18,7 +18,7 @@ data Answer is Json {
   tier: Tier,
   counted: Count,
   estimate: Count,
-  free_limit: Limit,
+  free_limit: Count,  // the caller's own, if they have one
   resets_at: Moment,
 }
 
@@ -62,7 +62,7 @@ fn count(edit meter: Meter, sent: Report, plan: Plan) -> Answer {
     tier: usage.tier,
     counted: usage.counted,
     estimate: usage.estimate,
-    free_limit: plan.free_limit,
+    free_limit: usage.limit(plan.free_limit),
     resets_at: meter.current().ends,
   }
 }

@@ -9,6 +9,7 @@ import server/config
 import server/http
 import server/saved_state
 import ./calls
+import ./limits
 import ./plan
 import ./reports
 import ./sponsors
@@ -16,6 +17,7 @@ import ./state { database }
 
 fn add_routes(edit router: http.Router<Text>) {
   calls.add_routes(edit router)
+  limits.add_routes(edit router)
   reports.add_routes(edit router)
   sponsors.add_routes(edit router)
   router.health("/healthz", () => true)

@@ -572,6 +572,116 @@ test "other errors say nothing of the caller, however full the keys are" {
   })
 }
 
+fn set_limit(caller: Str, limit: Int) -> Reply {
+  maintainer().put("/limits/{caller.percent_encode()}", json.object().put("limit", limit).finish())
+}
+
+// Returns the tier, the exact count and the estimate that a reply shows.
+fn counts(reply: Reply) -> (Text, Int, Int) {
+  (reply.text_at("tier"), reply.int_at("counted"), reply.int_at("estimate"))
+}
+
+fn look_up(caller: Str, window: Str = "current") -> (Text, Int, Int) {
+  counts(maintainer().get("/callers/{caller.percent_encode()}?window={window}"))
+}
+
+fn failure(reply: Reply) -> (Int, Text) { (reply.status(), reply.text_at("error")) }
+
+test "a caller's own limit applies from when it's set, below the free limit or above it" {
+  with_server(() => {
+    _ = report("ann", 5)
+    expect set_limit("ann", 3).status() == 204 and look_up("ann") == ("limited", 0, 5)
+    expect report("ann", 3).body
+      == (
+        `{"allowed":true,"tier":"limited","counted":3,"estimate":8,`
+          + `"free_limit":3,"resets_at":"2027-03-02T00:00:00.000Z"}`
+      )
+
+    expect not is_allowed(report("ann")) and counted("ann") == 4
+
+    expect set_limit("ann", 20).status() == 204
+    reply = report("ann", 16)
+    expect is_allowed(reply) and counts(reply) == ("limited", 20, 25)
+    expect reply.int_at("free_limit") == 20
+    expect not is_allowed(report("ann")) and counted("ann") == 21
+  })
+}
+
+test "limited callers take no place on the list, and only stop being so to become sponsors" {
+  with_server(() => {
+    start(["LIST_PLACES=1"])
+    expect not is_allowed(report("bo", 11)) and look_up("bo") == ("listed", 11, 11)
+    _ = set_limit("bo", 12)
+    expect maintainer().get("/crowding").int_at("list.used") == 0
+    expect is_allowed(report("bo")) and look_up("bo") == ("limited", 12, 12)
+    expect report("cy", 500).text_at("tier") == "listed"
+
+    _ = set_limit("bot", 0)
+    blocked = report("bot")
+    expect not is_allowed(blocked) and counts(blocked) == ("limited", 1, 1)
+    expect blocked.int_at("free_limit") == 0
+    _ = report("di", 2000)
+    expect maintainer().get("/heaviest").json_at("callers")
+      == (
+        `[{"caller":"di","tier":"listed","counted":2000,"estimate":2000},`
+          + `{"caller":"bo","tier":"limited","counted":12,"estimate":12},`
+          + `{"caller":"bot","tier":"limited","counted":1,"estimate":1}]`
+      )
+
+    _ = maintainer().put("/sponsors/acme", "")
+    expect failure(set_limit("acme", 5)) == (409, "is_sponsor")
+    expect maintainer().put("/sponsors/bo", "").status() == 204
+    sponsored = report("bo", 5)
+    expect is_allowed(sponsored) and counts(sponsored) == ("sponsor", 17, 17)
+    expect sponsored.int_at("free_limit") == 10
+    _ = maintainer().delete("/sponsors/bo")
+    expect look_up("bo") == ("estimated", 0, 17)
+  })
+}
+
+test "limited callers are ranked by weight once they've called, in this window and the last" {
+  with_server(() => {
+    for caller in ["ann", "bo", "cy", "idle"] { _ = set_limit(caller, 5) }
+    for (caller, calls) in [("ann", 1), ("bo", 7), ("cy", 3)] { _ = report(caller, calls) }
+    expect maintainer().get("/heaviest?limit=1").text_at("callers.0.caller") == "bo"
+    heaviest = maintainer().get("/heaviest")
+    expect heaviest.int_at("callers.size") == 3
+
+    move_clock(24h)
+    expect maintainer().get("/heaviest").json_at("callers") == "[]"
+    expect maintainer().get("/heaviest?window=previous").body == heaviest.body
+  })
+}
+
+test "a limit outlasts a crash, and goes into the window that follows a cut" {
+  with_server(() => {
+    start(["WINDOW=365d"])
+    _ = set_limit("10.0.0.0/8", 2)
+    expect not is_allowed(report("10.0.0.0/8", 3))
+    kill()
+    start([])
+    expect not is_allowed(report("10.0.0.0/8")) and look_up("10.0.0.0/8") == ("limited", 4, 4)
+
+    start(["WINDOW=24h"])
+    reply = report("10.0.0.0/8", 2)
+    expect is_allowed(reply) and counts(reply) == ("limited", 2, 2)
+    expect look_up("10.0.0.0/8", "previous") == ("limited", 4, 4)
+  })
+}
+
+test "a report with no room for its key goes by the caller's own limit" {
+  with_server(() => {
+    start(["RETRY_KEYS=1"])
+    _ = set_limit("uni", 50)
+    _ = set_limit("bot", 0)
+    expect verdict(report_with_key("a", "uni", 30)) == (200, true)
+    expect verdict(report_with_key("b", "uni", 1)) == (429, true)
+    expect verdict(report_with_key("c", "bot", 1)) == (429, true)
+    expect verdict(report("bot")) == (200, false)
+    expect verdict(report_with_key("d", "bot", 1)) == (429, false)
+  })
+}
+
 fn flood() {
   for n in 0..60 { expect report("caller {n}", 1 + n % 12).status() == 200 }
 }

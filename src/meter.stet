@@ -3,7 +3,7 @@
 import server/store
 import ./plan { Plan }
 import ./sketch { HashKey }
-import ./window { Caller, Calls, Window }
+import ./window { Caller, Calls, LimitOutcome, OwnLimit, Window }
 
 pub type Meter {
   // The store can't move a table to another field, so the windows stay put and a flag changes.
@@ -196,6 +196,10 @@ pub fn Meter.remove_sponsor(edit self, caller: Caller) -> Bool {
   claim if (old self).is_valid() { @is_valid() }
 
   @current_to_edit().remove_sponsor(caller)
+}
+
+pub fn Meter.set_limit(edit self, caller: Caller, limit: OwnLimit) -> LimitOutcome {
+  @current_to_edit().set_limit(caller, limit)
 }
 
 fn Meter.current_to_edit(self) -> edit Window {

@@ -1,5 +1,6 @@
 // The calls of one stretch of time: a sketch for the crowd, an exact list for the few callers who
-// appear to be near the limit, and an exact count for each sponsor.
+// appear to be near the limit, and an exact count for each sponsor and each caller with a limit of
+// their own.
 import json { Json }
 import server/store
 import ./plan { Limit, Places, Plan, WindowLength }
@@ -9,19 +10,33 @@ import ./sketch { Count, HashKey, Sketch }
 pub type Caller = Text where 1 <= it.size <= 128
 pub type Calls = Int where 1 <= it <= 1_000_000
 
-// The limit lets one change to the store carry them all into a new window.
+// These let one change to the store carry them all into a new window.
 const max_sponsors = 10_000
+const max_limits = 1000
+
+// What the maintainer has given one caller in place of the free limit.
+pub type Allowance = Int where 0 <= it <= 1_000_000_000
+pub data OwnLimit { calls: Allowance }
+
+pub type LimitOutcome = set | is_sponsor | too_many
 
 // How a caller's calls are being counted.
-pub type Tier = estimated | listed | sponsor
+pub type Tier = estimated | listed | sponsor | limited
 pub Tier is Json
 
 // What's known of a caller's calls. They made at least `counted`, and at most `estimate`.
-pub data Usage { tier: Tier, counted: Count, estimate: Count }
+pub data Usage {
+  tier: Tier,
+  counted: Count,
+  estimate: Count,
+  own_limit: OwnLimit? = none,  // They have one just if their tier is `limited`.
+}
+
+pub fn Usage.limit(self, free_limit: Limit) -> Count { @own_limit?.calls else free_limit }
 
 // The one rule for refusals. It doesn't look at the estimate.
 pub fn Usage.is_refused(self, free_limit: Limit) -> Bool {
-  @tier is :listed and @counted > free_limit
+  @tier is :listed | :limited and @counted > @limit(free_limit)
 }
 
 // It's `was` with that many more calls. The tier is the same, unless they got the caller listed.
@@ -56,6 +71,14 @@ ByWeight is store.Indexes<Caller, Tally> {
 
 type Tallies = store.Table<Caller, Tally, store.InMemory, ByWeight>
 
+data Limited { limit: OwnLimit, tally: Tally = Tally {} }
+
+fn Limited.usage(self) -> Usage { Usage { ..@tally.usage(:limited), own_limit: @limit } }
+
+ByWeight is store.Indexes<Caller, Limited> {
+  fn add_keys(edit self, _caller: Caller, row: Limited) { @weight.add(row.tally.weight()) }
+}
+
 pub type Window {
   pub readonly starts: Moment = Moment.epoch(),
   pub readonly ends: Moment = Moment.epoch(),
@@ -63,6 +86,7 @@ pub type Window {
   pub readonly places: Places = 1,
   listed: Tallies = store.Table(),
   sponsors: Tallies = store.Table(),  // Every sponsor has a row, even before they call.
+  limited: store.Table<Caller, Limited, store.InMemory, ByWeight> = store.Table(),  // So do these.
 }
 
 pub Window is store.Tables
@@ -266,7 +290,7 @@ pub fn Window.resume(edit self, last: Window) {
 }
 
 // Forgets every call, and becomes the window that has `now` in it and follows `last`, whose
-// sponsors it keeps.
+// sponsors and limits it keeps.
 pub fn Window.reopen(edit self, last: Window, now: Moment, plan: Plan, key: HashKey) {
   claim @is_valid() and @places == plan.list_places and @sketch.page_count == plan.sketch_pages
   claim @sketch.has_key(key) and @is_timed_from(now, plan.window_length, last)
@@ -295,10 +319,16 @@ pub fn Window.reopen(edit self, last: Window, now: Moment, plan: Plan, key: Hash
 
     @sponsors.put(sponsor, Tally {})
   }
+
+  @limited.clear()
+  for (caller, row) in last.limited.all().to_list() {
+    @limited.put(caller, Limited { limit: row.limit })
+  }
 }
 
 pub fn Window.usage(self, caller: Caller) -> Usage {
   if @sponsors.get(caller) is some(tally) { return tally.usage(:sponsor) }
+  if @limited.get(caller) is some(row) { return row.usage() }
   if @listed.get(caller) is some(tally) { return tally.usage(:listed) }
   Usage { tier: :estimated, counted: 0, estimate: @sketch.estimate(caller) }
 }
@@ -306,7 +336,15 @@ pub fn Window.usage(self, caller: Caller) -> Usage {
 pub fn Window.weight(self, caller: Caller) -> Count {
   claim @usage(caller).counted <= result
 
-  (@sponsors.get(caller) else @listed.get(caller) else @new_tally(caller)).weight()
+  @tally(caller).weight()
+}
+
+// Returns what's known of the caller's calls, wherever they're counted.
+fn Window.tally(self, caller: Caller) -> Tally {
+  @sponsors.get(caller)
+    else @limited.get(caller)?.tally
+    else @listed.get(caller)
+    else @new_tally(caller)
 }
 
 // Returns the tally that a caller who is only in the sketch would begin with.
@@ -336,6 +374,7 @@ pub fn Window.record(edit self, caller: Caller, calls: Calls, near_limit: Limit,
   claim if (old self).is_valid() { @is_valid() }
 
   if @sponsors.update(caller, tally => tally.add(calls)) { return }
+  if @limited.update(caller, row => row.tally.add(calls)) { return }
   if @listed.update(caller, tally => tally.add(calls)) { return }
 
   var tally = @new_tally(caller)
@@ -375,9 +414,10 @@ pub fn Window.listed_count(self) -> Size {
   @listed.size()
 }
 
-// Returns up to `limit` listed callers and sponsors who have called, heaviest first.
+// Returns up to `limit` exactly counted callers who have called, heaviest first.
 pub fn Window.heaviest(self, limit: Size) -> List<(Caller, Usage)> {
-  callers = top_of(@listed, limit) + top_of(@sponsors, limit)
+  top_limited = @limited.all_by(it => it.weight).reversed().limit(limit).keys()
+  callers = top_of(@listed, limit) + top_of(@sponsors, limit) + top_limited
   var ranked = callers.map(caller => (copy caller, @usage(caller)))
   ranked.retain(((_, usage)) => usage.estimate > 0)
   ranked.sort_by(((caller, _)) => -@weight(caller))
@@ -395,7 +435,8 @@ pub fn Window.sponsor_names(self) -> List<Caller> {
   @sponsors.all().keys()
 }
 
-// Returns false if there are too many sponsors. The caller keeps what's known of their calls.
+// Returns false if there are too many sponsors. The caller keeps what's known of their calls, and
+// loses any limit of their own.
 pub fn Window.add_sponsor(edit self, caller: Caller) -> Bool {
   claim result == (@usage(caller).tier is :sponsor)
   claim result == (old self).can_sponsor(caller)
@@ -412,8 +453,9 @@ fn Window.make_sponsor(edit self, caller: Caller) {
   claim if (old self).is_valid() { @is_valid() }
 
   if @sponsors.has(caller) { return }
-  tally = @listed.get(caller) else @new_tally(caller)
+  tally = @tally(caller)
   @listed.remove(caller)
+  @limited.remove(caller)
   @sponsors.insert(caller, tally)
 }
 
@@ -430,4 +472,19 @@ pub fn Window.remove_sponsor(edit self, caller: Caller) -> Bool {
   @sketch.raise(caller, tally.estimate)
   @sponsors.remove(caller)
   true
+}
+
+// Gives the caller a limit, or replaces the one that they have. They keep what's known of their
+// calls.
+pub fn Window.set_limit(edit self, caller: Caller, limit: OwnLimit) -> LimitOutcome {
+  if @sponsors.has(caller) { return :is_sponsor }
+  if not @limited.has(caller) and @limited.size() >= max_limits { return :too_many }
+  @make_limited(caller, limit)
+  :set
+}
+
+fn Window.make_limited(edit self, caller: Caller, limit: OwnLimit) {
+  tally = @tally(caller)
+  @listed.remove(caller)
+  @limited.put(caller, Limited { limit, tally })
 }
