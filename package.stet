@@ -10,6 +10,6 @@ limits src/main.stet
   only src/state, src/history may use src/meter.Meter.advance, src/meter.Meter.shorten
   only src/calls, src/history may use src/meter.Meter.record
   only src/sponsors, src/history may use src/meter.Meter.add_sponsor, src/meter.Meter.remove_sponsor
-  only src/limits, src/history may use src/meter.Meter.set_limit
+  only src/limits, src/history may use src/meter.Meter.set_limit, src/meter.Meter.remove_limit
   only src/state may use saved_state.Database.write, saved_state.Database.change
   nobody may use saved_state.Tx.skip_proof

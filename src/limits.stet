@@ -4,10 +4,28 @@ import json { Json }
 import server/http { Request, Response, Staff, WithSlashes }
 import server/verbs { Verbs }
 import ./meter { Meter }
+import ./sketch { Count }
 import ./state
 import ./window { Allowance, Caller, OwnLimit }
 
-pub fn add_routes(edit router: http.Router<Text>) { router.write("PUT /limits/:caller*", set) }
+pub fn add_routes(edit router: http.Router<Text>) {
+  router.read("GET /limits", list)
+  router.write("PUT /limits/:caller*", set)
+  router.write("DELETE /limits/:caller*", remove)
+}
+
+data CallerLimit { caller: Caller, limit: Allowance, counted: Count }
+data Limits is Json { limits: List<CallerLimit> }
+
+fn list(_: Staff<Text>, request: Request) -> Limits {
+  state.read(request, (meter, _) => {
+    limits = meter.current()
+      .limits()
+      .map(((caller, limit, counted)) => { CallerLimit { caller, limit: limit.calls, counted } })
+
+    Limits { limits }
+  })
+}
 
 data NewLimit is Json { limit: Allowance }
 
@@ -22,4 +40,14 @@ fn give_limit(edit meter: Meter, name: Caller, sent: NewLimit) -> Response {
     :is_sponsor => fail error.conflict(code: "is_sponsor")
     :too_many => fail error.conflict(code: "too_many_limits")
   }
+}
+
+fn remove(maintainer: Staff<Text>, request: Request, caller: WithSlashes) -> Response {
+  name = error.found(Caller.of(caller.text))
+  state.write(request, maintainer, (meter, _) => end_limit(edit meter, name))
+}
+
+fn end_limit(edit meter: Meter, name: Caller) -> Response {
+  if not meter.remove_limit(name) { fail error.not_found() }
+  http.empty(204)
 }

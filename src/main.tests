@@ -587,7 +587,7 @@ fn look_up(caller: Str, window: Str = "current") -> (Text, Int, Int) {
 
 fn failure(reply: Reply) -> (Int, Text) { (reply.status(), reply.text_at("error")) }
 
-test "a caller's own limit applies from when it's set, below the free limit or above it" {
+test "a caller's own limit applies until it's removed, below the free limit or above it" {
   with_server(() => {
     _ = report("ann", 5)
     expect set_limit("ann", 3).status() == 204 and look_up("ann") == ("limited", 0, 5)
@@ -604,10 +604,17 @@ test "a caller's own limit applies from when it's set, below the free limit or a
     expect is_allowed(reply) and counts(reply) == ("limited", 20, 25)
     expect reply.int_at("free_limit") == 20
     expect not is_allowed(report("ann")) and counted("ann") == 21
+
+    expect maintainer().delete("/limits/ann").status() == 204
+    expect maintainer().delete("/limits/ann").status() == 404
+    expect look_up("ann") == ("estimated", 0, 26)
+    freed = report("ann")
+    expect is_allowed(freed) and counts(freed) == ("listed", 1, 27)
+    expect freed.int_at("free_limit") == 10
   })
 }
 
-test "limited callers take no place on the list, and only stop being so to become sponsors" {
+test "limited callers take no place on the list, and nobody is a sponsor too" {
   with_server(() => {
     start(["LIST_PLACES=1"])
     expect not is_allowed(report("bo", 11)) and look_up("bo") == ("listed", 11, 11)
@@ -636,6 +643,7 @@ test "limited callers take no place on the list, and only stop being so to becom
     expect sponsored.int_at("free_limit") == 10
     _ = maintainer().delete("/sponsors/bo")
     expect look_up("bo") == ("estimated", 0, 17)
+    expect maintainer().get("/limits").body == `{"limits":[{"caller":"bot","limit":0,"counted":1}]}`
   })
 }
 
@@ -679,6 +687,55 @@ test "a report with no room for its key goes by the caller's own limit" {
     expect verdict(report_with_key("c", "bot", 1)) == (429, true)
     expect verdict(report("bot")) == (200, false)
     expect verdict(report_with_key("d", "bot", 1)) == (429, false)
+  })
+}
+
+fn limited_names() -> List<Text> {
+  reply = maintainer().get("/limits")
+  List.filled_by(reply.int_at("limits.size"), at => reply.text_at("limits.{at}.caller"))
+}
+
+test "limits are listed in byte order, and their names are written as sponsors' are" {
+  with_server(() => {
+    expect maintainer().get("/limits").body == `{"limits":[]}`
+    longest = "é".repeat(64)
+    for name in [longest[..], "b", "ab", "a/b", "a", "Z", "9", "10"] {
+      expect set_limit(name, 1_000_000_000).status() == 204
+    }
+
+    expect set_limit(longest + "a", 1).status() == 400
+    expect maintainer().delete("/limits/{longest.percent_encode()}a").status() == 404
+    expect limited_names() == ["10", "9", "Z", "a", "a/b", "ab", "b", longest]
+    expect maintainer().delete("/limits/a%2Fb").status() == 204 and not limited_names().has("a/b")
+  })
+}
+
+test "a bad body, or anyone but the maintainer, sets and changes no limit" {
+  with_server(() => {
+    _ = set_limit("bo", 7)
+    rows = stored_rows()
+    for path in ["/limits/ann", "/limits/bo"] {
+      for body in [
+        `{}`,
+        `{"limit":-1}`,
+        `{"limit":1.5}`,
+        `{"limit":1000000001}`,
+        `{"limit":null}`,
+        `{"limit":"5"}`,
+        `{"limit":5,"untill":"2030-01-01T00:00:00.000Z"}`,
+        `5`,
+        "",
+      ] {
+        expect maintainer().put(path, body).status() == 400
+      }
+
+      for (client, status) in [(front_end(), 403), (anonymous(), 401)] {
+        expect client.put(path, `{"limit":5}`).status() == status
+        expect client.delete(path).status() == status and client.get("/limits").status() == status
+      }
+    }
+
+    expect stored_rows() == rows and limited_names() == ["bo"]
   })
 }
 

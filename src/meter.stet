@@ -202,6 +202,10 @@ pub fn Meter.set_limit(edit self, caller: Caller, limit: OwnLimit) -> LimitOutco
   @current_to_edit().set_limit(caller, limit)
 }
 
+pub fn Meter.remove_limit(edit self, caller: Caller) -> Bool {
+  @current_to_edit().remove_limit(caller)
+}
+
 fn Meter.current_to_edit(self) -> edit Window {
   if @is_odd { @odd } else { @even }
 }

@@ -488,3 +488,16 @@ fn Window.make_limited(edit self, caller: Caller, limit: OwnLimit) {
   @listed.remove(caller)
   @limited.put(caller, Limited { limit, tally })
 }
+
+// Returns false if they have no limit. Their calls go to the sketch, as a former sponsor's do.
+pub fn Window.remove_limit(edit self, caller: Caller) -> Bool {
+  row = @limited.get(caller) else return false
+  @sketch.raise(caller, row.tally.estimate)
+  @limited.remove(caller)
+  true
+}
+
+// Returns each limited caller, in byte order of name, with their limit and exact count.
+pub fn Window.limits(self) -> List<(Caller, OwnLimit, Count)> {
+  @limited.all().to_list().map(((caller, row)) => (copy caller, row.limit, row.tally.counted))
+}

@@ -18,6 +18,9 @@ with running(FREE_LIMIT=10, WINDOW="36500d"):
     # A caller who was turned away is metered as before, and a sponsor can still be named again.
     call("PUT", "/sponsors/ann", statuses=[409])
     assert not report("ann", 11)["allowed"] and report(winner, 11)["allowed"]
+    call("PUT", "/limits/bot", {"limit": 0})
+    call("PUT", "/sponsors/bot", statuses=[409])
+    assert not report("bot")["allowed"]
     call("PUT", f"/sponsors/{winner}", statuses=[204])
 
     call("DELETE", f"/sponsors/{winner}", statuses=[204])
