@@ -1004,6 +1004,8 @@ type Event =
   | end_sponsorship(Who)
   | move_clock(Ticks)
   | set_limit(FewCalls)
+  | set_own_limit(Who, FewCalls)
+  | remove_own_limit(Who)
 
 // After each event, someone makes a report that has no room for its key.
 type Events = List<(Event, Who)> where it.size <= 12
@@ -1023,6 +1025,8 @@ test "with no room for keys, just those who are counted over the limit are told 
         :end_sponsorship(who) => _ = maintainer().delete("/sponsors/{who.name}")
         :move_clock(ticks) => move_clock(10s * ticks)
         :set_limit(limit) => start(["FREE_LIMIT={limit}"])
+        :set_own_limit(who, limit) => _ = set_limit(who.name, limit - 1)
+        :remove_own_limit(who) => _ = maintainer().delete("/limits/{who.name}")
       }
 
       rows = stored_rows()
@@ -1030,8 +1034,8 @@ test "with no room for keys, just those who are counted over the limit are told 
       expect turned_away.status() == 429 and stored_rows() == rows
 
       next = report(asker.name)
-      was_over =
-        next.text_at("tier") == "listed" and next.int_at("counted") - 1 > next.int_at("free_limit")
+      was_over = next.text_at("tier") is "listed" | "limited"
+        and next.int_at("counted") - 1 > next.int_at("free_limit")
       expect is_allowed(turned_away) == not was_over
     }
   })

@@ -3,7 +3,7 @@
 import server/store
 import ./plan { Plan }
 import ./sketch { HashKey }
-import ./window { Caller, Calls, LimitOutcome, OwnLimit, Window }
+import ./window { Caller, Calls, LimitOutcome, OwnLimit, Usage, Window }
 
 pub type Meter {
   // The store can't move a table to another field, so the windows stay put and a flag changes.
@@ -134,7 +134,7 @@ pub fn Meter.advance(edit self, now: Moment, plan: Plan, key: HashKey) {
   @is_odd = not @is_odd
 }
 
-// Returns whether the caller is already over the limit in the window that `advance` would leave
+// Returns whether the caller is already over their limit in the window that `advance` would leave
 // current. It doesn't call that, since beginning a window is too slow to do for every report.
 pub fn Meter.refuses(self, caller: Caller, now: Moment, plan: Plan) -> Bool {
   usage = @current().usage(caller)
@@ -142,9 +142,16 @@ pub fn Meter.refuses(self, caller: Caller, now: Moment, plan: Plan) -> Bool {
     return usage.is_refused(plan.free_limit)
   }
 
-  @previous().suits(now, plan)
-    and usage.tier is not :sponsor
-    and @previous().usage(caller).is_refused(plan.free_limit)
+  if not @previous().suits(now, plan) { return false }
+
+  // The previous window would carry on with its own counts, but this one's sponsors and limits.
+  earlier = @previous().usage(caller)
+  match (earlier.tier, usage.tier) {
+    (:listed, :estimated | :listed) => earlier.is_refused(plan.free_limit)
+    (:listed | :limited, :limited) =>
+      Usage { ..usage, counted: earlier.counted }.is_refused(plan.free_limit)
+    else => false
+  }
 }
 
 pub fn Meter.record(edit self, caller: Caller, calls: Calls, plan: Plan) {

@@ -70,6 +70,40 @@ test "when the clock is put right, its window carries on with the sponsors as th
   expect meter.span() == (1h, 2h) and meter.previous().usage("di").counted == 8
 }
 
+// Ann makes 11 calls, unless she's to stay estimated.
+fn Meter.put_ann_in(edit self, tier: window.Tier, limit: window.Allowance) {
+  _ = @remove_sponsor("ann")
+  _ = @remove_limit("ann")
+  if tier is :sponsor { expect @add_sponsor("ann") }
+  if tier is :limited { expect @set_limit("ann", OwnLimit { calls: limit }) is :set }
+  if tier is not :estimated { @record("ann", 11, hourly) }
+}
+
+test "when the clock is put right, its window carries on with the limits as they are now" {
+  (earlier, later, tier, counted) = each(
+    (window.Tier.estimated, window.Tier.limited, window.Tier.limited, 0),
+    (:listed, :limited, :limited, 11),
+    (:sponsor, :limited, :limited, 0),
+    (:limited, :limited, :limited, 11),
+    (:limited, :sponsor, :sponsor, 11),
+    (:limited, :listed, :estimated, 0),
+    (:limited, :estimated, :estimated, 0),
+  )
+  limit = each(0, 10, 11)
+  var meter = Meter()
+  meter.call_at(0m, "ann", 1)
+  meter.put_ann_in(earlier, limit: 5)
+  estimate = meter.current().usage("ann").estimate
+  meter.call_at(each(100h, -100h), "bo", 1)
+  meter.put_ann_in(later, limit)
+  expect meter.refuses("ann", midnight + 5m, hourly) == (tier is :limited and counted > limit)
+
+  meter.call_at(5m, "bo", 1)
+  own_limit = if tier is :limited { some(OwnLimit { calls: limit }) } else { none }
+  expect meter.current().usage("ann") == Usage { tier, counted, estimate, own_limit }
+  expect meter.span() == (0h, 1h) and meter.current().listed_count() == 0
+}
+
 const daily = Plan { ..hourly, window_length: 24h }
 
 test "a window that's cut short is followed by one with the new sizes" {

@@ -250,13 +250,20 @@ pub fn Window.cut_short(edit self, now: Moment) {
   @ends = now
 }
 
-// Carries on with its counts after `last` was current for a while, and takes that one's sponsors.
+// Carries on with its counts after `last` was current for a while, and takes that one's sponsors
+// and limits.
 pub fn Window.resume(edit self, last: Window) {
   claim @has_shape_of(old self)
   claim if (old self).is_valid() {
     @is_valid() and every caller: Caller { @resumes_for(caller, old self, last) }
   }
 
+  // Sponsors come first, so that a limited caller who has become one keeps their count.
+  @take_sponsors_of(last)
+  @take_limits_of(last)
+}
+
+fn Window.take_sponsors_of(edit self, last: Window) {
   ended = @sponsor_names().filter(name => not last.sponsors.has(name))
   for done, name in ended {
     invariant if (old self).is_valid() {
@@ -287,6 +294,14 @@ pub fn Window.resume(edit self, last: Window) {
 
     @make_sponsor(name)
   }
+}
+
+fn Window.take_limits_of(edit self, last: Window) {
+  for name in @limited.all().keys() {
+    if not last.limited.has(name) { _ = @remove_limit(name) }
+  }
+
+  for (name, row) in last.limited.all().to_list() { @make_limited(name, row.limit) }
 }
 
 // Forgets every call, and becomes the window that has `now` in it and follows `last`, whose
