@@ -14,28 +14,36 @@ pub fn add_routes(edit router: http.Router<Text>) {
   router.write("DELETE /limits/:caller*", remove)
 }
 
-data CallerLimit { caller: Caller, limit: Allowance, counted: Count }
+data CallerLimit { caller: Caller, limit: Allowance, until: Moment?, counted: Count }
+CallerLimit is Json { writes_null = true }
+
 data Limits is Json { limits: List<CallerLimit> }
 
 fn list(_: Staff<Text>, request: Request) -> Limits {
   state.read(request, (meter, _) => {
-    limits = meter.current()
-      .limits()
-      .map(((caller, limit, counted)) => { CallerLimit { caller, limit: limit.calls, counted } })
+    limits = meter.current().limits().map(((caller, limit, counted)) => {
+      CallerLimit { caller, limit: limit.calls, until: limit.until, counted }
+    })
 
     Limits { limits }
   })
 }
 
-data NewLimit is Json { limit: Allowance }
+data NewLimit is Json { limit: Allowance, until: Moment? }
 
 fn set(maintainer: Staff<Text>, request: Request, caller: WithSlashes, sent: NewLimit) -> Response {
   name = Caller.of(caller.text) else fail error.bad_request("a caller's name has 1 to 128 bytes")
-  state.write(request, maintainer, (meter, _) => give_limit(edit meter, name, sent))
+  state.write(request, maintainer, (meter, _, now) => give_limit(edit meter, name, sent, now))
 }
 
-fn give_limit(edit meter: Meter, name: Caller, sent: NewLimit) -> Response {
-  match meter.set_limit(name, OwnLimit { calls: sent.limit }) {
+// `until` is tested inside the change, so that a retry under the same key gets the first answer
+// even if that time has passed since.
+fn give_limit(edit meter: Meter, name: Caller, sent: NewLimit, now: Moment) -> Response {
+  if sent.until is some(until) and until <= now {
+    fail error.bad_request("until has to be in the future")
+  }
+
+  match meter.set_limit(name, OwnLimit { calls: sent.limit, until: sent.until }) {
     :set => http.empty(204)
     :is_sponsor => fail error.conflict(code: "is_sponsor")
     :too_many => fail error.conflict(code: "too_many_limits")
@@ -44,7 +52,7 @@ fn give_limit(edit meter: Meter, name: Caller, sent: NewLimit) -> Response {
 
 fn remove(maintainer: Staff<Text>, request: Request, caller: WithSlashes) -> Response {
   name = error.found(Caller.of(caller.text))
-  state.write(request, maintainer, (meter, _) => end_limit(edit meter, name))
+  state.write(request, maintainer, (meter, _, _) => end_limit(edit meter, name))
 }
 
 fn end_limit(edit meter: Meter, name: Caller) -> Response {

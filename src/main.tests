@@ -643,7 +643,8 @@ test "limited callers take no place on the list, and nobody is a sponsor too" {
     expect sponsored.int_at("free_limit") == 10
     _ = maintainer().delete("/sponsors/bo")
     expect look_up("bo") == ("estimated", 0, 17)
-    expect maintainer().get("/limits").body == `{"limits":[{"caller":"bot","limit":0,"counted":1}]}`
+    expect maintainer().get("/limits").body
+      == `{"limits":[{"caller":"bot","limit":0,"until":null,"counted":1}]}`
   })
 }
 
@@ -720,6 +721,13 @@ test "a bad body, or anyone but the maintainer, sets and changes no limit" {
         `{"limit":-1}`,
         `{"limit":1.5}`,
         `{"limit":1000000001}`,
+        `{"limit":5,"until":"soon"}`,
+        `{"limit":5,"until":"2020-01-01T00:00:00.000Z"}`,
+        `{"limit":5,"until":"2027-03-01T08:59:59.000Z"}`,
+        `{"limit":5,"until":"2030-01-01"}`,
+        `{"limit":5,"until":""}`,
+        `{"limit":5,"until":1900000000000}`,
+        `{"until":"2030-01-01T00:00:00.000Z"}`,
         `{"limit":null}`,
         `{"limit":"5"}`,
         `{"limit":5,"untill":"2030-01-01T00:00:00.000Z"}`,
@@ -736,6 +744,68 @@ test "a bad body, or anyone but the maintainer, sets and changes no limit" {
     }
 
     expect stored_rows() == rows and limited_names() == ["bo"]
+  })
+}
+
+fn set_limit_until(caller: Str, limit: Int, until: Str) -> Reply {
+  body = json.object().put("limit", limit).put("until", until).finish()
+  maintainer().put("/limits/{caller}", body)
+}
+
+test "a limit lapses with the first window that starts at or after its until" {
+  with_server(() => {
+    move_clock(3h - 53 * 24h)  // to noon on 7 January
+    _ = set_limit_until("ann", 2, "2027-01-08T00:00:00.000Z")
+    _ = set_limit_until("bo", 2, "2027-01-08T06:00:00.000Z")
+    _ = set_limit("cy", 2)
+    for who in Who.all { expect not is_allowed(report(who.name, 9)) }
+
+    move_clock(19h)
+    expect maintainer().get("/limits").json_at("limits")
+      == (
+        `[{"caller":"bo","limit":2,"until":"2027-01-08T06:00:00.000Z","counted":0},`
+          + `{"caller":"cy","limit":2,"until":null,"counted":0}]`
+      )
+
+    expect look_up("ann") == ("estimated", 0, 0)
+    expect maintainer().delete("/limits/ann").status() == 404
+    for (caller, tier) in [("ann", "listed"), ("bo", "limited"), ("cy", "limited")] {
+      reply = report(caller, 3)
+      expect is_allowed(reply) == (caller == "ann") and counts(reply) == (tier, 3, 3)
+    }
+
+    expect look_up("ann", "previous") == ("limited", 9, 9)
+    move_clock(24h)
+    expect limited_names() == ["cy"]
+  })
+}
+
+test "a new limit replaces the until too, however far off it is" {
+  (far_off, shown) = each(
+    ("9999-12-31T23:59:59.999Z", "9999-12-31T23:59:59.999Z"),
+    ("9999-12-31T23:59:59-23:59", "+010000-01-01T23:58:59.000Z"),
+  )
+  with_server(() => {
+    for who in Who.all { _ = set_limit_until(who.name, 2, "2027-03-01T10:00:00.000Z") }
+    _ = set_limit("ann", 3)
+    expect maintainer().put("/limits/bo", `{"limit":3,"until":null}`).status() == 204
+    expect set_limit_until("cy", 3, far_off).status() == 204
+    move_clock(24h)
+    _ = report("ann")
+    start([])
+    expect limited_names() == ["ann", "bo", "cy"]
+    expect maintainer().get("/limits").text_at("limits.2.until") == shown
+  })
+}
+
+test "a retry of a limit gets the first answer, even after its until" {
+  with_server(() => {
+    retrying = maintainer().with_header("idempotency-key", "a")
+    body = `{"limit":2,"until":"2027-03-01T09:02:00.000Z"}`
+    expect retrying.put("/limits/ann", body).status() == 204
+    wait(5m)
+    expect retrying.put("/limits/ann", body).status() == 204
+    expect maintainer().put("/limits/ann", body).status() == 400
   })
 }
 

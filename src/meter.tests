@@ -106,6 +106,43 @@ test "when the clock is put right, its window carries on with the limits as they
 
 const daily = Plan { ..hourly, window_length: 24h }
 
+fn Meter.limit_until(edit self, caller: Caller, time: Duration) {
+  expect @set_limit(caller, OwnLimit { calls: 2, until: midnight + time }) is :set
+}
+
+fn Meter.limited_names(self) -> List<Caller> { @current().limits().map(row => copy row.0) }
+
+test "a limit lapses by the start of the window that follows a cut, to the microsecond" {
+  var meter = Meter()
+  meter.call_at(10m, "ann", 1, daily)
+  meter.limit_until("ann", 90m)
+  meter.limit_until("bo", 90m + 1us)
+  meter.call_at(90m, "ann", 1)
+  expect meter.limited_names() == ["bo"]
+}
+
+test "a limit that lapsed while the clock was ahead is gone for good" {
+  var meter = Meter()
+  meter.call_at(0m, "ann", 1)
+  meter.limit_until("ann", 50h)
+  meter.limit_until("bo", 200h)
+  meter.call_at(100h, "ann", 1)
+  meter.call_at(5m, "bo", 1)
+  expect meter.span() == (0h, 1h) and meter.limited_names() == ["bo"]
+}
+
+test "no limit lapses on going into a window that carries on, since that isn't new" {
+  var meter = Meter()
+  meter.call_at(0m, "ann", 1)
+  meter.call_at(-100h, "ann", 1)
+  meter.limit_until("ann", -50h)
+  meter.call_at(5m, "ann", 1)
+  expect meter.span() == (0h, 1h) and meter.limited_names() == ["ann"]
+
+  meter.call_at(1h, "ann", 1)
+  expect meter.limited_names() == []
+}
+
 test "a window that's cut short is followed by one with the new sizes" {
   var meter = Meter()
   meter.call_at(10m, "ann", 11, daily)

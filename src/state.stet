@@ -27,11 +27,12 @@ pub fn shorten_window(plan: Plan) {
   }
 }
 
-// Makes a route's change to the meter, in the window that has the present time.
+// Makes a route's change to the meter, in the window that has the present time, which `change` is
+// given too.
 pub fn write(
   request: Request,
   by: any saved_state.Author,
-  change: pure fn(edit Meter, Plan) -> Response fails error.Error,
+  change: pure fn(edit Meter, Plan, Moment) -> Response fails error.Error,
 ) -> Response {
   claim before Meter.advance(_, _, used_plan, _) {
     any settings.Given<Plan>.get() returned given { given == used_plan }
@@ -45,7 +46,7 @@ pub fn write(
   key = sketch.new_key()
   database.write(request, by, (state, tx) => {
     state.meter.advance(tx.now, plan, key)
-    change(edit state.meter, plan)
+    change(edit state.meter, plan, tx.now)
   })
 }
 

@@ -16,7 +16,10 @@ const max_limits = 1000
 
 // What the maintainer has given one caller in place of the free limit.
 pub type Allowance = Int where 0 <= it <= 1_000_000_000
-pub data OwnLimit { calls: Allowance }
+pub data OwnLimit { calls: Allowance, until: Moment? = none }
+
+// A limit is only tested against the start of a new window, so it never lapses within one.
+fn OwnLimit.lapses_by(self, starts: Moment) -> Bool { @until is some(until) and starts >= until }
 
 pub type LimitOutcome = set | is_sponsor | too_many
 
@@ -305,7 +308,7 @@ fn Window.take_limits_of(edit self, last: Window) {
 }
 
 // Forgets every call, and becomes the window that has `now` in it and follows `last`, whose
-// sponsors and limits it keeps.
+// sponsors it keeps, and whose limits too unless they've lapsed.
 pub fn Window.reopen(edit self, last: Window, now: Moment, plan: Plan, key: HashKey) {
   claim @is_valid() and @places == plan.list_places and @sketch.page_count == plan.sketch_pages
   claim @sketch.has_key(key) and @is_timed_from(now, plan.window_length, last)
@@ -337,7 +340,7 @@ pub fn Window.reopen(edit self, last: Window, now: Moment, plan: Plan, key: Hash
 
   @limited.clear()
   for (caller, row) in last.limited.all().to_list() {
-    @limited.put(caller, Limited { limit: row.limit })
+    if not row.limit.lapses_by(@starts) { @limited.put(caller, Limited { limit: row.limit }) }
   }
 }
 
