@@ -809,6 +809,56 @@ test "a retry of a limit gets the first answer, even after its until" {
   })
 }
 
+test "whatever fails, a limit is set wholly or not at all, and the caller keeps their count" {
+  with_server(() => {
+    _ = report("ann", 11)
+    answered = simulate(() => set_limit("ann", 12)).end is :status(204)
+    power_loss()
+    start([])
+    is_limited = limited_names() == ["ann"]
+    expect is_limited or not answered
+    expect maintainer().get("/crowding").int_at("list.used") == if is_limited { 0 } else { 1 }
+    reply = report("ann")
+    expect reply.int_at("counted") == 12 and is_allowed(reply) == is_limited
+  })
+}
+
+test "whatever fails, a limit is removed wholly or not at all, and the estimate stays" {
+  with_server(() => {
+    _ = set_limit("ann", 2)
+    _ = report("ann", 5)
+    answered = simulate(() => maintainer().delete("/limits/ann")).end is :status(204)
+    power_loss()
+    start([])
+    is_limited = limited_names() == ["ann"]
+    expect not (is_limited and answered)
+    expect look_up("ann") == if is_limited { ("limited", 5, 5) } else { ("estimated", 0, 5) }
+  })
+}
+
+test "when a limit, a sponsorship and a report race, the caller ends as just a sponsor" {
+  with_server(() => {
+    _ = report("ann", 11)
+    replies = simulate(only: [], () => tasks.map_index(3, n => match n {
+      0 => set_limit("ann", 0)
+      1 => maintainer().put("/sponsors/ann", "")
+      else => report("ann")
+    }))
+
+    expect is_allowed(replies[2]) == (replies[2].text_at("tier") == "sponsor")
+    expect look_up("ann") == ("sponsor", 12, 12) and limited_names() == []
+  })
+}
+
+test "when three reports race to begin a window, a caller with a limit of 1 is served once" {
+  with_server(() => {
+    _ = set_limit("ann", 1)
+    move_clock(24h)
+    replies = simulate(only: [], () => tasks.map_index(3, _ => report("ann")))
+    expect replies.count(reply => is_allowed(reply)) == 1 and counted("ann") == 3
+  })
+}
+
 fn flood() {
   for n in 0..60 { expect report("caller {n}", 1 + n % 12).status() == 200 }
 }
@@ -919,8 +969,8 @@ test "while no counters are shared, no reply depends on the hash key" {
   })
 }
 
-test "neither a stranger nor the front end can see who else is calling, or is a sponsor" {
-  secret = each("call", "heavy call", "sponsor")
+test "neither a stranger nor the front end can see who else is calling, limited or a sponsor" {
+  secret = each("call", "heavy call", "limit", "sponsor")
 
   // A report is meant to tell the front end about the caller that it names, so the only reports
   // that are compared are those for other callers, below.
@@ -932,6 +982,7 @@ test "neither a stranger nor the front end can see who else is calling, or is a 
       () => match secret {
         "call" => report("ann")
         "heavy call" => report("ann", 11)
+        "limit" => set_limit("ann", 0)
         else => maintainer().put("/sponsors/ann", "")
       },
     )
@@ -957,6 +1008,7 @@ test "reports leave nothing in the log, and a light caller's name is never writt
 // Three callers fit on the list and share no counters, so a plain record of each gives every reply.
 type Who = ann | bo | cy
 type FewCalls = Int where 1 <= it <= 12
+type SmallLimit = Int where 0 <= it <= 15
 
 table Span  | minutes: Int {
   hour      | 60
@@ -968,12 +1020,31 @@ type Step =
   | call(Who, FewCalls)
   | sponsor(Who)
   | end_sponsorship(Who)
+  | set_own_limit(Who, SmallLimit, lasting: Span?)
+  | remove_own_limit(Who)
   | pass(Span)
   | crash
   | set_window(Span)
 
 type Steps = List<Step> where it.size <= 24
-data Record { tier: Text = "estimated", counted: Int = 0, calls: Int = 0 }
+
+data Record {
+  tier: Text = "estimated",
+  counted: Int = 0,
+  calls: Int = 0,
+  limit: Int = 10,
+  until: Int? = none,  // in minutes from the scene's first midnight
+}
+
+fn Record.in_window_from(self, starts: Int) -> Record {
+  has_lapsed = @until is some(until) and until <= starts
+  if @tier == "listed" or has_lapsed { Record {} } else { Record { ..self, counted: 0, calls: 0 } }
+}
+
+fn Record.row_of_limits(self, who: Who) -> Text {
+  until = if @until is some(minutes) { json.quote(time_at(minutes)) } else { "null" }
+  "\{\"caller\":\"{who.name}\",\"limit\":{@limit},\"until\":{until},\"counted\":{@counted}}"
+}
 
 fn Record.is_shown_in(self, reply: Reply) -> Bool {
   reply.text_at("tier") == @tier
@@ -981,10 +1052,14 @@ fn Record.is_shown_in(self, reply: Reply) -> Bool {
     and reply.int_at("estimate") == @calls
 }
 
+const first_midnight = Moment.from_seconds(1_803_859_200)
+
+fn time_at(minutes: Int) -> Text { time.format(first_midnight + 1m * minutes) }
+
 // Returns one of the current window's times, in minutes from the scene's first midnight.
 fn minutes_at(field: Str) -> Int {
   shown = time.parse(maintainer().get("/heaviest").text_at(field)) else panic("it isn't a time")
-  (shown - Moment.from_seconds(1_803_859_200)).seconds() / 60
+  (shown - first_midnight).seconds() / 60
 }
 
 test "the server agrees with a plain record of each caller" (steps: Steps) {
@@ -1005,12 +1080,13 @@ test "the server agrees with a plain record of each caller" (steps: Steps) {
 
           reply = report(who.name, calls)
           expect record.is_shown_in(reply)
-          expect is_allowed(reply) == (record.tier == "sponsor" or record.counted <= 10)
+          expect is_allowed(reply) == (record.tier == "sponsor" or record.counted <= record.limit)
+          expect reply.int_at("free_limit") == record.limit
           has_saved_today = true
         }
         :sponsor(who) => {
           expect maintainer().put("/sponsors/{who.name}", "").status() == 204
-          today[Int(who)].tier = "sponsor"
+          today[Int(who)] = Record { ..today[Int(who)], tier: "sponsor", limit: 10, until: none }
           has_saved_today = true
         }
         :end_sponsorship(who) => {
@@ -1018,6 +1094,29 @@ test "the server agrees with a plain record of each caller" (steps: Steps) {
           status = maintainer().delete("/sponsors/{who.name}").status()
           expect status == if was_sponsor { 204 } else { 404 }
           if was_sponsor {
+            today[Int(who)] = Record { calls: today[Int(who)].calls }
+            has_saved_today = true
+          }
+        }
+        :set_own_limit(who, limit, lasting) => {
+          until = lasting.map(span => now + span.minutes)
+          reply = match until {
+            some(minutes) => set_limit_until(who.name, limit, time_at(minutes))
+            none => set_limit(who.name, limit)
+          }
+
+          was_sponsor = today[Int(who)].tier == "sponsor"
+          expect reply.status() == if was_sponsor { 409 } else { 204 }
+          if not was_sponsor {
+            today[Int(who)] = Record { ..today[Int(who)], tier: "limited", limit, until }
+            has_saved_today = true
+          }
+        }
+        :remove_own_limit(who) => {
+          was_limited = today[Int(who)].tier == "limited"
+          status = maintainer().delete("/limits/{who.name}").status()
+          expect status == if was_limited { 204 } else { 404 }
+          if was_limited {
             today[Int(who)] = Record { calls: today[Int(who)].calls }
             has_saved_today = true
           }
@@ -1041,17 +1140,19 @@ test "the server agrees with a plain record of each caller" (steps: Steps) {
         previous = today
         previous_ends = ends
         has_saved_today = false
-        today =
-          today.map(it => if it.tier == "sponsor" { Record { tier: "sponsor" } } else { Record {} })
       }
 
-      // A window's times aren't fixed until something is saved in it.
+      // A window's times, and so its limits, aren't fixed until something is saved in it.
       if not has_saved_today {
         starts = max(now - now % length, previous_ends)
         ends = now - now % length + length
+        if not previous.is_empty() { today = previous.map(it => it.in_window_from(starts)) }
       }
 
       expect minutes_at("starts") == starts and minutes_at("ends") == ends
+      limited = Who.all.filter(who => today[Int(who)].tier == "limited")
+      rows = limited.map(who => today[Int(who)].row_of_limits(who))
+      expect maintainer().get("/limits").json_at("limits") == "[{rows.join(",")}]"
       for who in Who.all {
         expect today[Int(who)].is_shown_in(maintainer().get("/callers/{who.name}"))
         earlier = maintainer().get("/callers/{who.name}?window=previous")
@@ -1074,7 +1175,7 @@ type Event =
   | end_sponsorship(Who)
   | move_clock(Ticks)
   | set_limit(FewCalls)
-  | set_own_limit(Who, FewCalls)
+  | set_own_limit(Who, SmallLimit)
   | remove_own_limit(Who)
 
 // After each event, someone makes a report that has no room for its key.
@@ -1095,7 +1196,7 @@ test "with no room for keys, just those who are counted over the limit are told 
         :end_sponsorship(who) => _ = maintainer().delete("/sponsors/{who.name}")
         :move_clock(ticks) => move_clock(10s * ticks)
         :set_limit(limit) => start(["FREE_LIMIT={limit}"])
-        :set_own_limit(who, limit) => _ = set_limit(who.name, limit - 1)
+        :set_own_limit(who, limit) => _ = set_limit(who.name, limit)
         :remove_own_limit(who) => _ = maintainer().delete("/limits/{who.name}")
       }
 
