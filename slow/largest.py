@@ -1,5 +1,5 @@
 #!/usr/bin/env python3
-"""Fills the largest sketch, list and set of sponsors in two windows, and then begins a third.
+"""Fills the largest sketch, list, sponsors and limits in two windows, and then begins a third.
 
 It takes up to five minutes. Set PROGRAM to the built program's path, and PORT to a free port.
 """
@@ -8,8 +8,8 @@ import os, sys, time
 sys.path.insert(0, os.path.join(os.path.dirname(os.path.abspath(__file__)), "../test/support"))
 from server import call, in_parallel, longest_name, report, running
 
-SKETCH_KB, LIST_PLACES, SPONSORS, WINDOW = 16_384, 10_000, 10_000, 90
-DISK_LIMIT = 8_000_000 + 12 * 2 * (SKETCH_KB * 1024 + (LIST_PLACES + SPONSORS) * 200)
+SKETCH_KB, LIST_PLACES, SPONSORS, LIMITS, WINDOW = 16_384, 10_000, 10_000, 1000, 90
+DISK_LIMIT = 8_000_000 + 12 * 2 * (SKETCH_KB * 1024 + (LIST_PLACES + SPONSORS + LIMITS) * 200)
 
 
 def timed(name, function):
@@ -26,6 +26,9 @@ def wait_for_next_window():
 with running(SKETCH_KB=SKETCH_KB, LIST_PLACES=LIST_PLACES, FREE_LIMIT=1_000_000,
              NEAR_LIMIT=1_000_000, WINDOW=f"{WINDOW}s") as disk:
     in_parallel(lambda n: call("PUT", "/sponsors/" + longest_name("sponsor", n)), range(SPONSORS))
+    largest_limit = {"limit": 1_000_000_000, "until": "9999-12-31T23:59:59.999Z"}
+    timed("1,000 limits", lambda: in_parallel(
+        lambda n: call("PUT", "/limits/" + longest_name("limited", n), largest_limit), range(LIMITS)))
     sizes = []
 
     def visit(number):
@@ -37,6 +40,7 @@ with running(SKETCH_KB=SKETCH_KB, LIST_PLACES=LIST_PLACES, FREE_LIMIT=1_000_000,
         wait_for_next_window()
         in_parallel(lambda n: report(longest_name("heavy", n), 1_000_000), range(LIST_PLACES))
         in_parallel(lambda n: report(longest_name("sponsor", n), 1_000_000), range(SPONSORS))
+        in_parallel(lambda n: report(longest_name("limited", n), 1_000_000), range(LIMITS))
         timed("100,000 reports", lambda: in_parallel(visit, range(100_000)))
         assert timed("crowding", lambda: call("GET", "/crowding"))["list"]["used"] == LIST_PLACES
         assert len(timed("heaviest", lambda: call("GET", "/heaviest?limit=1000"))["callers"]) == 1000
@@ -44,6 +48,8 @@ with running(SKETCH_KB=SKETCH_KB, LIST_PLACES=LIST_PLACES, FREE_LIMIT=1_000_000,
     wait_for_next_window()
     sponsors = timed("a read in the new window", lambda: call("GET", "/sponsors"))["sponsors"]
     assert len(sponsors) == SPONSORS
+    assert len(timed("its limits", lambda: call("GET", "/limits"))["limits"]) == LIMITS
     assert timed("the report that begins it", lambda: report("ann"))["estimate"] == 1
+    timed("removing a limit", lambda: call("DELETE", "/limits/" + longest_name("limited", 0)))
     print(f"the data folder reached {max(sizes)} bytes")
     assert max(sizes) <= DISK_LIMIT
