@@ -45,11 +45,23 @@ fn report(front_end: SignedIn<Text>, request: Request, sent: Report) -> Response
 
 fn count(edit meter: Meter, sent: Report, plan: Plan) -> Answer {
   spec was = (old meter).current()
-  spec answered = Usage { tier: result.tier, counted: result.counted, estimate: result.estimate }
+  spec own_limit = was.usage(sent.caller).own_limit
+  spec limit = own_limit?.calls else plan.free_limit
+  spec answered = Usage {
+    tier: result.tier,
+    counted: result.counted,
+    estimate: result.estimate,
+    own_limit,
+  }
+
   claim answered == meter.current().usage(sent.caller)
   claim answered.adds_calls_to(was.usage(sent.caller), sent.calls)
-  claim result.allowed == (result.tier is not :listed or result.counted <= plan.free_limit)
-  claim result.free_limit == plan.free_limit and result.resets_at == was.ends
+  claim result.allowed == (result.tier is :estimated | :sponsor or result.counted <= limit)
+  claim result.free_limit == limit and result.resets_at == was.ends
+  claim if own_limit is some(own) {
+    result.allowed == (was.usage(sent.caller).counted + sent.calls <= own.calls)
+  }
+
   claim Meter.record.calls.size == 1
   claim before Meter.record(_, caller, calls, used_plan) {
     caller == sent.caller and calls == sent.calls and used_plan == plan

@@ -4,16 +4,61 @@
 import ./meter { Meter }
 import ./plan { Places, Plan }
 import ./sketch { HashKey, PageCount }
-import ./window { Caller, Calls, Usage, Window }
+import ./window { Caller, Calls, OwnLimit, Usage, Window }
 
-pub type Action = report(Caller, Calls) | add_sponsor(Caller) | remove_sponsor(Caller) | start
+pub type Action =
+  | report(Caller, Calls)
+  | add_sponsor(Caller)
+  | remove_sponsor(Caller)
+  | set_limit(Caller, OwnLimit)
+  | remove_limit(Caller)
+  | start
 
 // The clock, the settings and the key may be anything at each change.
 pub data Change { now: Moment, plan: Plan, key: HashKey, action: Action }
 
 // Returns false if the route would refuse the change, or a start has nothing to save.
 fn apply(edit meter: Meter, change: Change) -> Bool {
+  spec was = (old meter).current()
+  spec earlier = (old meter).previous()
+  claim if (old meter).is_valid() { meter.is_valid() }
+  claim every me: Caller {
+    meter.previous().usage(me) == if change.leaves(was) { was.usage(me) } else { earlier.usage(me) }
+  }
+
+  claim every me: Caller {
+    so_far = if not change.leaves(was) {
+      was.usage(me)
+    } else if earlier.suits(change.now, change.plan) {
+      earlier.usage(me)
+    } else {
+      Usage { tier: :estimated, counted: 0, estimate: 0 }
+    }
+
+    if (old meter).is_valid() {
+      meter.current().usage(me).counted <= so_far.counted + change.calls_by(me)
+        and meter.current().usage(me).estimate >= so_far.estimate + change.calls_by(me)
+    }
+  }
+
   if change.action is not :start { meter.advance(change.now, change.plan, change.key) }
+  act(edit meter, change)
+}
+
+fn act(edit meter: Meter, change: Change) -> Bool {
+  claim if change.action is :start {
+    identical(meter, old meter) or meter.only_cuts_short(old meter, change.now)
+  } else {
+    meter.changes_only_counts_of(old meter)
+  }
+
+  claim if (old meter).is_valid() { meter.is_valid() }
+  claim every me: Caller {
+    if (old meter).is_valid() {
+      change.explains(me, (old meter).current().usage(me), meter.current().usage(me), result)
+    }
+  }
+
   match change.action {
     :start => meter.shorten(change.now, change.plan)
     :report(caller, calls) => {
@@ -22,6 +67,24 @@ fn apply(edit meter: Meter, change: Change) -> Bool {
     }
     :add_sponsor(caller) => meter.add_sponsor(caller)
     :remove_sponsor(caller) => meter.remove_sponsor(caller)
+    :set_limit(caller, limit) => meter.set_limit(caller, limit) is :set
+    :remove_limit(caller) => meter.remove_limit(caller)
+  }
+}
+
+// All that an action can do to me, within a window.
+spec fn Change.explains(self, me: Caller, was: Usage, usage: Usage, was_accepted: Bool) -> Bool {
+  is_in_sketch = usage.tier is :estimated and usage.estimate >= was.estimate
+  match @action {
+    :report(caller, calls) if caller == me => usage.adds_calls_to(was, calls)
+    :add_sponsor(caller) if caller == me and was_accepted => usage == was.as_sponsor()
+    :set_limit(caller, limit) if caller == me and was_accepted =>
+      was.tier is not :sponsor and usage == was.as_limited(limit)
+    :remove_sponsor(caller) if caller == me and was.tier is :sponsor =>
+      was_accepted and is_in_sketch
+    :remove_limit(caller) if caller == me and was.tier is :limited => was_accepted and is_in_sketch
+    :report(_, _) => usage == was or (was.tier is :estimated | :listed and is_in_sketch)
+    else => usage == was or (was.tier is :estimated and is_in_sketch)
   }
 }
 
@@ -87,7 +150,8 @@ pub fn keeps_promises(history: [Change], me: Caller, free_limit: plan.Limit) -> 
   usage = meter.current().usage(me)
   spec never_underestimated = usage.estimate >= truth.calls
   spec never_wrongly_refused = if usage.is_refused(free_limit) {
-    truth.calls > free_limit and truth.free_calls > free_limit and not is_sponsor
+    limit = usage.own_limit?.calls else free_limit  // `keeps_my_limit` says what mine is.
+    truth.calls > limit and truth.free_calls > limit and not is_sponsor
   }
 
   spec sponsor_if_named = (usage.tier is :sponsor) == is_sponsor
@@ -101,8 +165,67 @@ spec fn is_exact(usage: Usage, true_count: Int) -> Bool {
   usage.tier is :sponsor and usage.counted == true_count and usage.estimate == true_count
 }
 
-// A report that has no room for its key is told no just if I'm listed and over the limit in the
-// window that it would have been counted in. `keeps_promises` shows that I then really am.
+// The limit that I'm left with after a change, if I had `limit`.
+spec fn Change.limit_for(self, me: Caller, limit: OwnLimit?, was_accepted: Bool) -> OwnLimit? {
+  match @action {
+    :set_limit(caller, given) if caller == me and was_accepted => given
+    :add_sponsor(caller) if caller == me and was_accepted => none
+    :remove_limit(caller) if caller == me => none
+    else => limit
+  }
+}
+
+// I have the last limit that I was given, until it's removed, I'm made a sponsor, or a new window
+// starts at or after its `until`. While I have it, I'm refused just when my count is over it.
+pub fn keeps_my_limit(history: [Change], me: Caller, free_limit: plan.Limit) -> ProofOnly<Bool> {
+  claim result
+
+  var meter = Meter()
+  spec var limit: OwnLimit? = none
+  spec var calls: Int? = none  // my true count, if I've been limited since this window was new
+  for change in history {
+    invariant meter.is_valid()
+    invariant meter.current().usage(me).own_limit == limit
+    invariant if calls is some(count) {
+      limit is not none and meter.current().usage(me).counted == count
+    }
+
+    spec is_over = change.leaves(meter.current())
+    spec is_new = is_over and not meter.previous().suits(change.now, change.plan)
+
+    // allow(lost-edit): this meter is only for the proof
+    was_accepted = apply(edit meter, change)
+    spec carried = if is_new {
+      window.limit_carried_to(meter.current().starts, limit)
+    } else {
+      limit
+    }
+
+    spec limit = change.limit_for(me, carried, was_accepted)
+    spec calls = if carried is none or limit is none {
+      none
+    } else if is_new {
+      some(change.calls_by(me))
+    } else if not is_over and calls is some(count) {
+      some(count + change.calls_by(me))
+    } else {
+      none
+    }
+  }
+
+  usage = meter.current().usage(me)
+  spec lasts = usage.own_limit == limit and (usage.tier is :limited) == (limit is not none)
+  spec is_enforced = if limit is some(own) {
+    usage.is_refused(free_limit) == (usage.counted > own.calls)
+  }
+
+  spec counts_from_first_call = if calls is some(count) { usage.counted == count }
+  proof_only(lasts and is_enforced and counts_from_first_call)
+}
+
+// A report that has no room for its key is told no just if I'm listed or limited, and over my
+// limit, in the window that it would have been counted in. `keeps_promises` shows that I then
+// really am.
 pub fn refuses_as_a_report_would(edit meter: Meter, change: Change, me: Caller) -> ProofOnly<Bool> {
   proved require meter.is_valid()
   claim result
@@ -110,11 +233,12 @@ pub fn refuses_as_a_report_would(edit meter: Meter, change: Change, me: Caller) 
   is_refused = meter.refuses(me, change.now, change.plan)
   meter.advance(change.now, change.plan, change.key)
   usage = meter.current().usage(me)
-  proof_only(is_refused == (usage.tier is :listed and usage.counted > change.plan.free_limit))
+  spec limit = usage.own_limit?.calls else change.plan.free_limit
+  proof_only(is_refused == (usage.tier is :listed | :limited and usage.counted > limit))
 }
 
-// From any point in a window at which I'm listed or a sponsor, my count rises by just my own calls.
-// Only four things stop that, and each has a `return` here.
+// From any point in a window at which I'm listed, a sponsor or limited, my count rises by just my
+// own calls. Only five things stop that, and each has a `return` here.
 pub fn counts_exactly(edit meter: Meter, history: [Change], me: Caller) -> ProofOnly<Bool> {
   proved require meter.is_valid() and meter.current().usage(me).tier is not :estimated
   claim result
@@ -130,6 +254,7 @@ pub fn counts_exactly(edit meter: Meter, history: [Change], me: Caller) -> Proof
     spec was = meter.current()
     was_accepted = apply(edit meter, change)
     if was_accepted and change.action == :remove_sponsor(me) { return proof_only(true) }
+    if was_accepted and change.action == :remove_limit(me) { return proof_only(true) }
     if meter.current().usage(me).tier is :estimated {
       return proof_only(
         change.action is :report(newcomer, _) and meter.current().has_displaced(was, me, newcomer),
@@ -188,6 +313,16 @@ pub fn counts_by_the_clock(history: [Change], me: Caller) -> ProofOnly<Bool> {
 
     // allow(lost-edit): this meter is only for the proof
     _ = apply(edit meter, change)
+    spec current = meter.current()
+    spec previous = meter.previous()
+    prove calls_between(history[..done], me, current.starts, current.ends)
+      == if change.leaves(was) {
+        0
+      } else {
+        calls_between(history[..done], me, was.starts, was.ends)
+      }
+
+    prove change.action is :start or (previous.ends <= current.starts <= change.now < current.ends)
   }
 
   current = meter.current()

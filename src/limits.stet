@@ -32,6 +32,8 @@ fn list(_: Staff<Text>, request: Request) -> Limits {
 data NewLimit is Json { limit: Allowance, until: Moment? }
 
 fn set(maintainer: Staff<Text>, request: Request, caller: WithSlashes, sent: NewLimit) -> Response {
+  claim before give_limit(_, named, given, _) { named == caller.text and given == sent }
+
   name = Caller.of(caller.text) else fail error.bad_request("a caller's name has 1 to 128 bytes")
   state.write(request, maintainer, (meter, _, now) => give_limit(edit meter, name, sent, now))
 }
@@ -39,6 +41,17 @@ fn set(maintainer: Staff<Text>, request: Request, caller: WithSlashes, sent: New
 // `until` is tested inside the change, so that a retry under the same key gets the first answer
 // even if that time has passed since.
 fn give_limit(edit meter: Meter, name: Caller, sent: NewLimit, now: Moment) -> Response {
+  spec was = (old meter).current()
+  spec limit = OwnLimit { calls: sent.limit, until: sent.until }
+  claim if fails { identical(meter, old meter) }
+  claim if sent.until is some(until) and until <= now {
+    fails error.Error { status: 400, .. }
+  } else if was.outcome_of_limiting(name) is :set {
+    succeeds and result.status == 204 and meter.current().adds_limit_to(was, name, limit)
+  } else {
+    fails error.Error { status: 409, .. }
+  }
+
   if sent.until is some(until) and until <= now {
     fail error.bad_request("until has to be in the future")
   }
@@ -51,11 +64,22 @@ fn give_limit(edit meter: Meter, name: Caller, sent: NewLimit, now: Moment) -> R
 }
 
 fn remove(maintainer: Staff<Text>, request: Request, caller: WithSlashes) -> Response {
+  claim before end_limit(_, named) { named == caller.text }
+
   name = error.found(Caller.of(caller.text))
   state.write(request, maintainer, (meter, _, _) => end_limit(edit meter, name))
 }
 
 fn end_limit(edit meter: Meter, name: Caller) -> Response {
+  spec was = (old meter).current()
+  claim if was.is_valid() {
+    if was.usage(name).tier is :limited {
+      succeeds and result.status == 204 and meter.current().drops_tally_of(was, name)
+    } else {
+      fails error.Error { status: 404, .. } and identical(meter, old meter)
+    }
+  }
+
   if not meter.remove_limit(name) { fail error.not_found() }
   http.empty(204)
 }

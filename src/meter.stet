@@ -116,6 +116,13 @@ pub fn Meter.advance(edit self, now: Moment, plan: Plan, key: HashKey) {
     }
   }
 
+  claim if is_new {
+    every caller: Caller {
+      @current().usage(caller).own_limit
+        == window.limit_carried_to(@current().starts, was.usage(caller).own_limit)
+    }
+  }
+
   claim if is_back { @current().has_shape_of(earlier) }
   claim if is_back and (old self).is_valid() {
     every caller: Caller { @current().resumes_for(caller, before: earlier, last: was) }
@@ -197,7 +204,7 @@ pub fn Meter.add_sponsor(edit self, caller: Caller) -> Bool {
 pub fn Meter.remove_sponsor(edit self, caller: Caller) -> Bool {
   spec was = (old self).current()
   claim result == (was.usage(caller).tier is :sponsor)
-  claim if result and was.is_valid() { @current().drops_sponsor_of(was, caller) }
+  claim if result and was.is_valid() { @current().drops_tally_of(was, caller) }
   claim if not result { identical(self, old self) }
   claim @changes_only_counts_of(old self)
   claim if (old self).is_valid() { @is_valid() }
@@ -206,10 +213,28 @@ pub fn Meter.remove_sponsor(edit self, caller: Caller) -> Bool {
 }
 
 pub fn Meter.set_limit(edit self, caller: Caller, limit: OwnLimit) -> LimitOutcome {
+  spec was = (old self).current()
+  claim result == was.outcome_of_limiting(caller)
+  claim if result is :set {
+    @current().adds_limit_to(was, caller, limit)
+  } else {
+    identical(self, old self)
+  }
+
+  claim @changes_only_counts_of(old self)
+  claim if (old self).is_valid() { @is_valid() }
+
   @current_to_edit().set_limit(caller, limit)
 }
 
 pub fn Meter.remove_limit(edit self, caller: Caller) -> Bool {
+  spec was = (old self).current()
+  claim if was.is_valid() { result == (was.usage(caller).tier is :limited) }
+  claim if result and was.is_valid() { @current().drops_tally_of(was, caller) }
+  claim if not result { identical(self, old self) }
+  claim @changes_only_counts_of(old self)
+  claim if (old self).is_valid() { @is_valid() }
+
   @current_to_edit().remove_limit(caller)
 }
 

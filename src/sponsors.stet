@@ -50,7 +50,7 @@ fn end_sponsorship(edit meter: Meter, name: Caller) -> Response {
   claim if was.usage(name).tier is :sponsor {
     succeeds
       and result.status == 204
-      and if was.is_valid() { meter.current().drops_sponsor_of(was, name) }
+      and if was.is_valid() { meter.current().drops_tally_of(was, name) }
   } else {
     fails error.Error { status: 404, .. } and identical(meter, old meter)
   }

@@ -21,6 +21,11 @@ pub data OwnLimit { calls: Allowance, until: Moment? = none }
 // A limit is only tested against the start of a new window, so it never lapses within one.
 fn OwnLimit.lapses_by(self, starts: Moment) -> Bool { @until is some(until) and starts >= until }
 
+// What's left of a limit in a new window, for claims to use in place of `lapses_by`.
+pub spec fn limit_carried_to(starts: Moment, limit: OwnLimit?) -> OwnLimit? {
+  if limit?.until is some(until) and until <= starts { none } else { limit }
+}
+
 pub type LimitOutcome = set | is_sponsor | too_many
 
 // How a caller's calls are being counted.
@@ -42,11 +47,19 @@ pub fn Usage.is_refused(self, free_limit: Limit) -> Bool {
   @tier is :listed | :limited and @counted > @limit(free_limit)
 }
 
-// It's `was` with that many more calls. The tier is the same, unless they got the caller listed.
+// It's `was` with that many more calls. The limit is the same, and so is the tier, unless they got
+// the caller listed.
 pub spec fn Usage.adds_calls_to(self, was: Usage, calls: Int) -> Bool {
   @estimate == was.estimate + calls
+    and @own_limit == was.own_limit
     and @counted == (if @tier is :estimated { 0 } else { was.counted + calls })
     and (@tier == was.tier or (was.tier is :estimated and @tier is :listed))
+}
+
+pub spec fn Usage.as_sponsor(self) -> Usage { Usage { ..self, tier: :sponsor, own_limit: none } }
+
+pub spec fn Usage.as_limited(self, limit: OwnLimit?) -> Usage {
+  Usage { ..self, tier: :limited, own_limit: limit }
 }
 
 data Tally {
@@ -153,11 +166,17 @@ pub spec fn Window.is_timed_from(self, now: Moment, length: Duration, last: Wind
 // A Moment can be about 18,000 years from 1970, and its arithmetic stops there.
 pub spec fn is_on_clock(micros: Int) -> Bool { -(1 << 59) <= micros <= 1 << 59 }
 
-// Anonymous callers take no more than their space, and no sponsor has a place on the list.
+// Anonymous callers take no more than their space, and nobody is more than one of listed, a sponsor
+// and limited.
 pub spec fn Window.is_valid(self) -> Bool {
+  opaque
   @sketch.fits()
     and @listed.size() <= @places
     and every caller: Caller { @sponsors.row(caller) is none or @listed.row(caller) is none }
+    and every caller: Caller {
+      @limited.row(caller) is none
+        or (@sponsors.row(caller) is none and @listed.row(caller) is none)
+    }
 }
 
 pub spec fn Window.has_shape_of(self, other: Window) -> Bool {
@@ -181,7 +200,7 @@ pub spec fn Window.keeps_bounds_of(self, before: Window, caller: Caller) -> Bool
     and @usage(caller).counted <= before.usage(caller).counted
 }
 
-// If the caller is listed or a sponsor in either, nothing about them differs.
+// If the caller is counted exactly in either, nothing about them differs.
 pub spec fn Window.keeps_tally_of(self, before: Window, caller: Caller) -> Bool {
   if @usage(caller).tier is not :estimated or before.usage(caller).tier is not :estimated {
     @usage(caller) == before.usage(caller) and @weight(caller) == before.weight(caller)
@@ -216,28 +235,51 @@ pub spec fn Window.can_sponsor(self, caller: Caller) -> Bool {
   @usage(caller).tier is :sponsor or @sponsors.size() < 10_000
 }
 
-// The caller is a sponsor, with the counts that they had, and nobody else is affected.
+// The caller is a sponsor, with the counts that they had and no limit, and nobody else is affected.
 pub spec fn Window.adds_sponsor_to(self, before: Window, caller: Caller) -> Bool {
-  @usage(caller) == Usage { ..before.usage(caller), tier: :sponsor }
+  @usage(caller) == before.usage(caller).as_sponsor()
+    and every other: Caller { other == caller or @usage(other) == before.usage(other) }
+}
+
+// This isn't `max_limits`, for the same reason as in `can_sponsor`.
+pub spec fn Window.outcome_of_limiting(self, caller: Caller) -> LimitOutcome {
+  match @usage(caller).tier {
+    :sponsor => :is_sponsor
+    :limited => :set
+    :estimated | :listed => if @limited.size() < 1000 { :set } else { :too_many }
+  }
+}
+
+// The caller has this limit and the counts that they had, and nobody else is affected.
+pub spec fn Window.adds_limit_to(self, before: Window, caller: Caller, limit: OwnLimit) -> Bool {
+  @usage(caller) == before.usage(caller).as_limited(limit)
     and every other: Caller { other == caller or @usage(other) == before.usage(other) }
 }
 
 // The caller is back in the sketch, which can raise others' estimates, but changes no exact count.
-pub spec fn Window.drops_sponsor_of(self, before: Window, caller: Caller) -> Bool {
+pub spec fn Window.drops_tally_of(self, before: Window, caller: Caller) -> Bool {
   @usage(caller).tier is :estimated and every other: Caller {
     @keeps_bounds_of(before, other) and (other == caller or @keeps_tally_of(before, other))
   }
 }
 
-// The caller is a sponsor if they were one in `last`, and otherwise keeps any place on the list.
-// Only the end of a sponsorship loses them an exact count.
+// The caller is a sponsor or limited if they were in `last`, and otherwise keeps any place on the
+// list. Only the end of a sponsorship or a limit loses them an exact count.
 pub spec fn Window.resumes_for(self, caller: Caller, before: Window, last: Window) -> Bool {
   was = before.usage(caller)
+  latest = last.usage(caller)
   usage = @usage(caller)
   @keeps_bounds_of(before, caller)
-    and if last.usage(caller).tier is :sponsor {
-      usage.tier is :sponsor
-        and (was.tier is :estimated or usage == Usage { ..was, tier: :sponsor })
+    and usage.own_limit == latest.own_limit
+    and if latest.tier is :sponsor {
+      usage.tier is :sponsor and (was.tier is :estimated or usage == was.as_sponsor())
+    } else if latest.tier is :limited {
+      usage.tier is :limited
+        and if was.tier is :listed | :limited {
+          usage == was.as_limited(latest.own_limit)
+        } else {
+          usage.counted == 0
+        }
     } else if was.tier is :listed {
       usage == was
     } else {
@@ -257,7 +299,7 @@ pub fn Window.cut_short(edit self, now: Moment) {
 // and limits.
 pub fn Window.resume(edit self, last: Window) {
   claim @has_shape_of(old self)
-  claim if (old self).is_valid() {
+  claim if (old self).is_valid() and last.is_valid() {
     @is_valid() and every caller: Caller { @resumes_for(caller, old self, last) }
   }
 
@@ -267,6 +309,22 @@ pub fn Window.resume(edit self, last: Window) {
 }
 
 fn Window.take_sponsors_of(edit self, last: Window) {
+  claim @has_shape_of(old self)
+  claim if (old self).is_valid() {
+    @is_valid() and every caller: Caller {
+      was = (old self).usage(caller)
+      @keeps_bounds_of(old self, caller)
+        and if last.usage(caller).tier is :sponsor {
+          @usage(caller).tier is :sponsor
+            and (was.tier is :estimated or @usage(caller) == was.as_sponsor())
+        } else if was.tier is :listed | :limited {
+          @usage(caller) == was
+        } else {
+          @usage(caller).tier is :estimated
+        }
+    }
+  }
+
   ended = @sponsor_names().filter(name => not last.sponsors.has(name))
   for done, name in ended {
     invariant if (old self).is_valid() {
@@ -289,7 +347,7 @@ fn Window.take_sponsors_of(edit self, last: Window) {
     invariant every caller: Caller {
       @usage(caller)
         == if names[..done].has(caller) {
-          Usage { ..between.usage(caller), tier: :sponsor }
+          between.usage(caller).as_sponsor()
         } else {
           between.usage(caller)
         }
@@ -300,17 +358,65 @@ fn Window.take_sponsors_of(edit self, last: Window) {
 }
 
 fn Window.take_limits_of(edit self, last: Window) {
-  for name in @limited.all().keys() {
-    if not last.limited.has(name) { _ = @remove_limit(name) }
+  spec is_ready = (old self).is_valid() and every caller: Caller {
+    last.limited.row(caller) is none or (old self).usage(caller).tier is not :sponsor
   }
 
-  for (name, row) in last.limited.all().to_list() { @make_limited(name, row.limit) }
+  claim @has_shape_of(old self)
+  claim if is_ready {
+    @is_valid() and every caller: Caller {
+      was = (old self).usage(caller)
+      @keeps_bounds_of(old self, caller)
+        and if last.limited.row(caller) is some(row) {
+          @usage(caller).own_limit == row.limit
+            and (was.tier is :estimated or @usage(caller) == was.as_limited(row.limit))
+        } else if was.tier is :limited {
+          @usage(caller).tier is :estimated
+        } else {
+          @usage(caller).tier == was.tier and (was.tier is :estimated or @usage(caller) == was)
+        }
+    }
+  }
+
+  ended = @limited_names().filter(name => not last.limited.has(name))
+  for done, name in ended {
+    invariant if is_ready {
+      @is_valid() and every caller: Caller {
+        @keeps_bounds_of(old self, caller)
+          and if ended[..done].has(caller) {
+            @usage(caller).tier is :estimated
+          } else {
+            @keeps_tally_of(old self, caller)
+          }
+      }
+    }
+
+    _ = @remove_limit(name)
+  }
+
+  spec between = self
+  names = last.limited_names()
+  for done, name in names {
+    invariant if is_ready {
+      @is_valid() and every caller: Caller {
+        @usage(caller)
+          == if names[..done].has(caller) {
+            between.usage(caller).as_limited(last.limited.row(caller)?.limit)
+          } else {
+            between.usage(caller)
+          }
+      }
+    }
+
+    @make_limited(name, last.limited_row(name).limit)
+  }
 }
 
 // Forgets every call, and becomes the window that has `now` in it and follows `last`, whose
 // sponsors it keeps, and whose limits too unless they've lapsed.
 pub fn Window.reopen(edit self, last: Window, now: Moment, plan: Plan, key: HashKey) {
-  claim @is_valid() and @places == plan.list_places and @sketch.page_count == plan.sketch_pages
+  claim if last.is_valid() { @is_valid() }
+  claim @places == plan.list_places and @sketch.page_count == plan.sketch_pages
   claim @sketch.has_key(key) and @is_timed_from(now, plan.window_length, last)
   claim @starts <= now and (now < @ends or not is_on_clock(now.micros() + 1))
   claim if last.ends <= now { last.ends <= @starts }
@@ -318,6 +424,10 @@ pub fn Window.reopen(edit self, last: Window, now: Moment, plan: Plan, key: Hash
   claim every caller: Caller { @usage(caller).counted == 0 and @usage(caller).estimate == 0 }
   claim every caller: Caller {
     (@usage(caller).tier is :sponsor) == (last.usage(caller).tier is :sponsor)
+  }
+
+  claim every caller: Caller {
+    @usage(caller).own_limit == limit_carried_to(@starts, last.usage(caller).own_limit)
   }
 
   aligned = now.round_down(plan.window_length)
@@ -339,8 +449,20 @@ pub fn Window.reopen(edit self, last: Window, now: Moment, plan: Plan, key: Hash
   }
 
   @limited.clear()
-  for (caller, row) in last.limited.all().to_list() {
-    if not row.limit.lapses_by(@starts) { @limited.put(caller, Limited { limit: row.limit }) }
+  limited_names = last.limited_names()
+  for done, name in limited_names {
+    invariant every caller: Caller {
+      carried = limit_carried_to(@starts, last.limited.row(caller)?.limit)
+      @limited.row(caller)
+        == if limited_names[..done].has(caller) and carried is some(limit) {
+          some(Limited { limit })
+        } else {
+          none
+        }
+    }
+
+    limit = last.limited_row(name).limit
+    if not limit.lapses_by(@starts) { @limited.put(name, Limited { limit }) }
   }
 }
 
@@ -409,6 +531,12 @@ pub fn Window.record(edit self, caller: Caller, calls: Calls, near_limit: Limit,
 // equal weight would push each other out in turn, and none would be counted long enough to refuse.
 fn Window.make_room(edit self, weight: Count) -> Bool {
   claim if (old self).has_place_for(weight) { result }
+  claim if not result { identical(self, old self) }
+  claim every other: Caller {
+    if (old self).is_valid() and @listed.row(other) != (old self).listed.row(other) {
+      (old self).is_lightest(other) and weight >= 2 * (old self).weight(other)
+    }
+  }
 
   if @listed.size() < @places { return true }
 
@@ -483,7 +611,7 @@ pub fn Window.remove_sponsor(edit self, caller: Caller) -> Bool {
   claim result == ((old self).usage(caller).tier is :sponsor)
   claim if not result { identical(self, old self) }
   claim if (old self).is_valid() {
-    @is_valid() and (not result or @drops_sponsor_of(old self, caller))
+    @is_valid() and (not result or @drops_tally_of(old self, caller))
   }
 
   tally = @sponsors.get(caller) else return false
@@ -495,6 +623,15 @@ pub fn Window.remove_sponsor(edit self, caller: Caller) -> Bool {
 // Gives the caller a limit, or replaces the one that they have. They keep what's known of their
 // calls.
 pub fn Window.set_limit(edit self, caller: Caller, limit: OwnLimit) -> LimitOutcome {
+  claim result == (old self).outcome_of_limiting(caller)
+  claim if result is :set {
+    @adds_limit_to(old self, caller, limit)
+  } else {
+    identical(self, old self)
+  }
+
+  claim if (old self).is_valid() { @is_valid() }
+
   if @sponsors.has(caller) { return :is_sponsor }
   if not @limited.has(caller) and @limited.size() >= max_limits { return :too_many }
   @make_limited(caller, limit)
@@ -502,6 +639,10 @@ pub fn Window.set_limit(edit self, caller: Caller, limit: OwnLimit) -> LimitOutc
 }
 
 fn Window.make_limited(edit self, caller: Caller, limit: OwnLimit) {
+  claim if (old self).usage(caller).tier is not :sponsor {
+    @adds_limit_to(old self, caller, limit) and if (old self).is_valid() { @is_valid() }
+  }
+
   tally = @tally(caller)
   @listed.remove(caller)
   @limited.put(caller, Limited { limit, tally })
@@ -509,10 +650,27 @@ fn Window.make_limited(edit self, caller: Caller, limit: OwnLimit) {
 
 // Returns false if they have no limit. Their calls go to the sketch, as a former sponsor's do.
 pub fn Window.remove_limit(edit self, caller: Caller) -> Bool {
+  claim if not result { identical(self, old self) }
+  claim if (old self).is_valid() {
+    result == ((old self).usage(caller).tier is :limited)
+      and @is_valid()
+      and (not result or @drops_tally_of(old self, caller))
+  }
+
   row = @limited.get(caller) else return false
   @sketch.raise(caller, row.tally.estimate)
   @limited.remove(caller)
   true
+}
+
+fn Window.limited_names(self) -> List<Caller> {
+  claim every caller: Caller { result.has(caller) == (@limited.row(caller) is not none) }
+
+  @limited.all().keys()
+}
+
+fn Window.limited_row(self, caller: Caller) -> Limited {
+  @limited.get(caller) else panic("the caller has a limit")
 }
 
 // Returns each limited caller, in byte order of name, with their limit and exact count.
