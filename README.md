@@ -1,7 +1,8 @@
 # Fixed-size free tier
 
 An HTTP service that meters a free tier. It counts any number of anonymous callers in a fixed amount
-of disk space, and keeps exact counts for sponsors and heavy users.
+of disk space, and keeps exact counts for sponsors, heavy users and callers who have a limit of their
+own.
 
 Your front end reports each call, and is told whether to serve it. Calls go into a count-min sketch,
 a table of shared counters that may overestimate but never underestimates. A caller who appears to
@@ -22,7 +23,7 @@ Those who were heavy in the last one are listed from their first call, if there'
     curl -H "$me" 127.0.0.1:8080/crowding
 
 The report is answered like this. The caller made at least `counted` calls in this window, and at
-most `estimate`. Their `tier` is `estimated`, `listed` or `sponsor`.
+most `estimate`. Their `tier` is `estimated`, `listed`, `sponsor` or `limited`.
 
     {"allowed":true,"tier":"listed","counted":900,"estimate":900,"free_limit":1000,"resets_at":"2027-01-08T00:00:00.000Z"}
 
@@ -31,7 +32,8 @@ them. If you retry reports, send each with an `idempotency-key` header, or it ma
 
 The default `RETRY_KEYS` is enough for about 30 such reports a second. A report that has no room for
 its key gets 429 and isn't counted. **Obey `allowed` in that answer too.** It's false if the caller
-is listed and was already over the limit in this window, whatever the report's own `calls` were.
+is listed or limited and was already over their limit in this window, whatever the report's own
+`calls` were.
 
     {"error":"too_many","message":"too_many","allowed":false}
 
@@ -42,21 +44,25 @@ the limit is served until there's room for keys again.
 |-|-|
 | `POST /calls` | Counts `calls` (1 to 1,000,000, and 1 by default) for `caller` (1 to 128 bytes) |
 | `GET /callers/NAME` | Shows one caller's counts. Write a slash in a name as %2F |
-| `GET /heaviest?limit=20` | Shows up to 1,000 listed callers and sponsors, heaviest first |
+| `GET /heaviest?limit=20` | Shows up to 1,000 listed callers, limited ones and sponsors, heaviest first |
 | `GET /crowding` | Shows how full the sketch and the list are |
 | `GET /sponsors` | Lists the sponsors |
 | `PUT`, `DELETE /sponsors/NAME` | Begins or ends a sponsorship. There may be 10,000 |
+| `GET /limits` | Lists the callers' own limits by name, each with its `until` and this window's `counted` |
+| `PUT`, `DELETE /limits/NAME` | Sets or removes a caller's own limit. There may be 1,000 |
 | `GET /healthz` | Says that the server is up, and needs no token |
 
-A front end's token can only report calls. The three routes that show counts take `window=previous`.
+A front end's token can only report calls. `/callers/NAME`, `/heaviest` and `/crowding` take
+`window=previous`.
 
 A caller is as heavy as their estimate, less the part that a brand-new caller would have had too.
-That is never less than `counted`. It sets the order of `/heaviest`, and who keeps a place on a full list.
+That is never less than `counted`. It sets the order of `/heaviest`, and who keeps a place on a full
+list.
 
 In `/crowding`, `mean_overestimate` is the estimate that a brand-new caller starts with, and
 `share_near_limit` is the chance that they already appear near the limit. Both come from a sample
 of the counters. If they climb, raise `SKETCH_KB`. If the list is full, raise `LIST_PLACES`, since a
-caller who isn't on it is never refused.
+caller who isn't on it is never refused, unless they have a limit of their own.
 
 | Setting | Default | Meaning |
 |-|-|-|
@@ -71,10 +77,31 @@ caller who isn't on it is never refused.
 
 **Shortening `WINDOW` starts everyone afresh.** If it's shorter than the current window, that one
 ends at once, and becomes the previous window with all of its counts. The new one has the same
-sponsors, and runs to the next multiple of `WINDOW`.
+sponsors, and the limits that haven't lapsed, and runs to the next multiple of `WINDOW`.
 
 Any other `WINDOW` applies from the next window, as does a new `SKETCH_KB` or `LIST_PLACES`. The two
 that are already stored keep their size until they're replaced. A new `FREE_LIMIT` applies at once.
+
+## Blocking a caller, or giving them more
+A caller's own limit takes the place of `FREE_LIMIT`, and may be 0 to 1,000,000,000. So 0 blocks
+them.
+
+    curl -H "$me" -X PUT 127.0.0.1:8080/limits/203.0.113.7 --json '{"limit": 0}'
+    curl -H "$me" -X PUT 127.0.0.1:8080/limits/10.0.0.0%2F8 --json '{"limit": 5000, "until": "2030-07-01T00:00:00.000Z"}'
+    curl -H "$me" 127.0.0.1:8080/limits
+    curl -H "$me" -X DELETE 127.0.0.1:8080/limits/203.0.113.7
+
+They're counted exactly from then on, and from their first call in later windows, and take no place
+on the list. Their `tier` is `limited`, and the `free_limit` in their answers is their own. A listed
+caller brings their exact count along, and an estimated one begins at 0. Changing a limit keeps the
+count, and removing it begins the count again.
+
+Each `PUT` replaces both the limit and the `until`, which is optional and has to be in the future. A
+limit never lapses within a window. It's left out of the first new one that starts at or after its
+`until`, and is then gone for good.
+
+A sponsor can't have a limit, and gets 409 `is_sponsor`. Making a limited caller a sponsor keeps
+their counts, and removes the limit. With 1,000 limits, another name gets 409 `too_many_limits`.
 
 ## Limits
 - Windows are fixed, so a caller can use one allowance just before a window ends, and the next just
@@ -84,81 +111,102 @@ that are already stored keep their size until they're replaced. A new `FREE_LIMI
   they're twice as heavy as someone on it, and have then passed the limit there.
 - When the clock goes back a little, the later reading is believed. So a clock that strays into
   tomorrow begins tomorrow's window early, and the rest of today is counted in it too.
+- A clock that strays past a limit's `until` can make it lapse early. It doesn't come back when the
+  clock is put right.
+- A blocked caller's first call in a window is served if its report has no room for its key, as are
+  the rest until one is counted. Resending the report without a key prevents that.
 - A name with a control character, or with a part that looks like `.` or `..` (as in `a/../b`,
-  `a\..\b` or `..;`), is metered, but gets 400 in a path. So it can't be looked up or sponsored. If
-  your callers can have such names, have the front end encode them, for example in base64url.
+  `a\..\b` or `..;`), is metered, but gets 400 in a path. So it can't be looked up, sponsored or
+  blocked. If your callers can have such names, have the front end encode them, for example in
+  base64url.
 
 ## Disk space
 The stored rows take at most `SKETCH_KB` for each of the two windows, plus about 200 bytes for each
-place and sponsor in each, plus about 500 for each idempotency key. The store also keeps a journal,
-which it compacts as it goes, so allow the data folder 8 MB and twelve times the rows. That's 38 MB
-with the defaults, and up to 120 MB more for a front end that uses all of its keys.
+place, sponsor and limit in each, plus about 500 for each idempotency key. The store also keeps a
+journal, which it compacts as it goes, so allow the data folder 8 MB and twelve times the rows.
+That's 38 MB with the defaults, and up to 120 MB more for a front end that uses all of its keys. All
+1,000 limits take about 0.4 MB of rows, so allow 5 MB more for them.
 
 A 4 KB sketch stayed under 6 MB through 60,000 callers. With every size at its largest, the folder
 stayed under 100 MB, and the report that began a new window took 0.2 s.
 
+Data from before there were limits still opens, but a release from then can't open it afterwards.
+
 ## What's proved, and what's tested
 The proofs assume that the store and its tables work as documented.
 
-**Proved for every sequence of reports, sponsorships, restarts, clock readings and settings**
+**Proved for every sequence of reports, sponsorships, limits, restarts, clock readings and settings**
 (src/history.stet):
 - An estimate is never below the caller's true count for the window. That holds even if the clock is
   wrong for a while, unless two other windows begin meanwhile, since only two are kept, or `WINDOW`
   is made shorter than that window.
-- A caller is refused only if they really made more calls than the limit in the window, not counting
-  those made as a sponsor. A sponsor is never refused.
+- A caller is refused only if they really made more calls than their limit in the window, not
+  counting those made as a sponsor. A sponsor is never refused.
 - A caller is a sponsor from when they're named until they're removed, and at no other time. Someone
   who has been one for the whole window has exactly their true count.
-- From the moment that a caller is listed or named, their count rises by exactly their own calls.
-  That lasts until the window ends, their sponsorship ends, or they're the lightest caller on a full
-  list and a newcomer who is twice as heavy takes their place.
-- If the clock is never set back, a report or sponsorship goes in a window that has its time. In
+- A caller has the last limit that they were given, until it's removed, they're made a sponsor, or a
+  new window starts at or after its `until`. They have none at any other time. While they have one,
+  they're refused just when their exact count is over it. If they've been limited since the window
+  began, and the clock hasn't left it, that count is all of their calls in it.
+- From the moment that a caller is listed, sponsored or limited, their count rises by exactly their
+  own calls. That lasts until the window ends, their sponsorship or limit is removed, or they're the
+  lightest caller on a full list and a newcomer who is twice as heavy takes their place.
+- If the clock is never set back, a report or change goes in a window that has its time. In
   both windows, the calls made between its start and its end are between `counted` and `estimate`.
   That assumes that the clock moves on during a restart with a shorter `WINDOW`.
 - No report is counted in a window that's longer than the present `WINDOW`.
-- The check for a report with no room for its key finds a caller over the limit just if they're
-  listed and their exact count is over it, in the window that the report would have been counted in.
+- The check for a report with no room for its key finds a caller over their limit just if they're
+  listed or limited and their exact count is over it, in the window that the report would have been
+  counted in.
 - A window never stores more counters or listed callers than the largest settings so far allow.
   After the settings are lowered, both windows are within them once two new windows have begun in
   a row.
 
-**Proved of each change** (src/meter.stet, src/calls.stet and src/sponsors.stet):
+**Proved of each change** (src/meter.stet, src/calls.stet, src/sponsors.stet and src/limits.stet):
 - A window ends when the clock reaches its end or is set back as NOTES.md says, or when `WINDOW` is
   shorter than it, and at no other time. It becomes the previous window, unchanged but for its times
   if it was cut short. The new one has no calls, the same sponsors and the configured sizes, and
   ends at the next multiple of `WINDOW` (if that's before the year 20,000). Unless the clock was set
   back, the two don't overlap. But if the clock is back in the previous window, and that's no longer
-  than `WINDOW`, it carries on in place of a new one, with its counts and the latest sponsors.
+  than `WINDOW`, it carries on in place of a new one, with its counts and the latest sponsors and
+  limits.
 - A caller whose estimate reaches `NEAR_LIMIT`, or did in the previous window, is listed if a place
-  is free or they're twice as heavy as someone who has one. No other caller is.
-- A report is counted once, and answered with that caller's counts. A listed caller is refused once
-  their exact count is over the limit.
+  is free or they're twice as heavy as someone who has one. No other caller is, and nor is a sponsor
+  or a limited caller. Nobody is both of those.
+- A report is counted once, and answered with that caller's counts and limit. A listed or limited
+  caller is refused just when their exact count is over that.
 - Naming a sponsor succeeds unless there are 10,000 others, keeps their counts, and affects nobody
   else. Removing one succeeds if they're a sponsor, and changes nobody else's exact count.
+- Setting a limit succeeds unless its `until` isn't in the future, the caller is a sponsor, or there
+  are 1,000 others. It keeps their counts, and affects nobody else. Removing one succeeds if they
+  have one, lowers no estimate, and changes nobody else's exact count.
 
 **Proved of every change that's saved** (src/state.stet): none gives a window more counters or
 listed callers than its size, lowers an estimate within a window, or edits one while it's the
-previous one. A window that's ended early keeps every count and sponsor. One that the clock is in is
-never discarded, unless it's the previous one and makes way for a shorter one. Each write also
-checks the size as it runs.
+previous one. A window that's ended early keeps every count, sponsor and limit. One that the clock
+is in is never discarded, unless it's the previous one and makes way for a shorter one. Each write
+also checks the size as it runs.
 
 **Where the proofs stop.** The sequences are made of the meter's calls, and not of HTTP requests.
 A call belongs to the window that's current when it's reported, so a wrong clock can put two days'
-calls in one. A few odd names can't be sent in a path, so they can't be sponsors.
+calls in one. A few odd names can't be sent in a path, so they can't be sponsors or limited.
 
-It's proved that when the three routes that save make those calls, they pass the name and the calls
-that were sent, and the settings that were read. These are only tested:
+It's proved that when the five routes that save make those calls, they pass the name, the calls and
+the limit that were sent, and the settings that were read. These are only tested:
 - That each route does make its call, and sends the answer as JSON, and how the settings are read.
+- Which bodies `PUT /limits/NAME` rejects, which 409 it gives, and that it tests `until` against the
+  present time.
 - That a report with no room for its key gets 429, has that check's answer in it, and saves nothing.
 - That a window which is too long is cut short as the server starts, and not only at the next write.
-- What the `GET` routes show, including the heaviest callers and the crowding figures.
+- What the `GET` routes show, including the heaviest callers, the limits and the crowding figures.
 - That estimates are close to the truth, and not merely above it, and that the callers who are taken
   to be heaviest are those who really call the most. In a crowded sketch, a few may be misjudged.
 - Who may use each route or read the data folder, and that neither strangers nor the front end can
   see who is calling. The answer to a report does show the front end that caller's counts.
 - That each window's hash key is random, and that replies don't depend on it while no counters are
   shared. In a crowded sketch, estimates do show which callers share counters.
-- That counts survive crashes, disk faults, retries and races, and the limit on idempotency keys.
+- That counts and limits survive crashes, disk faults, retries and races, and the limit on
+  idempotency keys.
 
 The size of the data folder, journal included, is measured by test/flood.py and slow/largest.py, and
 isn't enforced.
