@@ -1,20 +1,27 @@
 # Notes
 
 ## Open questions
-- **Should a limit come back if it lapsed only because the clock was wrong?** A clock that strays
-  ahead begins a new window, which leaves out the limits whose `until` has passed by its start. Here
-  they're gone for good, so they're also missing from the window that carries on when the clock is
-  put right, and have to be set again. Limits with no `until` aren't affected.
+- **Is it enough that a refund leaves an `estimated` caller's estimate as it was?** The ticket asks
+  for the calls to come off, but that caller has only shared counters, and lowering those could put
+  someone else's estimate below their true count. Rule 2 wins, so the refund gets 204 and changes no
+  count. Those calls never counted toward a refusal, but they can still get the caller listed sooner.
+- **Should a report's answer name its window by more than `resets_at`?** A window that's cut short
+  can be followed by one with the end that it would have had, as when `WINDOW` goes from 24h to 12h
+  in the afternoon. A late refund from the first then looks just like one from the second. Here it's
+  taken off the second, in the caller's favor, as a refund of calls that were never made would be.
 
 ## What must always hold
+A refunded call counts as never made, here and in README.md. The front end is believed about which
+calls it's refunding, as it is about those that it reports.
+
 1. I'm never refused on an estimate: only when more calls of mine than my limit were counted exactly
    in this window. That's the free limit, unless I have one of my own.
 2. An estimate is never below the number of calls that the caller really made in the window.
 3. However many anonymous callers come, they never take more space than I configured.
 4. As a sponsor, each of my calls is counted exactly, and none is refused.
 5. A report that was answered is never lost, and a retry under its key isn't counted twice.
-6. Only my front end and I can report calls. Only I can see who is calling, name a sponsor, or see
-   or change a caller's own limit.
+6. Only my front end and I can report or refund calls. Only I can see who is calling, name a
+   sponsor, or see or change a caller's own limit.
 7. As a listed caller, I keep my place and my exact count for the window, unless the list is full
    and someone twice as heavy needs it. If I'm made a sponsor or given a limit, I bring the count
    along, and free the place.
@@ -29,6 +36,10 @@
 13. A limit lasts until I remove it, make the caller a sponsor, or a new window starts at or after
     its `until`. It's then gone for good.
 14. Nobody is both a sponsor and limited.
+15. A call that was refunded never counts toward a refusal.
+16. A refund that was answered is never lost, and a retry under its key isn't taken off twice.
+17. A refund changes nobody else's counts, and nobody's tier, place or limit. One that fails changes
+    no count.
 
 ## Other rules
 - Windows are fixed, and don't slide. One begins at a multiple of its length since 1970, so a daily
@@ -36,9 +47,9 @@
   doesn't overlap the last.
 - `WINDOW` is compared with the current window's own length, from its `starts` to its `ends`. One
   that's too long is cut short as the server starts, so going back to the old `WINDOW` doesn't undo
-  that. If that can't be saved, the server still starts, and the next report or change of sponsors
-  or limits does it. If the clock is then before the window's start, its `starts` becomes that time
-  too.
+  that. If that can't be saved, the server still starts, and the next report, refund or change of
+  sponsors or limits does it. If the clock is then before the window's start, its `starts` becomes
+  that time too.
 - Sponsors have no limit on their calls.
 - Calls that were only estimated never count toward a refusal. So a new heavy caller gets extra
   calls, and more if the list is full.
@@ -46,8 +57,8 @@
   size applies from the next window.
 - If the clock is set back a little, the later reading is believed, and calls go on counting in the
   current window. If it's set back to more than that window's length before its start, the next
-  report or change of sponsors or limits ends the window. A running server ignores a step back of up
-  to a minute.
+  report, refund or change of sponsors or limits ends the window. A running server ignores a step
+  back of up to a minute.
 - If a window ends while the clock is in the previous one, as when a wrong clock is put right, the
   two change places. The calls that were made meanwhile stay in the window that counted them.
 - If that previous window is longer than `WINDOW`, it can't carry on. It's discarded for a new one,
@@ -74,9 +85,19 @@
   being 1,000 other limits. An `until` of null means none, and one that isn't after the present
   moment is a bad body.
 - A limit whose `until` has passed still applies, and is one of the 1,000, until its window ends.
+- A limit that lapsed only because the clock strayed ahead is gone for good too. It's missing from
+  the window that carries on when the clock is put right, and has to be set again.
 - Reads show a limit as lapsed at once, but that's only saved with the new window's first report or
   change. If the clock is set back or `WINDOW` is changed before then, the limit is judged by the
   window that does begin.
+- A refund isn't matched to a report. It comes off `counted` and `estimate` alike, even if the calls
+  were made before the exact count began, and what's left over is no credit for later calls.
+- A refund never lowers the sketch. So when a caller's exact count ends, their estimate can again
+  include refunded calls that they made before it began.
+- A refund makes a listed caller lighter, so a newcomer may then take their place. A caller whose
+  estimate it takes below `NEAR_LIMIT` isn't listed from their first call in the next window.
+- `resets_at` is compared as a time, so it may be written with any offset. A refund is refused first
+  for a bad body, then for its key, and then for its window.
 - The previous window is the last other one in which anything was saved, so it skips idle ones.
 - An `idempotency-key` lasts ten minutes, and then holds its place until the store sweeps it away.
-  A retry after that is counted again.
+  A retry after that is counted, or taken off, again.
