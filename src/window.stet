@@ -77,6 +77,11 @@ fn Tally.add(edit self, calls: Calls) {
   @estimate += calls
 }
 
+fn Tally.take_off(edit self, calls: Calls) {
+  @counted = max(@counted - calls, 0)
+  @estimate = max(@estimate - calls, 0)
+}
+
 fn Tally.usage(self, tier: Tier) -> Usage { Usage { tier, counted: @counted, estimate: @estimate } }
 
 data ByWeight { weight: store.Index<Int> }
@@ -548,6 +553,15 @@ fn Window.make_room(edit self, weight: Count) -> Bool {
   @sketch.raise(lightest, tally.estimate)
   @listed.remove(lightest)
   true
+}
+
+// Takes calls off a caller who is counted exactly. Anyone else keeps their estimate, since the
+// sketch can't tell whose calls a counter holds, and lowering one could underestimate another
+// caller.
+pub fn Window.refund(edit self, caller: Caller, calls: Calls) {
+  if @sponsors.update(caller, tally => tally.take_off(calls)) { return }
+  if @limited.update(caller, row => row.tally.take_off(calls)) { return }
+  _ = @listed.update(caller, tally => tally.take_off(calls))
 }
 
 pub fn Window.is_within_size(self) -> Bool {

@@ -128,6 +128,61 @@ test "each caller's true count is between what's counted and what's estimated" (
   }
 }
 
+test "with refunds too, no estimate is too low, and no refunded call leads to a refusal" (
+  changes: List<(u8, FewCalls, Bool)>,
+) {
+  var window = opened(), truth = Map<Text, Int>()
+  for n in 0..100 {
+    _ = window.call("caller {n}", 2)
+    truth["caller {n}"] = 2
+  }
+
+  expect window.add_sponsor("caller 0")
+  expect window.set_limit("caller 1", OwnLimit { calls: 10 }) is :set
+  for (number, calls, is_refund) in changes {
+    caller = "caller {number % 8}"
+    if is_refund { window.refund(caller, calls) } else { _ = window.call(caller, calls) }
+    truth[caller] = if is_refund { max(truth[caller] - calls, 0) } else { truth[caller] + calls }
+    if window.usage(caller).is_refused(10) { expect truth[caller] > 10 }
+    for name, count in truth {
+      usage = window.usage(name)
+      expect usage.counted <= count <= usage.estimate
+    }
+  }
+}
+
+test "a refund for a caller who is only in the sketch lowers no counter" {
+  var window = opened()
+  for n in 0..300 { _ = window.call("crowd {n}", 1) }
+  before = List.filled_by(300, n => window.usage("crowd {n}"))
+  for n, usage in before {
+    if usage.tier is :estimated { window.refund("crowd {n}", 1) }
+  }
+
+  expect List.filled_by(300, n => window.usage("crowd {n}")) == before
+}
+
+test "a refund makes a listed caller lighter, and their place easier to take" {
+  var window = opened()
+  _ = window.call("ann", 30)
+  _ = window.call("bo", 20)
+  window.refund("ann", 25)
+  expect window.heaviest(1) == [("bo", window.usage("bo"))]
+  expect window.call("cy", 9).tier is :estimated and window.usage("ann").tier is :listed
+  expect window.call("cy", 1).tier is :listed
+  expect window.usage("ann") == Usage { tier: :estimated, counted: 0, estimate: 5 }
+}
+
+test "refunded calls that the sketch saw are in the estimate again once an exact count ends" {
+  var window = opened()
+  _ = window.call("ann", 7)
+  expect window.set_limit("ann", OwnLimit { calls: 10 }) is :set
+  _ = window.call("ann", 5)
+  window.refund("ann", 12)
+  expect window.usage("ann").estimate == 0 and window.remove_limit("ann")
+  expect window.call("ann", 1) == Usage { tier: :listed, counted: 1, estimate: 8 }
+}
+
 test "a refused caller who becomes a sponsor keeps their count, and frees their place" {
   var window = opened()
   expect window.call("ann", 20).is_refused(10)
