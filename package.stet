@@ -9,6 +9,7 @@ limits src/main.stet
   // The proofs in src/history.stet cover these calls of the meter, so a new one belongs there too.
   only src/state, src/history may use src/meter.Meter.advance, src/meter.Meter.shorten
   only src/calls, src/history may use src/meter.Meter.record
+  only src/refunds, src/history may use src/meter.Meter.refund
   only src/sponsors, src/history may use src/meter.Meter.add_sponsor, src/meter.Meter.remove_sponsor
   only src/limits, src/history may use src/meter.Meter.set_limit, src/meter.Meter.remove_limit
   only src/state may use saved_state.Database.write, saved_state.Database.change

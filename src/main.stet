@@ -11,6 +11,7 @@ import server/saved_state
 import ./calls
 import ./limits
 import ./plan
+import ./refunds
 import ./reports
 import ./sponsors
 import ./state { database }
@@ -18,6 +19,7 @@ import ./state { database }
 fn add_routes(edit router: http.Router<Text>) {
   calls.add_routes(edit router)
   limits.add_routes(edit router)
+  refunds.add_routes(edit router)
   reports.add_routes(edit router)
   sponsors.add_routes(edit router)
   router.health("/healthz", () => true)

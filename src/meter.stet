@@ -191,6 +191,10 @@ pub fn Meter.record(edit self, caller: Caller, calls: Calls, plan: Plan) {
   @current_to_edit().record(caller, calls, plan.near_limit, was_heavy)
 }
 
+pub fn Meter.refund(edit self, caller: Caller, calls: Calls) {
+  @current_to_edit().refund(caller, calls)
+}
+
 pub fn Meter.add_sponsor(edit self, caller: Caller) -> Bool {
   spec was = (old self).current()
   claim result == was.can_sponsor(caller)

@@ -1,0 +1,24 @@
+// The route by which the front end gives back calls that it reported, and then failed to serve.
+import error
+import json { Json }
+import server/http { Request, Response, SignedIn }
+import server/verbs { Verbs }
+import ./meter { Meter }
+import ./state
+import ./window { Caller, Calls }
+
+pub fn add_routes(edit router: http.Router<Text>) { router.write("POST /refunds", refund) }
+
+data Refund is Json { caller: Caller, calls: Calls = 1, resets_at: Moment }
+
+fn refund(front_end: SignedIn<Text>, request: Request, sent: Refund) -> Response {
+  state.write(request, front_end, (meter, _, _) => give_back(edit meter, sent))
+}
+
+// The window is tested inside the change, so that it can't end in between, and so that a retry
+// under the same key gets the first answer even if it has ended since.
+fn give_back(edit meter: Meter, sent: Refund) -> Response {
+  if sent.resets_at != meter.current().ends { fail error.conflict(code: "wrong_window") }
+  meter.refund(sent.caller, sent.calls)
+  http.empty(204)
+}
