@@ -964,6 +964,98 @@ test "a refund that's malformed or from a stranger changes nothing, but the main
   })
 }
 
+fn refund_with_key(key: Str, caller: Str = "ann", calls: Int = 2) -> Reply {
+  refund(caller, calls, by: front_end().with_header("idempotency-key", key))
+}
+
+test "a refund's key outlasts a crash, and is one of those that reports use" {
+  with_server(() => {
+    start(["RETRY_KEYS=1"])
+    _ = report("ann", 9)
+    expect refund_with_key("a").status() == 204
+    kill()
+    start([])
+    expect refund_with_key("a").status() == 204 and counted("ann") == 7
+    no_room = refund_with_key("b")
+    expect failure(no_room) == (429, "too_many") and not no_room.body.contains("allowed")
+    expect report_with_key("c").status() == 429 and counted("ann") == 7
+    expect refund("ann", 2).status() == 204 and counted("ann") == 5
+  })
+}
+
+test "a refund can't use its report's key, and one that fails takes no key" {
+  with_server(() => {
+    start(["RETRY_KEYS=2"])
+    _ = report_with_key("a", "ann", 9)
+    expect failure(refund_with_key("a")) == (409, "key_reused")
+    late = front_end().with_header("idempotency-key", "b")
+    expect failure(refund("ann", 2, "2027-03-01T00:00:00.000Z", late)) == (409, "wrong_window")
+    expect refund_with_key("c").status() == 204
+    expect failure(refund_with_key("c", calls: 3)) == (409, "key_reused")
+    expect refund_with_key("d").status() == 429 and counted("ann") == 7
+  })
+}
+
+test "a retry of a refund that changed no count isn't taken off once the caller is listed" {
+  with_server(() => {
+    _ = report("ann", 5)
+    expect refund_with_key("a").status() == 204
+    power_loss()
+    start([])
+    _ = report("ann", 4)
+    expect refund_with_key("a").status() == 204 and look_up("ann") == ("listed", 4, 9)
+  })
+}
+
+test "a retry of a refund gets the first answer, even after its window has ended" {
+  with_server(() => {
+    move_clock(14h + 58m)
+    _ = report("ann", 11)
+    expect refund_with_key("a").status() == 204
+    wait(5m)
+    _ = report("ann", 3)
+    expect refund_with_key("a").status() == 204 and refund_with_key("b").status() == 409
+    expect counted("ann") == 3 and look_up("ann", "previous") == ("listed", 9, 9)
+  })
+}
+
+test "whatever fails, a refund that was answered is kept, and its retry is taken off once" {
+  with_server(() => {
+    _ = report("ann", 11)
+    answered = simulate(() => refund_with_key("key")).end is :status(204)
+    power_loss()
+    start([])
+    usage = look_up("ann")
+    expect usage == ("listed", 9, 9) or (usage == ("listed", 11, 11) and not answered)
+    expect refund_with_key("key").status() == 204 and look_up("ann") == ("listed", 9, 9)
+  })
+}
+
+test "a refund that a full disk fails changes no count" {
+  with_server(() => {
+    _ = report("ann", 11)
+    scenarios.set_disk_fault(:full)
+    expect refund("ann", 2).status() == 507 and counted("ann") == 11
+    scenarios.set_disk_fault(:ok)
+    start([])
+    expect counted("ann") == 11
+  })
+}
+
+test "when a refund, its retry, another refund and a report race, each is counted once" {
+  with_server(() => {
+    _ = report("ann", 20)
+    replies = simulate(only: [], () => tasks.map_index(4, n => match n {
+      0 | 1 => refund_with_key("a")
+      2 => refund("ann", 4)
+      else => report("ann")
+    }))
+
+    expect replies.map(reply => reply.status()) == [204, 204, 204, 200]
+    expect look_up("ann") == ("listed", 15, 15)
+  })
+}
+
 fn flood() {
   for n in 0..60 { expect report("caller {n}", 1 + n % 12).status() == 200 }
 }
@@ -1094,6 +1186,7 @@ test "neither a stranger nor the front end can see who else is calling, limited 
     worlds.also_get(["/callers/ann"])
     _ = report("bo")
     _ = report("cy", 8)
+    _ = refund("ann", 1)
   })
 }
 
@@ -1123,6 +1216,7 @@ table Span  | minutes: Int {
 
 type Step =
   | call(Who, FewCalls)
+  | refund(Who, FewCalls, is_late: Bool)
   | sponsor(Who)
   | end_sponsorship(Who)
   | set_own_limit(Who, SmallLimit, lasting: Span?)
@@ -1137,13 +1231,29 @@ data Record {
   tier: Text = "estimated",
   counted: Int = 0,
   calls: Int = 0,
+  in_sketch: Int = 0,  // the most calls that they've had while estimated, which no refund lowers
   limit: Int = 10,
   until: Int? = none,  // in minutes from the scene's first midnight
 }
 
 fn Record.in_window_from(self, starts: Int) -> Record {
   has_lapsed = @until is some(until) and until <= starts
-  if @tier == "listed" or has_lapsed { Record {} } else { Record { ..self, counted: 0, calls: 0 } }
+  if @tier == "listed" or has_lapsed {
+    Record {}
+  } else {
+    Record { ..self, counted: 0, calls: 0, in_sketch: 0 }
+  }
+}
+
+fn Record.refund(edit self, calls: Int) {
+  if @tier == "estimated" { return }
+  @counted = max(@counted - calls, 0)
+  @calls = max(@calls - calls, 0)
+}
+
+fn Record.back_in_sketch(self) -> Record {
+  calls = max(@calls, @in_sketch)
+  Record { calls, in_sketch: calls }
 }
 
 fn Record.row_of_limits(self, who: Who) -> Text {
@@ -1182,12 +1292,21 @@ test "the server agrees with a plain record of each caller" (steps: Steps) {
           is_heavy = record.calls >= 8 or (previous.get(Int(who))?.calls else 0) >= 8
           if record.tier == "estimated" and is_heavy { record.tier = "listed" }
           if record.tier != "estimated" { record.counted += calls }
+          if record.tier == "estimated" { record.in_sketch = record.calls }
 
           reply = report(who.name, calls)
           expect record.is_shown_in(reply)
           expect is_allowed(reply) == (record.tier == "sponsor" or record.counted <= record.limit)
           expect reply.int_at("free_limit") == record.limit
           has_saved_today = true
+        }
+        :refund(who, calls, is_late) => {
+          status = refund(who.name, calls, time_at(if is_late { starts } else { ends })).status()
+          expect status == if is_late { 409 } else { 204 }
+          if not is_late {
+            today[Int(who)].refund(calls)
+            has_saved_today = true
+          }
         }
         :sponsor(who) => {
           expect maintainer().put("/sponsors/{who.name}", "").status() == 204
@@ -1199,7 +1318,7 @@ test "the server agrees with a plain record of each caller" (steps: Steps) {
           status = maintainer().delete("/sponsors/{who.name}").status()
           expect status == if was_sponsor { 204 } else { 404 }
           if was_sponsor {
-            today[Int(who)] = Record { calls: today[Int(who)].calls }
+            today[Int(who)] = today[Int(who)].back_in_sketch()
             has_saved_today = true
           }
         }
@@ -1222,7 +1341,7 @@ test "the server agrees with a plain record of each caller" (steps: Steps) {
           status = maintainer().delete("/limits/{who.name}").status()
           expect status == if was_limited { 204 } else { 404 }
           if was_limited {
-            today[Int(who)] = Record { calls: today[Int(who)].calls }
+            today[Int(who)] = today[Int(who)].back_in_sketch()
             has_saved_today = true
           }
         }
@@ -1276,6 +1395,7 @@ type Ticks = Int where -12 <= it <= 4
 
 type Event =
   | call(Who, FewCalls)
+  | refund(Who, FewCalls)
   | sponsor(Who)
   | end_sponsorship(Who)
   | move_clock(Ticks)
@@ -1297,6 +1417,7 @@ test "with no room for keys, just those who are counted over the limit are told 
     for (event, asker) in events {
       match event {
         :call(who, calls) => _ = report(who.name, calls)
+        :refund(who, calls) => _ = refund(who.name, calls, report(who.name).text_at("resets_at"))
         :sponsor(who) => _ = maintainer().put("/sponsors/{who.name}", "")
         :end_sponsorship(who) => _ = maintainer().delete("/sponsors/{who.name}")
         :move_clock(ticks) => move_clock(10s * ticks)

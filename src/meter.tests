@@ -207,3 +207,21 @@ test "a caller who was heavy in the last window is counted exactly from their fi
   meter.call_at(2h, "ann", 1)
   expect meter.current().usage("ann").tier is :estimated
 }
+
+test "a listed caller's refunded calls don't make them heavy in the last window" {
+  var meter = Meter()
+  meter.call_at(0h, "ann", 9)
+  meter.refund("ann", 2)
+  meter.call_at(1h, "ann", 1)
+  expect meter.current().usage("ann").tier is :estimated
+}
+
+test "a refund outlasts a clock that's wrong for a while" {
+  var meter = Meter()
+  meter.call_at(0h, "ann", 12)
+  meter.refund("ann", 3)
+  meter.call_at(each(100h, -100h), "bo", 1)
+  expect not meter.refuses("ann", midnight + 5m, hourly)
+  meter.call_at(5m, "ann", 1)
+  expect meter.current().usage("ann") == Usage { tier: :listed, counted: 10, estimate: 10 }
+}
