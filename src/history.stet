@@ -8,6 +8,7 @@ import ./window { Caller, Calls, OwnLimit, Usage, Window }
 
 pub type Action =
   | report(Caller, Calls)
+  | refund(Caller, Calls)  // One for the wrong window saves nothing, so it isn't in a history.
   | add_sponsor(Caller)
   | remove_sponsor(Caller)
   | set_limit(Caller, OwnLimit)
@@ -36,8 +37,8 @@ fn apply(edit meter: Meter, change: Change) -> Bool {
     }
 
     if (old meter).is_valid() {
-      meter.current().usage(me).counted <= so_far.counted + change.calls_by(me)
-        and meter.current().usage(me).estimate >= so_far.estimate + change.calls_by(me)
+      meter.current().usage(me).counted <= change.count_for(me, so_far.counted)
+        and meter.current().usage(me).estimate >= change.count_for(me, so_far.estimate)
     }
   }
 
@@ -65,6 +66,10 @@ fn act(edit meter: Meter, change: Change) -> Bool {
       meter.record(caller, calls, change.plan)
       true
     }
+    :refund(caller, calls) => {
+      meter.refund(caller, calls)
+      true
+    }
     :add_sponsor(caller) => meter.add_sponsor(caller)
     :remove_sponsor(caller) => meter.remove_sponsor(caller)
     :set_limit(caller, limit) => meter.set_limit(caller, limit) is :set
@@ -77,6 +82,7 @@ spec fn Change.explains(self, me: Caller, was: Usage, usage: Usage, was_accepted
   is_in_sketch = usage.tier is :estimated and usage.estimate >= was.estimate
   match @action {
     :report(caller, calls) if caller == me => usage.adds_calls_to(was, calls)
+    :refund(caller, calls) if caller == me => usage.takes_calls_off(was, calls)
     :add_sponsor(caller) if caller == me and was_accepted => usage == was.as_sponsor()
     :set_limit(caller, limit) if caller == me and was_accepted =>
       was.tier is not :sponsor and usage == was.as_limited(limit)
@@ -88,8 +94,13 @@ spec fn Change.explains(self, me: Caller, was: Usage, usage: Usage, was_accepted
   }
 }
 
-spec fn Change.calls_by(self, me: Caller) -> Int {
-  if @action is :report(caller, calls) and caller == me { calls } else { 0 }
+// How many calls I've made after a change, if I had made `count`. A refunded one was never made.
+spec fn Change.count_for(self, me: Caller, count: Int) -> Int {
+  match @action {
+    :report(caller, calls) if caller == me => count + calls
+    :refund(caller, calls) if caller == me => max(count - calls, 0)
+    else => count
+  }
 }
 
 // A start can cut a window short, but it's the next change that leaves it for another.
@@ -97,7 +108,7 @@ spec fn Change.leaves(self, current: Window) -> Bool {
   @action is not :start and not current.carries_on(@now, @plan)
 }
 
-// What I really did in one window.
+// What I really did in one window, less the calls that were refunded.
 spec data Truth {
   calls: Int = 0,
   free_calls: Int = 0,           // those that I made while I wasn't a sponsor
@@ -141,8 +152,12 @@ pub fn keeps_promises(history: [Change], me: Caller, free_limit: plan.Limit) -> 
     spec is_sponsor = is_sponsor and change.action != :remove_sponsor(me)
     spec earlier_truth = if is_over { truth } else { earlier_truth }
     spec truth = Truth {
-      calls: so_far.calls + change.calls_by(me),
-      free_calls: so_far.free_calls + if was_sponsor { 0 } else { change.calls_by(me) },
+      calls: change.count_for(me, so_far.calls),
+      free_calls: if was_sponsor and change.action is :report(_, _) {
+        so_far.free_calls
+      } else {
+        change.count_for(me, so_far.free_calls)
+      },
       always_sponsor: so_far.always_sponsor and was_sponsor and is_sponsor,
     }
   }
@@ -205,9 +220,9 @@ pub fn keeps_my_limit(history: [Change], me: Caller, free_limit: plan.Limit) -> 
     spec calls = if carried is none or limit is none {
       none
     } else if is_new {
-      some(change.calls_by(me))
+      some(change.count_for(me, 0))
     } else if not is_over and calls is some(count) {
-      some(count + change.calls_by(me))
+      some(change.count_for(me, count))
     } else {
       none
     }
@@ -237,8 +252,8 @@ pub fn refuses_as_a_report_would(edit meter: Meter, change: Change, me: Caller) 
   proof_only(is_refused == (usage.tier is :listed | :limited and usage.counted > limit))
 }
 
-// From any point in a window at which I'm listed, a sponsor or limited, my count rises by just my
-// own calls. Only five things stop that, and each has a `return` here.
+// From any point in a window at which I'm listed, a sponsor or limited, my count moves by just my
+// own calls and refunds. Only five things stop that, and each has a `return` here.
 pub fn counts_exactly(edit meter: Meter, history: [Change], me: Caller) -> ProofOnly<Bool> {
   proved require meter.is_valid() and meter.current().usage(me).tier is not :estimated
   claim result
@@ -246,7 +261,7 @@ pub fn counts_exactly(edit meter: Meter, history: [Change], me: Caller) -> Proof
   spec at_first = meter.current().usage(me)
   for done, change in history {
     invariant meter.is_valid()
-      and has_added(meter.current().usage(me), at_first, history[..done], me)
+      and has_counted(meter.current().usage(me), at_first, history[..done], me)
 
     if meter.current().is_over(change.now) { return proof_only(true) }
     if meter.current().is_longer_than(change.plan.window_length) { return proof_only(true) }
@@ -262,18 +277,23 @@ pub fn counts_exactly(edit meter: Meter, history: [Change], me: Caller) -> Proof
     }
   }
 
-  proof_only(has_added(meter.current().usage(me), at_first, history, me))
+  proof_only(has_counted(meter.current().usage(me), at_first, history, me))
 }
 
-spec fn has_added(usage: Usage, at_first: Usage, history: [Change], me: Caller) -> Bool {
-  calls = history.sum(change => change.calls_by(me))
+spec fn has_counted(usage: Usage, at_first: Usage, history: [Change], me: Caller) -> Bool {
   usage.tier is not :estimated
-    and usage.counted == at_first.counted + calls
-    and usage.estimate == at_first.estimate + calls
+    and usage.counted == count_after(history, me, at_first.counted)
+    and usage.estimate == count_after(history, me, at_first.estimate)
+}
+
+spec fn count_after(history: [Change], me: Caller, at_first: Int) -> Int {
+  last = history.last() else return at_first
+  last.count_for(me, count_after(history[..history.size - 1], me, at_first))
 }
 
 // If the clock is never set back, each of the two windows accounts for just the calls that were
-// made between its start and its end. This doesn't ask the meter when a new window is due.
+// made and refunded between its start and its end. This doesn't ask the meter when a new window is
+// due.
 pub fn counts_by_the_clock(history: [Change], me: Caller) -> ProofOnly<Bool> {
   require every at in 1..history.size { history[at - 1].now <= history[at].now }
   require every at in 1..history.size {  // A restart with a shorter WINDOW takes some time.
@@ -343,7 +363,13 @@ spec fn accounts_for(window: Window, history: [Change], me: Caller) -> Bool {
 }
 
 spec fn calls_between(history: [Change], me: Caller, starts: Moment, ends: Moment) -> Int {
-  history.sum(change => if starts <= change.now < ends { change.calls_by(me) } else { 0 })
+  claim if (every change in history { change.action is :start or change.now < starts }) {
+    result == 0
+  }
+
+  last = history.last() else return 0
+  earlier = calls_between(history[..history.size - 1], me, starts, ends)
+  if starts <= last.now < ends { last.count_for(me, earlier) } else { earlier }
 }
 
 proof fn cutting_loses_no_call(

@@ -37,8 +37,9 @@ pub spec fn Meter.only_cuts_short(self, before: Meter, now: Moment) -> Bool {
     and @current().is_cut_from(before.current(), now)
 }
 
-// No change forgets a call, except by ending a window, which is then kept with all of its counts.
-// One that isn't over is cut short first, and if a new one begins at once, that's shorter.
+// No change forgets a call, except by a refund, or by ending a window, which is then kept with all
+// of its counts. One that isn't over is cut short first, and if a new one begins at once, that's
+// shorter.
 pub spec fn Meter.follows(self, before: Meter, now: Moment) -> Bool {
   was = before.current()
   if not was.takes_calls_at(now) {
@@ -50,9 +51,7 @@ pub spec fn Meter.follows(self, before: Meter, now: Moment) -> Bool {
   } else if @current().ends != was.ends {
     @only_cuts_short(before, now)
   } else {
-    @changes_only_counts_of(before) and every caller: Caller {
-      @current().usage(caller).estimate >= was.usage(caller).estimate
-    }
+    @changes_only_counts_of(before) and @current().keeps_calls_of(was)
   }
 }
 
@@ -192,6 +191,10 @@ pub fn Meter.record(edit self, caller: Caller, calls: Calls, plan: Plan) {
 }
 
 pub fn Meter.refund(edit self, caller: Caller, calls: Calls) {
+  claim @current().takes_calls_off((old self).current(), caller, calls)
+  claim @changes_only_counts_of(old self)
+  claim if (old self).is_valid() { @is_valid() }
+
   @current_to_edit().refund(caller, calls)
 }
 

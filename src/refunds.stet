@@ -12,12 +12,24 @@ pub fn add_routes(edit router: http.Router<Text>) { router.write("POST /refunds"
 data Refund is Json { caller: Caller, calls: Calls = 1, resets_at: Moment }
 
 fn refund(front_end: SignedIn<Text>, request: Request, sent: Refund) -> Response {
+  claim before give_back(_, given) { given == sent }
+
   state.write(request, front_end, (meter, _, _) => give_back(edit meter, sent))
 }
 
 // The window is tested inside the change, so that it can't end in between, and so that a retry
 // under the same key gets the first answer even if it has ended since.
 fn give_back(edit meter: Meter, sent: Refund) -> Response {
+  spec was = (old meter).current()
+  claim if sent.resets_at == was.ends {
+    succeeds
+      and result.status == 204
+      and meter.current().takes_calls_off(was, sent.caller, sent.calls)
+      and meter.changes_only_counts_of(old meter)
+  } else {
+    fails error.Error { status: 409, .. } and identical(meter, old meter)
+  }
+
   if sent.resets_at != meter.current().ends { fail error.conflict(code: "wrong_window") }
   meter.refund(sent.caller, sent.calls)
   http.empty(204)

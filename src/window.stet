@@ -56,6 +56,24 @@ pub spec fn Usage.adds_calls_to(self, was: Usage, calls: Int) -> Bool {
     and (@tier == was.tier or (was.tier is :estimated and @tier is :listed))
 }
 
+// It's `was` with that many fewer calls, stopping at 0, and the same tier and limit. But an
+// estimate that's only in the sketch stays as it was.
+pub spec fn Usage.takes_calls_off(self, was: Usage, calls: Int) -> Bool {
+  @tier == was.tier
+    and @own_limit == was.own_limit
+    and @counted == max(was.counted - calls, 0)
+    and @estimate == if @tier is :estimated { was.estimate } else { max(was.estimate - calls, 0) }
+}
+
+// The estimate is no lower than in `was`, unless it fell as it does in a refund: the caller is
+// counted exactly, and that count fell by as much, or to 0.
+pub spec fn Usage.remembers(self, was: Usage) -> Bool {
+  if @estimate < was.estimate {
+    @tier is not :estimated
+      and (@counted == 0 or was.counted - @counted >= was.estimate - @estimate)
+  }
+}
+
 pub spec fn Usage.as_sponsor(self) -> Usage { Usage { ..self, tier: :sponsor, own_limit: none } }
 
 pub spec fn Usage.as_limited(self, limit: OwnLimit?) -> Usage {
@@ -191,11 +209,23 @@ pub spec fn Window.has_shape_of(self, other: Window) -> Bool {
     and @sketch.page_count == other.sketch.page_count
 }
 
-// If `before` has the present time in it, this is still that window, and has forgotten no call.
+// If `before` has the present time in it, this is still that window, and has forgotten no call
+// but by a refund.
 pub spec fn Window.remembers(self, before: Window, now: Moment) -> Bool {
   if before.starts <= now < before.ends {
     (@has_shape_of(before) or @is_cut_from(before, now))
-      and every caller: Caller { @usage(caller).estimate >= before.usage(caller).estimate }
+      and every caller: Caller { @usage(caller).remembers(before.usage(caller)) }
+  }
+}
+
+// No estimate is lower than in `before`, but for that of one caller who may have had a refund.
+pub spec fn Window.keeps_calls_of(self, before: Window) -> Bool {
+  every caller: Caller {
+    @usage(caller).remembers(before.usage(caller)) and every other: Caller {
+      other == caller
+        or @usage(caller).estimate >= before.usage(caller).estimate
+        or @usage(other).estimate >= before.usage(other).estimate
+    }
   }
 }
 
@@ -233,6 +263,12 @@ pub spec fn Window.is_lightest(self, caller: Caller) -> Bool {
   @usage(caller).tier is :listed and every other: Caller {
     if @usage(other).tier is :listed { @weight(caller) <= @weight(other) }
   }
+}
+
+// The caller's calls are taken off, and nobody else is affected.
+pub spec fn Window.takes_calls_off(self, before: Window, caller: Caller, calls: Int) -> Bool {
+  @usage(caller).takes_calls_off(before.usage(caller), calls)
+    and every other: Caller { other == caller or @usage(other) == before.usage(other) }
 }
 
 // README.md promises this many. It isn't `max_sponsors`, so that a slip there is noticed.
@@ -559,6 +595,10 @@ fn Window.make_room(edit self, weight: Count) -> Bool {
 // sketch can't tell whose calls a counter holds, and lowering one could underestimate another
 // caller.
 pub fn Window.refund(edit self, caller: Caller, calls: Calls) {
+  claim @takes_calls_off(old self, caller, calls)
+  claim identical(@sketch, old @sketch)
+  claim if (old self).is_valid() { @is_valid() }
+
   if @sponsors.update(caller, tally => tally.take_off(calls)) { return }
   if @limited.update(caller, row => row.tally.take_off(calls)) { return }
   _ = @listed.update(caller, tally => tally.take_off(calls))
