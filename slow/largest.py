@@ -6,7 +6,7 @@ It takes up to five minutes. Set PROGRAM to the built program's path, and PORT t
 import os, sys, time
 
 sys.path.insert(0, os.path.join(os.path.dirname(os.path.abspath(__file__)), "../test/support"))
-from server import call, in_parallel, longest_name, report, running
+from server import call, in_parallel, longest_name, refund, report, running
 
 SKETCH_KB, LIST_PLACES, SPONSORS, LIMITS, WINDOW = 16_384, 10_000, 10_000, 1000, 90
 DISK_LIMIT = 8_000_000 + 12 * 2 * (SKETCH_KB * 1024 + (LIST_PLACES + SPONSORS + LIMITS) * 200)
@@ -42,6 +42,12 @@ with running(SKETCH_KB=SKETCH_KB, LIST_PLACES=LIST_PLACES, FREE_LIMIT=1_000_000,
         in_parallel(lambda n: report(longest_name("sponsor", n), 1_000_000), range(SPONSORS))
         in_parallel(lambda n: report(longest_name("limited", n), 1_000_000), range(LIMITS))
         timed("100,000 reports", lambda: in_parallel(visit, range(100_000)))
+        for kind in ["heavy", "sponsor", "limited", "visitor"]:
+            name = longest_name(kind, 1)
+            was = report(name, 1_000_000)
+            timed(f"a refund, {was['tier']}", lambda: refund(name, 1_000_000, was["resets_at"]))
+            taken_off = was["estimate"] - call("GET", f"/callers/{name}")["estimate"]
+            assert taken_off == (0 if was["tier"] == "estimated" else 1_000_000), was
         assert timed("crowding", lambda: call("GET", "/crowding"))["list"]["used"] == LIST_PLACES
         assert len(timed("heaviest", lambda: call("GET", "/heaviest?limit=1000"))["callers"]) == 1000
 

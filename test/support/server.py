@@ -41,6 +41,11 @@ def report(caller, calls=1):
     return call("POST", "/calls", {"caller": caller, "calls": calls})
 
 
+def refund(caller, calls, resets_at):
+    body = {"caller": caller, "calls": calls, "resets_at": resets_at}
+    return call("POST", "/refunds", body, statuses=[204])
+
+
 def in_parallel(function, items):
     with ThreadPoolExecutor(16) as pool:
         return list(pool.map(function, items))
