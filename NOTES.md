@@ -87,9 +87,9 @@ calls it's refunding, as it is about those that it reports.
 - A limit whose `until` has passed still applies, and is one of the 1,000, until its window ends.
 - A limit that lapsed only because the clock strayed ahead is gone for good too. It's missing from
   the window that carries on when the clock is put right, and has to be set again.
-- Reads show a limit as lapsed at once, but that's only saved with the new window's first report or
-  change. If the clock is set back or `WINDOW` is changed before then, the limit is judged by the
-  window that does begin.
+- Reads show a limit as lapsed at once, but that's only saved with the new window's first report,
+  refund or change. If the clock is set back or `WINDOW` is changed before then, the limit is judged
+  by the window that does begin.
 - A refund isn't matched to a report. It comes off `counted` and `estimate` alike, even if the calls
   were made before the exact count began, and what's left over is no credit for later calls.
 - A refund never lowers the sketch. So when a caller's exact count ends, their estimate can again

@@ -43,6 +43,7 @@ the limit is served until there's room for keys again.
 | Route | What it does |
 |-|-|
 | `POST /calls` | Counts `calls` (1 to 1,000,000, and 1 by default) for `caller` (1 to 128 bytes) |
+| `POST /refunds` | Takes `calls` off `caller`'s counts, in the window that ends at `resets_at` |
 | `GET /callers/NAME` | Shows one caller's counts. Write a slash in a name as %2F |
 | `GET /heaviest?limit=20` | Shows up to 1,000 listed callers, limited ones and sponsors, heaviest first |
 | `GET /crowding` | Shows how full the sketch and the list are |
@@ -52,8 +53,8 @@ the limit is served until there's room for keys again.
 | `PUT`, `DELETE /limits/NAME` | Sets or removes a caller's own limit. There may be 1,000 |
 | `GET /healthz` | Says that the server is up, and needs no token |
 
-A front end's token can only report calls. `/callers/NAME`, `/heaviest` and `/crowding` take
-`window=previous`.
+A front end's token can only report and refund calls. `/callers/NAME`, `/heaviest` and `/crowding`
+take `window=previous`.
 
 A caller is as heavy as their estimate, less the part that a brand-new caller would have had too.
 That is never less than `counted`. It sets the order of `/heaviest`, and who keeps a place on a full
@@ -72,7 +73,7 @@ caller who isn't on it is never refused, unless they have a limit of their own.
 | `WINDOW` | 24h | A window's length |
 | `SKETCH_KB` | 1024 | A window's sketch, at 128 counters to the KB, up to 16384 |
 | `LIST_PLACES` | 1000 | A window's exact list, up to 10000 |
-| `RETRY_KEYS` | 20000 | The idempotency keys that one token may hold, each for ten minutes. Past that, a report with a new key gets 429 and isn't counted |
+| `RETRY_KEYS` | 20000 | The idempotency keys that one token may hold, each for ten minutes. Past that, a report or refund with a new key gets 429 and changes no count |
 | `HOST`, `PORT`, `DATA` | 127.0.0.1, 8080, data | Where it listens, and its data folder |
 
 **Shortening `WINDOW` starts everyone afresh.** If it's shorter than the current window, that one
@@ -81,6 +82,34 @@ sponsors, and the limits that haven't lapsed, and runs to the next multiple of `
 
 Any other `WINDOW` applies from the next window, as does a new `SKETCH_KB` or `LIST_PLACES`. The two
 that are already stored keep their size until they're replaced. A new `FREE_LIMIT` applies at once.
+
+## Refunding calls that weren't served
+If the front end reports a call and then fails to serve it, it can give the call back. `caller` and
+`calls` are as in a report, and `resets_at` comes from the report's answer.
+
+    curl -H "$web" -H 'idempotency-key: refund-41' 127.0.0.1:8080/refunds \
+      --json '{"caller": "203.0.113.7", "calls": 2, "resets_at": "2027-01-08T00:00:00.000Z"}'
+
+| Answer | What the front end can expect |
+|-|-|
+| 204 | The refund is saved, and those calls never count toward a refusal. A caller who is back under their limit is served again |
+| 400 | The body is bad |
+| 409 `wrong_window` | `resets_at` isn't the end of the current window. Drop the refund, since a window's calls don't count against the next one's limit |
+| 409 `key_reused` | The key was used for another request, such as the report. Give a refund a key of its own |
+| 429 | There's no room for the key, as refunds and reports share `RETRY_KEYS`. Try again later, or send it just once without a key |
+
+A refund that fails changes no count. If you retry refunds, send each with an `idempotency-key`, and
+retry within ten minutes, or it may be taken off twice.
+
+For a listed, limited or sponsored caller, `counted` and `estimate` both fall by `calls`, stopping at
+0. They keep their tier, and their place or limit, but aren't in `/heaviest` while both are 0.
+
+**An `estimated` caller's estimate doesn't fall,** though the answer is still 204. Their counters are
+shared, so lowering them could underestimate someone else. Those calls can get the caller listed
+sooner, but a refusal still needs more unrefunded calls than the limit.
+
+The meter keeps no record of single calls, so it believes a refund. Send one only for calls whose
+report got 200, and only once, or it takes off calls that were served.
 
 ## Blocking a caller, or giving them more
 A caller's own limit takes the place of `FREE_LIMIT`, and may be 0 to 1,000,000,000. So 0 blocks
@@ -115,6 +144,8 @@ their counts, and removes the limit. With 1,000 limits, another name gets 409 `t
   clock is put right.
 - A blocked caller's first call in a window is served if its report has no room for its key, as are
   the rest until one is counted. Resending the report without a key prevents that.
+- A shorter `WINDOW` can begin a window with the same `resets_at` as the one that it cut short. A
+  refund that was still on its way is then taken off the new one.
 - A name with a control character, or with a part that looks like `.` or `..` (as in `a/../b`,
   `a\..\b` or `..;`), is metered, but gets 400 in a path. So it can't be looked up, sponsored or
   blocked. If your callers can have such names, have the front end encode them, for example in
@@ -133,24 +164,25 @@ stayed under 100 MB, and the report that began a new window took 0.2 s.
 Data from before there were limits still opens, but a release from then can't open it afterwards.
 
 ## What's proved, and what's tested
-The proofs assume that the store and its tables work as documented.
+The proofs assume that the store and its tables work as documented. A caller's calls, or true count,
+are those that were reported, less each refund as it's accepted, stopping at 0.
 
-**Proved for every sequence of reports, sponsorships, limits, restarts, clock readings and settings**
-(src/history.stet):
+**Proved for every sequence of reports, refunds, sponsorships, limits, restarts, clock readings and
+settings** (src/history.stet):
 - An estimate is never below the caller's true count for the window. That holds even if the clock is
   wrong for a while, unless two other windows begin meanwhile, since only two are kept, or `WINDOW`
   is made shorter than that window.
 - A caller is refused only if they really made more calls than their limit in the window, not
-  counting those made as a sponsor. A sponsor is never refused.
+  counting those that were refunded, or made as a sponsor. A sponsor is never refused.
 - A caller is a sponsor from when they're named until they're removed, and at no other time. Someone
   who has been one for the whole window has exactly their true count.
 - A caller has the last limit that they were given, until it's removed, they're made a sponsor, or a
   new window starts at or after its `until`. They have none at any other time. While they have one,
   they're refused just when their exact count is over it. If they've been limited since the window
   began, and the clock hasn't left it, that count is all of their calls in it.
-- From the moment that a caller is listed, sponsored or limited, their count rises by exactly their
-  own calls. That lasts until the window ends, their sponsorship or limit is removed, or they're the
-  lightest caller on a full list and a newcomer who is twice as heavy takes their place.
+- From the moment that a caller is listed, sponsored or limited, their count moves by exactly their
+  own calls and refunds. That lasts until the window ends, their sponsorship or limit is removed, or
+  they're the lightest caller on a full list and a newcomer who is twice as heavy takes their place.
 - If the clock is never set back, a report or change goes in a window that has its time. In
   both windows, the calls made between its start and its end are between `counted` and `estimate`.
   That assumes that the clock moves on during a restart with a shorter `WINDOW`.
@@ -162,7 +194,8 @@ The proofs assume that the store and its tables work as documented.
   After the settings are lowered, both windows are within them once two new windows have begun in
   a row.
 
-**Proved of each change** (src/meter.stet, src/calls.stet, src/sponsors.stet and src/limits.stet):
+**Proved of each change** (src/meter.stet, src/calls.stet, src/refunds.stet, src/sponsors.stet and
+src/limits.stet):
 - A window ends when the clock reaches its end or is set back as NOTES.md says, or when `WINDOW` is
   shorter than it, and at no other time. It becomes the previous window, unchanged but for its times
   if it was cut short. The new one has no calls, the same sponsors and the configured sizes, and
@@ -175,6 +208,10 @@ The proofs assume that the store and its tables work as documented.
   or a limited caller. Nobody is both of those.
 - A report is counted once, and answered with that caller's counts and limit. A listed or limited
   caller is refused just when their exact count is over that.
+- A refund succeeds just if its `resets_at` is the end of the current window, and otherwise gets 409
+  and changes nothing. It takes its calls off both counts of a caller who is counted exactly,
+  stopping at 0, and leaves an estimated one's as they were. It changes no tier or limit, nobody
+  else's counts, and nothing in the previous window.
 - Naming a sponsor succeeds unless there are 10,000 others, keeps their counts, and affects nobody
   else. Removing one succeeds if they're a sponsor, and changes nobody else's exact count.
 - Setting a limit succeeds unless its `until` isn't in the future, the caller is a sponsor, or there
@@ -182,21 +219,25 @@ The proofs assume that the store and its tables work as documented.
   have one, lowers no estimate, and changes nobody else's exact count.
 
 **Proved of every change that's saved** (src/state.stet): none gives a window more counters or
-listed callers than its size, lowers an estimate within a window, or edits one while it's the
-previous one. A window that's ended early keeps every count, sponsor and limit. One that the clock
-is in is never discarded, unless it's the previous one and makes way for a shorter one. Each write
-also checks the size as it runs.
+listed callers than its size, or edits one while it's the previous one. An estimate falls within a
+window only as it does in a refund: the caller is counted exactly, and that count falls by at least
+as much, or to 0. A window that's ended early keeps every count, sponsor and limit. One that the
+clock is in is never discarded, unless it's the previous one and makes way for a shorter one. Each
+write also checks the size as it runs.
 
 **Where the proofs stop.** The sequences are made of the meter's calls, and not of HTTP requests.
 A call belongs to the window that's current when it's reported, so a wrong clock can put two days'
-calls in one. A few odd names can't be sent in a path, so they can't be sponsors or limited.
+calls in one. A refund is taken at its word, and isn't matched to a report. A few odd names can't be
+sent in a path, so they can't be sponsors or limited.
 
-It's proved that when the five routes that save make those calls, they pass the name, the calls and
+It's proved that when the six routes that save make those calls, they pass the name, the calls and
 the limit that were sent, and the settings that were read. These are only tested:
 - That each route does make its call, and sends the answer as JSON, and how the settings are read.
 - Which bodies `PUT /limits/NAME` rejects, which 409 it gives, and that it tests `until` against the
   present time.
 - That a report with no room for its key gets 429, has that check's answer in it, and saves nothing.
+- Which bodies `POST /refunds` rejects, that its 409 says `wrong_window`, and that with no room for
+  its key it gets 429 and saves nothing.
 - That a window which is too long is cut short as the server starts, and not only at the next write.
 - What the `GET` routes show, including the heaviest callers, the limits and the crowding figures.
 - That estimates are close to the truth, and not merely above it, and that the callers who are taken
@@ -205,7 +246,7 @@ the limit that were sent, and the settings that were read. These are only tested
   see who is calling. The answer to a report does show the front end that caller's counts.
 - That each window's hash key is random, and that replies don't depend on it while no counters are
   shared. In a crowded sketch, estimates do show which callers share counters.
-- That counts and limits survive crashes, disk faults, retries and races, and the limit on
+- That counts, refunds and limits survive crashes, disk faults, retries and races, and the limit on
   idempotency keys.
 
 The size of the data folder, journal included, is measured by test/flood.py and slow/largest.py, and
