@@ -39,7 +39,7 @@ calls it's refunding, as it is about those that it reports.
 15. A call that was refunded never counts toward a refusal.
 16. A refund that was answered is never lost, and a retry under its key isn't taken off twice.
 17. A refund changes nobody else's counts, and nobody's tier, place or limit. One that fails changes
-    no count.
+    no count, and if the server can't tell whether it was saved, the error is `unsure`.
 
 ## Other rules
 - Windows are fixed, and don't slide. One begins at a multiple of its length since 1970, so a daily

@@ -98,8 +98,9 @@ If the front end reports a call and then fails to serve it, it can give the call
 | 409 `key_reused` | The key was used for another request, such as the report. Give a refund a key of its own |
 | 429 | There's no room for the key, as refunds and reports share `RETRY_KEYS`. Try again later, or send it just once without a key |
 
-A refund that fails changes no count. If you retry refunds, send each with an `idempotency-key`, and
-retry within ten minutes, or it may be taken off twice.
+A refund that fails changes no count. But one that gets no answer, or the error `unsure`, may have
+been saved. So if you retry refunds, send each with an `idempotency-key`, and retry within ten
+minutes, or it may be taken off twice.
 
 For a listed, limited or sponsored caller, `counted` and `estimate` both fall by `calls`, stopping at
 0. They keep their tier, and their place or limit, but aren't in `/heaviest` while both are 0.

@@ -1022,11 +1022,16 @@ test "a retry of a refund gets the first answer, even after its window has ended
 test "whatever fails, a refund that was answered is kept, and its retry is taken off once" {
   with_server(() => {
     _ = report("ann", 11)
-    answered = simulate(() => refund_with_key("key")).end is :status(204)
+    reply = simulate(() => refund_with_key("key"))
     power_loss()
     start([])
     usage = look_up("ann")
-    expect usage == ("listed", 9, 9) or (usage == ("listed", 11, 11) and not answered)
+    match reply.end {
+      :status(204) => expect usage == ("listed", 9, 9)
+      :status(_) if reply.text_at("error") != "unsure" => expect usage == ("listed", 11, 11)
+      else => expect usage == ("listed", 9, 9) or usage == ("listed", 11, 11)
+    }
+
     expect refund_with_key("key").status() == 204 and look_up("ann") == ("listed", 9, 9)
   })
 }
