@@ -4,7 +4,8 @@
 - **Is it enough that a refund leaves an `estimated` caller's estimate as it was?** The ticket asks
   for the calls to come off, but that caller has only shared counters, and lowering those could put
   someone else's estimate below their true count. Rule 2 wins, so the refund gets 204 and changes no
-  count. Those calls never counted toward a refusal, but they can still get the caller listed sooner.
+  count. Those calls never counted toward a refusal, but they can still get the caller listed
+  sooner.
 - **Should a report's answer name its window by more than `resets_at`?** A window that's cut short
   can be followed by one with the end that it would have had, as when `WINDOW` goes from 24h to 12h
   in the afternoon. A late refund from the first then looks just like one from the second. Here it's

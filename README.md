@@ -102,11 +102,11 @@ A refund that fails changes no count. But one that gets no answer, or the error 
 been saved. So if you retry refunds, send each with an `idempotency-key`, and retry within ten
 minutes, or it may be taken off twice.
 
-For a listed, limited or sponsored caller, `counted` and `estimate` both fall by `calls`, stopping at
-0. They keep their tier, and their place or limit, but aren't in `/heaviest` while both are 0.
+For a listed, limited or sponsored caller, `counted` and `estimate` both fall by `calls`, stopping
+at 0. They keep their tier, and their place or limit, but aren't in `/heaviest` while both are 0.
 
-**An `estimated` caller's estimate doesn't fall,** though the answer is still 204. Their counters are
-shared, so lowering them could underestimate someone else. Those calls can get the caller listed
+**An `estimated` caller's estimate doesn't fall,** though the answer is still 204. Their counters
+are shared, so lowering them could underestimate someone else. Those calls can get the caller listed
 sooner, but a refusal still needs more unrefunded calls than the limit.
 
 The meter keeps no record of single calls, so it believes a refund. Send one only for calls whose
