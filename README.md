@@ -166,31 +166,33 @@ Data from before there were limits still opens, but a release from then can't op
 
 ## What's proved, and what's tested
 The proofs assume that the store and its tables work as documented. A caller's calls, or true count,
-are those that were reported, less each refund as it's accepted, stopping at 0.
+are those in the reports that were saved, less each refund that was saved, stopping at 0. So calls
+that you serve after a 429 aren't among them, unless you report them again.
 
 **Proved for every sequence of reports, refunds, sponsorships, limits, restarts, clock readings and
 settings** (src/history.stet):
-- An estimate is never below the caller's true count for the window. That holds even if the clock is
-  wrong for a while, unless two other windows begin meanwhile, since only two are kept, or `WINDOW`
-  is made shorter than that window.
+- An estimate is never below the caller's true count for the window. That holds even if the clock
+  leaves the window and comes back, unless two others began meanwhile or `WINDOW` is now shorter
+  than it.
 - A caller is refused only if they really made more calls than their limit in the window, not
   counting those that were refunded, or made as a sponsor. A sponsor is never refused.
 - A caller is a sponsor from when they're named until they're removed, and at no other time. Someone
   who has been one for the whole window has exactly their true count.
 - A caller has the last limit that they were given, until it's removed, they're made a sponsor, or a
-  new window starts at or after its `until`. They have none at any other time. While they have one,
-  they're refused just when their exact count is over it. If they've been limited since the window
-  began, and the clock hasn't left it, that count is all of their calls in it.
+  new window starts at or after its `until`. They have none at any other time.
+- A caller with their own limit is refused if their exact count is over it, and never otherwise. If
+  they've been limited since the window began, and the clock hasn't left it, that count is all of
+  their calls in it.
 - From the moment that a caller is listed, sponsored or limited, their count moves by exactly their
   own calls and refunds. That lasts until the window ends, their sponsorship or limit is removed, or
   they're the lightest caller on a full list and a newcomer who is twice as heavy takes their place.
-- If the clock is never set back, a report or change goes in a window that has its time. In
-  both windows, the calls made between its start and its end are between `counted` and `estimate`.
-  That assumes that the clock moves on during a restart with a shorter `WINDOW`.
+- If the clock is never set back, each call is counted in the window in which it was reported. The
+  current window and the previous one both show a `counted` that's no more than the caller's calls
+  in that time, and an `estimate` that's no less. That assumes that the clock moves on during a
+  restart with a shorter `WINDOW`.
 - No report is counted in a window that's longer than the present `WINDOW`.
-- The check for a report with no room for its key finds a caller over their limit just if they're
-  listed or limited and their exact count is over it, in the window that the report would have been
-  counted in.
+- When a report has no room for its key, the meter says no to a listed or limited caller who is
+  already over their limit in this window, and to nobody else.
 - A window never stores more counters or listed callers than the largest settings so far allow.
   After the settings are lowered, both windows are within them once two new windows have begun in
   a row.
@@ -199,44 +201,56 @@ settings** (src/history.stet):
 src/limits.stet):
 - A window ends when the clock reaches its end or is set back as NOTES.md says, or when `WINDOW` is
   shorter than it, and at no other time. It becomes the previous window, unchanged but for its times
-  if it was cut short. The new one has no calls, the same sponsors and the configured sizes, and
-  ends at the next multiple of `WINDOW` (if that's before the year 20,000). Unless the clock was set
-  back, the two don't overlap. But if the clock is back in the previous window, and that's no longer
-  than `WINDOW`, it carries on in place of a new one, with its counts and the latest sponsors and
-  limits.
-- A caller whose estimate reaches `NEAR_LIMIT`, or did in the previous window, is listed if a place
-  is free or they're twice as heavy as someone who has one. No other caller is, and nor is a sponsor
-  or a limited caller. Nobody is both of those.
+  if it was cut short.
+- A new window has no calls, the same sponsors and the configured sizes, and ends at the next
+  multiple of `WINDOW` (if that's before the year 20,000). It doesn't overlap the last, unless the
+  clock was set back.
+- If a window ends while the clock is back in the previous one, that one carries on, with its counts
+  and the latest sponsors and limits. But if it's longer than `WINDOW`, a new one begins.
+- An estimated caller is listed at their next report if their estimate is then at least
+  `NEAR_LIMIT`, or was when the previous window ended. But a place has to be free, or they have to
+  be twice as heavy as someone who has one. Nobody else gets listed.
+- Nobody is more than one of listed, a sponsor and limited.
 - A report is counted once, and answered with that caller's counts and limit. A listed or limited
-  caller is refused just when their exact count is over that.
-- A refund succeeds just if its `resets_at` is the end of the current window, and otherwise gets 409
-  and changes nothing. It takes its calls off both counts of a caller who is counted exactly,
-  stopping at 0, and leaves an estimated one's as they were. It changes no tier or limit, nobody
-  else's counts, and nothing in the previous window.
+  caller is refused if their exact count is over that limit, and nobody else is refused.
+- The meter accepts a refund if its `resets_at` is the end of the current window. Otherwise it
+  answers 409 and changes nothing.
+- A refund comes off `counted` and `estimate` for a listed, limited or sponsored caller, stopping
+  at 0. An estimated caller's counts stay as they were. It changes no tier or limit, nobody else's
+  counts, and nothing in the previous window.
 - Naming a sponsor succeeds unless there are 10,000 others, keeps their counts, and affects nobody
   else. Removing one succeeds if they're a sponsor, and changes nobody else's exact count.
 - Setting a limit succeeds unless its `until` isn't in the future, the caller is a sponsor, or there
   are 1,000 others. It keeps their counts, and affects nobody else. Removing one succeeds if they
   have one, lowers no estimate, and changes nobody else's exact count.
 
-**Proved of every change that's saved** (src/state.stet): none gives a window more counters or
-listed callers than its size, or edits one while it's the previous one. An estimate falls within a
-window only as it does in a refund: the caller is counted exactly, and that count falls by at least
-as much, or to 0. A window that's ended early keeps every count, sponsor and limit. One that the
-clock is in is never discarded, unless it's the previous one and makes way for a shorter one. Each
-write also checks the size as it runs.
+**Proved of every change that's saved** (src/state.stet):
+- No window gets more counters or listed callers than its size. Each write also checks that as it
+  runs.
+- A window isn't edited while it's the previous one.
+- Within a window, an estimate falls only as it does in a refund: the caller is counted exactly, and
+  that count falls by at least as much, or to 0.
+- A window that's ended early keeps every count, sponsor and limit.
+- The window that the clock is in is never discarded, unless it's the previous one and makes way for
+  a shorter one.
 
-**Where the proofs stop.** The sequences are made of the meter's calls, and not of HTTP requests.
-A call belongs to the window that's current when it's reported, so a wrong clock can put two days'
-calls in one. A refund is taken at its word, and isn't matched to a report. A few odd names can't be
-sent in a path, so they can't be sponsors or limited.
+**Where the proofs stop:**
+- They're about the meter, and not about HTTP requests. If a retry is saved again, they take it for
+  a second report or refund. A key's ten minutes go by the machine's clock, so that can happen under
+  a key too, if the clock jumps ahead.
+- A call belongs to the window that's current when it's reported, so a wrong clock can put two days'
+  calls in one.
+- A refund is taken at its word, and isn't matched to a report.
+- "Heavy" goes by estimates, which can still include refunded calls. So a caller whose calls were
+  all refunded can take a refused caller's place on a full list, and that one is then served again.
+- A few odd names can't be sent in a path, so they can't be sponsors or limited.
 
-It's proved that when the six routes that save make those calls, they pass the name, the calls and
-the limit that were sent, and the settings that were read. These are only tested:
-- That each route does make its call, and sends the answer as JSON, and how the settings are read.
+It's proved that whenever a route changes the meter, it uses the name, the calls and the limit that
+were sent, and the settings that were read. These are only tested:
+- That each route does make its change, and sends the answer as JSON, and how the settings are read.
 - Which bodies `PUT /limits/NAME` rejects, which 409 it gives, and that it tests `until` against the
   present time.
-- That a report with no room for its key gets 429, has that check's answer in it, and saves nothing.
+- That a report with no room for its key gets 429, has the meter's answer in it, and saves nothing.
 - Which bodies `POST /refunds` rejects, that its 409 says `wrong_window`, and that with no room for
   its key it gets 429 and saves nothing.
 - That a window which is too long is cut short as the server starts, and not only at the next write.
