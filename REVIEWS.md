@@ -55,3 +55,54 @@ I saw each of these. `FREE_LIMIT` is 10 unless it says otherwise.
    ahead ended a block that had more than a day to run.
 6. **Some names can't be blocked, sponsored or looked up,** as README.md says. One that it doesn't
    list is U+FFFD by itself, which gets 404.
+
+## 7 January 2027, a second look, at cb6f6a2
+Two more bugs, both with a small memory limit and a large setting. I found none with the default
+sizes. The code hasn't changed since the review above, so its findings still stand.
+
+**Tried on the built program, with no fault found:** 11,000 names made of slashes, dots and percent
+escapes; 300,000 requests on 256 connections across 1 s windows; the data folder's size at 19,000
+reports a second, and after the sizes are lowered; 200,000 keys expiring together, and keys that
+expire while the server is down; ten SIGTERMs under load; data files with a flipped bit, missing, or
+removed or replaced while in use (the server refuses to write or to start, though after a move it
+first answered one more report); data from the first stored format; a million one-call visitors on
+4 KB and 16 KB sketches; and the default sizes in 32 MB of memory.
+
+### Bugs
+1. **With a large sketch and little memory, metering stops for good at the third window.** Start
+   with `STET_MEMORY=64M`, `SKETCH_KB=16384` and `WINDOW=100s`, and give a caller a limit of 0. In
+   each of two windows, report 200 calls for each of 400,000 callers. Report for anyone in the third.
+   (`stet doc SERVER-DEFAULTS.memory` says that a container's limit acts as `STET_MEMORY` does. I
+   didn't try one.)
+   - *Right:* 200, in a new window, with `allowed` false for the blocked caller. The size is one
+     that README.md allows, and it names no need for memory. The server started, took all 800,000
+     reports, and on a restart logs that its data and code use 9 MB of the 64.
+   - *Seen:* every report gets 507 `over_memory` with no `allowed`, so a front end that follows
+     README.md serves everyone, blocked or not. `PUT /limits/NAME` gets 507 too, while `/healthz`
+     and `/crowding` still get 200. It was the same a window later, after a restart, and after a
+     restart with `SKETCH_KB=1024`. It ended when I raised the memory limit.
+   - With 100,000 one-call visitors in each window it fails in the same way, but a restart clears
+     it. I saw no failure with 128M, or with `SKETCH_KB=8192` and 200,000 one-call visitors.
+2. **If the retry keys fill memory before they reach `RETRY_KEYS`, refused callers are served.**
+   Start with `STET_MEMORY=128M` and `RETRY_KEYS=400000`, and report 2,000 for a scraper. Within ten
+   minutes send 340,000 reports, each with a new UUID as its key, and every hundredth for the scraper.
+   - *Right:* each of the scraper's answers has `allowed` false. Rule 9 in NOTES.md says so "however
+     full the retry keys are".
+   - *Seen:* from about 271,000 keys, or 450 reports a second, keyed reports mostly get 507 `memory`
+     with no `allowed`. That was 662 of the scraper's 3,400, and a blocked caller got it too. Reports
+     without a key still got 200 and `allowed` false, but README.md only says to resend after a 429.
+
+### Known gaps that can hurt, for the owner to decide
+I saw each of these, and the review above has six more.
+
+1. **Keys go by a token's name, which README.md doesn't say.**
+   - A retry through a second front end is applied twice. With `FREE_LIMIT=10` and tokens named web1
+     and web2, report 9 for bo with key b through each. He's refused at `counted` 18. A refund comes
+     off twice in the same way.
+   - Tokens with one name share `RETRY_KEYS`, though README.md gives it for "one token". If the
+     maintainer's has the front end's name, and its keys are full, her keyed `PUT /limits/NAME` gets
+     429.
+2. **Late refunds are slow until a window's first report, and hold that report up.** With
+   `SKETCH_KB=16384` and `LIST_PLACES=10000`, fill two windows. As the third begins, 1,000 refunds
+   for the second took 36 s to get their 409s, against 0.1 s after a report. A report that was sent
+   with 300 of them waited 3.7 s. With the default sizes, those were 2.4 s and 0.2 s.
