@@ -1,15 +1,7 @@
 # Notes
 
 ## Open questions
-- **Is it enough that a refund leaves an `estimated` caller's estimate as it was?** The ticket asks
-  for the calls to come off, but that caller has only shared counters, and lowering those could put
-  someone else's estimate below their true count. Rule 2 wins, so the refund gets 204 and changes no
-  count. Those calls never counted toward a refusal, but they can still get the caller listed
-  sooner.
-- **Should a report's answer name its window by more than `resets_at`?** A window that's cut short
-  can be followed by one with the end that it would have had, as when `WINDOW` goes from 24h to 12h
-  in the afternoon. A late refund from the first then looks just like one from the second. Here it's
-  taken off the second, in the caller's favor, as a refund of calls that were never made would be.
+None.
 
 ## What must always hold
 A refunded call counts as never made, here and in README.md. The front end is believed about which
@@ -93,6 +85,10 @@ calls it's refunding, as it is about those that it reports.
   by the window that does begin.
 - A refund isn't matched to a report. It comes off `counted` and `estimate` alike, even if the calls
   were made before the exact count began, and what's left over is no credit for later calls.
+- A refund leaves an `estimated` caller's estimate as it was, and still gets 204. Lowering their
+  shared counters could break rule 2 for someone else.
+- A late refund from a window that was cut short comes off the new one, if that has the same
+  `resets_at`, as when `WINDOW` goes from 24h to 12h in the afternoon.
 - A refund never lowers the sketch. So when a caller's exact count ends, their estimate can again
   include refunded calls that they made before it began.
 - A refund makes a listed caller lighter, so a newcomer may then take their place. A caller whose

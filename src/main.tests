@@ -940,6 +940,17 @@ test "a refund has to name the end of the current window" {
   })
 }
 
+test "a late refund comes off a new window that has the same resets_at as the one cut short" {
+  with_server(() => {
+    move_clock(6h)
+    expect report("ann", 9).text_at("resets_at") == end_of_first_day
+    start(["WINDOW=12h"])
+    expect report("ann", 11).text_at("resets_at") == end_of_first_day
+    expect refund("ann", 9).status() == 204
+    expect counted("ann") == 2 and look_up("ann", "previous") == ("listed", 9, 9)
+  })
+}
+
 test "a report's resets_at is good for a refund, even if it isn't a whole millisecond" {
   with_server(() => {
     start(["WINDOW=3600000001us"])
