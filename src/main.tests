@@ -1453,3 +1453,55 @@ test "with no room for keys, just those who are counted over the limit are told 
     }
   })
 }
+
+test "a retry is applied once, though the clock has stepped ahead" {
+  restarts = each(true, false)
+  with_server(() => {
+    _ = report("ann", 11)
+    expect refund_with_key("a").status() == 204 and is_allowed(report_with_key("b", "bo", 9))
+    if restarts {
+      kill()
+      move_clock(1h)
+      start([])
+    } else {
+      move_clock(1h)
+      wait(2m)
+      move_clock(-1h)
+    }
+
+    expect refund_with_key("a").status() == 204 and look_up("ann") == ("listed", 9, 9)
+    reply = report_with_key("b", "bo", 9)
+    expect verdict(reply) == (200, true) and reply.int_at("counted") == 9 and counted("bo") == 9
+  })
+}
+
+test "keys that were made while the clock was ahead make way as soon as any others" {
+  with_server(() => {
+    start(["RETRY_KEYS=2"])
+    move_clock(72h)
+    expect report_with_key("a", "ann", 1).status() == 200
+    expect report_with_key("b", "bo", 1).status() == 200
+    move_clock(-72h)
+    wait(2h)
+    start([])
+    wait(2h)
+
+    first = report_with_key("c", "cy", 500)
+    expect verdict(first) == (200, false) and first.int_at("counted") == 500
+    expect report_with_key("d", "cy", 1).int_at("counted") == 501
+    expect verdict(report_with_key("e", "cy", 1)) == (429, false) and counted("cy") == 501
+  })
+}
+
+test "with a right clock, a key is known after nine minutes, and has made way after twelve" {
+  with_server(() => {
+    start(["RETRY_KEYS=1"])
+    _ = report_with_key("a", "ann", 9)
+    wait(9m)
+    expect report_with_key("a", "ann", 9).int_at("counted") == 9
+    expect verdict(report_with_key("b", "bo", 1)) == (429, true)
+    wait(3m)
+    reply = report_with_key("b", "bo", 1)
+    expect reply.status() == 200 and reply.int_at("estimate") == 1
+  })
+}
