@@ -1505,3 +1505,58 @@ test "with a right clock, a key is known after nine minutes, and has made way af
     expect reply.status() == 200 and reply.int_at("estimate") == 1
   })
 }
+
+// A spell is three minutes, so a key is never just at the end of its ten.
+type Spells = Int where 1 <= it <= 4
+type Hours = Int where -100 <= it <= 100
+
+table KeyedCall | key: Str {
+  report_a      | "a"
+  report_b      | "b"
+  refund_c      | "c"
+}
+
+type KeyEvent = send(KeyedCall) | run(Spells) | step_clock(Hours) | restart(Hours, is_clean: Bool)
+type KeyEvents = List<KeyEvent> where it.size <= 12
+
+test "whatever the clock says, a key is held for ten minutes of running time, and then no longer" (
+  events: KeyEvents,
+) {
+  with_server(() => {
+    start(["RETRY_KEYS=2", "WINDOW=36500d"])
+    resets_at = report("ann", 100).text_at("resets_at")
+    var count = 100, minutes = 0, first_sent = Map<Text, Int>()
+    for event in [KeyEvent.send(:report_a)] + events + KeyedCall.all.map(it => KeyEvent.send(it)) {
+      match event {
+        :send(call) => {
+          client = front_end().with_header("idempotency-key", call.key)
+          is_refund = call is :refund_c
+          reply = if is_refund {
+            refund("ann", 1, resets_at, client)
+          } else {
+            client.post("/calls", `{"caller":"ann"}`)
+          }
+
+          first_sent.retain((_, sent) => minutes - sent < 10)
+          if not first_sent.has(call.key) and first_sent.size < 2 {
+            first_sent[call.key] = minutes
+            count += if is_refund { -1 } else { 1 }
+          }
+
+          status = if not first_sent.has(call.key) { 429 } else if is_refund { 204 } else { 200 }
+          expect reply.status() == status and counted("ann") == count
+        }
+        :run(spells) => {
+          wait(3m * spells, jumps: 4 * spells)
+          minutes += 3 * spells
+        }
+        :step_clock(hours) => move_clock(1h * hours)
+        :restart(hours, is_clean) => {
+          if is_clean { scenarios.send_sigterm() } else { power_loss() }
+          move_clock(1h * hours)
+          start([])
+        }
+      }
+    }
+  })
+}
