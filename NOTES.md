@@ -12,7 +12,8 @@ calls it's refunding, as it is about those that it reports.
 2. An estimate is never below the number of calls that the caller really made in the window.
 3. However many anonymous callers come, they never take more space than I configured.
 4. As a sponsor, each of my calls is counted exactly, and none is refused.
-5. A report that was answered is never lost, and a retry under its key isn't counted twice.
+5. A report that was answered is never lost, and a retry under its key within ten real minutes
+   isn't counted twice, whatever the clock says. README.md gives the limits of that.
 6. Only my front end and I can report or refund calls. Only I can see who is calling, name a
    sponsor, or see or change a caller's own limit.
 7. As a listed caller, I keep my place and my exact count for the window, unless the list is full
@@ -30,7 +31,8 @@ calls it's refunding, as it is about those that it reports.
     its `until`. It's then gone for good.
 14. Nobody is both a sponsor and limited.
 15. A call that was refunded never counts toward a refusal.
-16. A refund that was answered is never lost, and a retry under its key isn't taken off twice.
+16. A refund that was answered is never lost, and a retry under its key isn't taken off twice, as
+    in rule 5.
 17. A refund changes nobody else's counts, and nobody's tier, place or limit. One that fails changes
     no count, and if the server can't tell whether it was saved, the error is `unsure`.
 
@@ -96,5 +98,5 @@ calls it's refunding, as it is about those that it reports.
 - `resets_at` is compared as a time, so it may be written with any offset. A refund is refused first
   for a bad body, then for its key, and then for its window.
 - The previous window is the last other one in which anything was saved, so it skips idle ones.
-- An `idempotency-key` lasts ten minutes, and then holds its place until the store sweeps it away.
-  A retry after that is counted, or taken off, again.
+- An `idempotency-key` is known for as long as it holds its place, which is until the first sweep
+  after its ten minutes. There's one every ten seconds. A retry doesn't extend that time.

@@ -29,6 +29,8 @@ most `estimate`. Their `tier` is `estimated`, `listed`, `sponsor` or `limited`.
 
 **Refuse a caller only on `"allowed":false`.** An error status is about the report, and not about
 them. If you retry reports, send each with an `idempotency-key` header, or it may be counted twice.
+**A key lasts for ten minutes of the server's running time,** whatever the clock says (see Retry
+keys).
 
 The default `RETRY_KEYS` is enough for about 30 such reports a second. A report that has no room for
 its key gets 429 and isn't counted. **Obey `allowed` in that answer too.** It's false if the caller
@@ -82,6 +84,17 @@ sponsors, and the limits that haven't lapsed, and runs to the next multiple of `
 
 Any other `WINDOW` applies from the next window, as does a new `SKETCH_KB` or `LIST_PLACES`. The two
 that are already stored keep their size until they're replaced. A new `FREE_LIMIT` applies at once.
+
+## Retry keys
+A key's ten minutes are timed by a stopwatch that runs only while the server does. So a retry within
+ten real minutes gets the first answer and changes nothing, through any restart or wrong clock. The
+limits of that are:
+- After ten minutes of running time, a retry is a new request, and is applied again.
+- Time that the server spends stopped doesn't count, and each restart can lose up to ten seconds
+  more. So after a long stop, keys still hold their places for the rest of their ten minutes, and
+  are still known. Never use one key for two requests.
+- Keys that an earlier release saved still expire by the machine's clock, and don't count toward
+  `RETRY_KEYS`. So keep the clock right for the ten minutes after you upgrade.
 
 ## Refunding calls that weren't served
 If the front end reports a call and then fails to serve it, it can give the call back. `caller` and
@@ -162,7 +175,7 @@ That's 38 MB with the defaults, and up to 120 MB more for a front end that uses 
 A 4 KB sketch stayed under 6 MB through 60,000 callers. With every size at its largest, the folder
 stayed under 100 MB, and the report that began a new window took 0.2 s.
 
-Data from before there were limits still opens, but a release from then can't open it afterwards.
+Data from earlier releases still opens, but they may not be able to open it afterwards.
 
 ## What's proved, and what's tested
 The proofs assume that the store and its tables work as documented. A caller's calls, or true count,
@@ -236,8 +249,7 @@ src/limits.stet):
 
 **Where the proofs stop:**
 - They're about the meter, and not about HTTP requests. If a retry is saved again, they take it for
-  a second report or refund. A key's ten minutes go by the machine's clock, so that can happen under
-  a key too, if the clock jumps ahead.
+  a second report or refund. That a key prevents this is only tested.
 - A call belongs to the window that's current when it's reported, so a wrong clock can put two days'
   calls in one.
 - A refund is taken at its word, and isn't matched to a report.
@@ -261,8 +273,8 @@ were sent, and the settings that were read. These are only tested:
   see who is calling. The answer to a report does show the front end that caller's counts.
 - That each window's hash key is random, and that replies don't depend on it while no counters are
   shared. In a crowded sketch, estimates do show which callers share counters.
-- That counts, refunds and limits survive crashes, disk faults, retries and races, and the limit on
-  idempotency keys.
+- That counts, refunds and limits survive crashes, disk faults, retries and races.
+- That a key lasts ten minutes of running time under any clock, and the limit on keys.
 
 The size of the data folder, journal included, is measured by test/flood.py and slow/largest.py, and
 isn't enforced.

@@ -23,6 +23,7 @@ fn add_routes(edit router: http.Router<Text>) {
   reports.add_routes(edit router)
   sponsors.add_routes(edit router)
   router.health("/healthz", () => true)
+  router.background(() => state.sweep_keys())
 }
 
 const maintainer_role = 1
@@ -50,12 +51,7 @@ fn main() {
   }
 
   free_tier = plan.from_settings()
-
-  // Idempotency keys are stored for each report, so they need a limit as the callers' counts do.
-  store_options = saved_state.Options {
-    idempotency_key_ttl: 10m,  // long enough to retry after a restart or a disk fault
-    max_idempotency_keys_per_caller: settings.int("RETRY_KEYS", 1) else 20_000,
-  }
+  keys_per_owner = settings.int("RETRY_KEYS", 1) else 20_000
 
   http_config = http.Config {
     max_body: 4096,
@@ -66,18 +62,21 @@ fn main() {
 
   // Check the settings first, since opening the data may upgrade it, and that can't be undone.
   http_config.validate(host)
-  with saved_state.Store = database.open(store_options), settings.Given = settings.give(free_tier) {
+  with saved_state.Store = database.open(state.options) {
     state.shorten_window(free_tier)
-    cores.each(config.core_count(port), _ => {
-      http.serve(
-        host,
-        port,
-        http_config,
-        request => sign_in(request, maintainers, front_ends),
-        http.coded_errors,
-        add_routes,
-        store: database.upkeep(),
-      )
-    })
+    key_rules = state.key_rules(keys_per_owner, maintainers.names() + front_ends.names())
+    with settings.Given = settings.give(free_tier), settings.Given = settings.give(key_rules) {
+      cores.each(config.core_count(port), _ => {
+        http.serve(
+          host,
+          port,
+          http_config,
+          request => sign_in(request, maintainers, front_ends),
+          http.coded_errors,
+          add_routes,
+          store: database.upkeep(),
+        )
+      })
+    }
   }
 }

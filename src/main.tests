@@ -2,7 +2,12 @@
 import json
 import tasks
 import time
+import server/auth
+import server/config
+import server/http { Request, SignedIn }
+import server/saved_state
 import server/two_worlds
+import server/verbs { Verbs }
 import server/scenarios {
   Reply, TestClient, anonymous, as_user, checkpoint, count_writes_containing, kill, move_clock,
   power_loss, run_command, start, stored_rows, wait,
@@ -1557,6 +1562,104 @@ test "whatever the clock says, a key is held for ten minutes of running time, an
           start([])
         }
       }
+    }
+  })
+}
+
+test "a restart neither ends a key's ten minutes nor begins them again" {
+  with_server(() => {
+    start(["RETRY_KEYS=1"])
+    _ = report_with_key("a")
+    for _ in 0..9 {
+      wait(1m)
+      power_loss()
+      start([])
+    }
+
+    expect report_with_key("a").status() == 200 and counted("ann") == 8
+    wait(3m)
+    expect report_with_key("b").status() == 200
+  })
+}
+
+test "a retry is marked as one, and a key that's empty or used for another request is refused" {
+  with_server(() => {
+    first = report_with_key("a")
+    retry = report_with_key("a")
+    expect retry.body == first.body and retry.header("x-already-done") == "1"
+
+    reused = report_with_key("a", "bo")
+    expect failure(reused) == (409, "key_reused")
+      and reused.header("x-key-conflict") == "key_reused"
+    expect failure(report_with_key(" ")) == (400, "odd_key") and counted("ann") == 8
+
+    keyed = maintainer().with_header("idempotency-key", "b")
+    expect keyed.put("/sponsors/ann", "").status() == 204
+    expect failure(keyed.put("/sponsors/bo", "")) == (409, "key_reused")
+    expect failure(keyed.delete("/sponsors/ann")) == (409, "key_reused")
+  })
+}
+
+test "a retry isn't answered until the first try is saved" {
+  with_server(() => {
+    scenarios.set_disk_fault(:slow(5s))
+    ends = tasks.map_index(3, n => {
+      wait(1s * n)
+      if n < 2 { return some(report_with_key("a").end) }
+      power_loss()
+      none
+    })
+
+    expect ends[0] is not some(:status(200)) and ends[1] is not some(:status(200))
+  })
+}
+
+test "a keyed report leaves neither its key nor a light caller's name on disk" {
+  with_server(() => {
+    expect report_with_key("key-of-mine", "203.0.113.7", 1).status() == 200
+    expect count_writes_containing("203.0.113.7") == 0
+    expect count_writes_containing("key-of-mine") == 0
+  })
+}
+
+// This stands for a release that had the store keep the keys.
+fn earlier_release() {
+  front_ends = config.tokens_from_env("FRONT_END_TOKENS")
+  with saved_state.Store = database.open(state.options) {
+    http.serve(
+      "127.0.0.1",
+      scenarios.port,
+      http.Config {},
+      request => auth.by_token(request.bearer(), front_ends),
+      http.coded_errors,
+      router => router.write("POST /calls", answer_as_before),
+      store: database.upkeep(),
+    )
+  }
+}
+
+fn answer_as_before(caller: SignedIn<Text>, request: Request) -> http.Response {
+  database.write(request, caller, (_, _) => http.json(200, `{"from":"before"}`))
+}
+
+fn either_release() -> u8 {
+  if Env.get("RELEASE") != "earlier" { return main() }
+  earlier_release() catch _ { return 1 }
+  0
+}
+
+test "a key from just before an upgrade is still known, and new ones work beside it" {
+  given = [front_end_tokens, maintainer_tokens, "RELEASE=earlier"]
+  scenarios.run(either_release, settings: given, () => {
+    first = report_with_key("a")
+    start(["RELEASE=this"])
+    for _ in 0..2 {
+      wait(4m)
+      expect report_with_key("a").body == first.body and look_up("ann").2 == 0
+      expect failure(report_with_key("a", "bo")) == (409, "key_reused")
+      expect report_with_key("b", "bo").status() == 200 and look_up("bo").2 == 8
+      kill()
+      start([])
     }
   })
 }

@@ -1,19 +1,51 @@
 // The stored data. Each change is synced to disk before its response is sent.
 import error
 import settings
+import system
+import tasks
 import server/http { Request, Response, SignedIn }
 import server/rules
 import server/saved_state { Tx }
 import server/store
 import ./meter { Meter }
 import ./plan { Plan }
+import ./retries { Keys, Uptime }
 import ./sketch
 import ./window { Caller }
 
-pub type State { meter: Meter = Meter() }
+pub type State { meter: Meter = Meter(), keys: Keys = Keys() }
 pub State is store.Tables
 
 pub const database = saved_state.Database<State>.new()
+
+// Earlier releases had the store keep the keys. It's given no new ones, but still looks those up.
+pub const options = saved_state.Options {
+  idempotency_key_ttl: retries.key_lifetime,
+  max_idempotency_keys_per_caller: system.no_limit,
+}
+
+pub data KeyRules { per_owner: Int, uptime: Uptime, has_old_keys: Bool }
+
+// Call this as the server starts, with the names of all the tokens.
+pub fn key_rules(per_owner: Int, names: [Text]) -> KeyRules {
+  has_old_keys = database.change(rules.no_caller(), (_, tx) => {
+    tx.rollback()
+    names.any(name => tx.remove_idempotency_keys(name))
+  })
+
+  KeyRules { per_owner, uptime: database.state().keys.resume_uptime(), has_old_keys }
+}
+
+// Removes keys as their time is up. It also saves the uptime, so that a restart delays that little.
+pub fn sweep_keys() {
+  uptime = settings.Given<KeyRules>.get().uptime
+  while tasks.sleep(10s) is :woke {
+    var has_more = database.state().keys.size() > 0
+    while has_more {
+      has_more = database.change(rules.no_caller(), (state, _) => state.keys.sweep(uptime.now()))
+    }
+  }
+}
 
 // Call this as the server starts. Each write would cut a long window short anyway, but saving that
 // now fixes its `ends`, which would otherwise move with every read until then.
@@ -28,7 +60,7 @@ pub fn shorten_window(plan: Plan) {
 }
 
 // Makes a route's change to the meter, in the window that has the present time, which `change` is
-// given too.
+// given too. A retry under the same key gets the first response, and changes nothing.
 pub fn write(
   request: Request,
   by: any saved_state.Author,
@@ -43,11 +75,39 @@ pub fn write(
   }
 
   plan = settings.Given<Plan>.get()
-  key = sketch.new_key()
-  database.write(request, by, (state, tx) => {
-    state.meter.advance(tx.now, plan, key)
-    change(edit state.meter, plan, tx.now)
+  key_rules = settings.Given<KeyRules>.get()
+  retry_key = retries.key_of(request)
+  if retry_key is not none and replay_old_key(request, by, key_rules) is some(first) {
+    return first
+  }
+
+  hash_key = sketch.new_key()
+  database.change(by, (state, tx) => {
+    owner = retries.Owner(tx.caller_id)
+    if retry_key is some(key) {
+      if state.keys.replay(owner, key) is some(first) { return first }
+      if not state.keys.has_room_for(owner, key_rules.per_owner) { fail retries.no_room() }
+    }
+
+    state.meter.advance(tx.now, plan, hash_key)
+    response = change(edit state.meter, plan, tx.now)
+    if retry_key is some(key) {
+      state.keys.hold(owner, key, response, key_rules.uptime.now())
+    }
+
+    response
   })
+}
+
+// Returns the first response to a request that an earlier release answered just before an upgrade.
+fn replay_old_key(request: Request, by: any saved_state.Author, key_rules: KeyRules) -> Response? {
+  if not key_rules.has_old_keys or key_rules.uptime.now() > retries.key_lifetime { return none }
+  response = database.write(request, by, (_, tx) => {
+    tx.rollback()
+    http.empty(204)
+  })
+
+  if response.is_repeat { response } else { none }
 }
 
 // Returns whether a write would now find the caller over the limit, and saves nothing. It's a
@@ -110,7 +170,10 @@ pub State is saved_state.Stored {
 
     if not tx.skips_proof and not tx.saves_nothing() {
       proved require if before.meter.is_valid() { after.meter.is_valid() }
-      proved require if before.meter.is_valid() { after.meter.follows(before.meter, tx.now) }
+      proved require if before.meter.is_valid() {
+        identical(after.meter, before.meter) or after.meter.follows(before.meter, tx.now)
+      }
+
       proved require if before.meter.is_valid() { after.meter.remembers(before.meter, tx.now) }
     }
   }
