@@ -1663,3 +1663,30 @@ test "a key from just before an upgrade is still known, and new ones work beside
     }
   })
 }
+
+test "a front end that has the maintainer's name can't use up her keys" {
+  with_server(() => {
+    start(["RETRY_KEYS=1", "FRONT_END_TOKENS=mia:[REDACTED]"])
+    expect report_with_key("a", "ann", 1).status() == 200
+    blocked = maintainer().with_header("idempotency-key", "z").put("/limits/bad", `{"limit":0}`)
+    expect blocked.status() == 204 and not is_allowed(report("bad"))
+  })
+}
+
+fn token(number: Int) -> Text { "token-number-{number}-0123456789" }
+
+fn report_through(token_number: Int, key: Str, calls: Int) -> Reply {
+  anonymous()
+    .with_header("authorization", "Bearer {token(token_number)}")
+    .with_header("idempotency-key", key)
+    .post("/calls", json.object().put("caller", "bo").put("calls", calls).finish())
+}
+
+test "front ends know each other's keys if they have one name, and not otherwise" {
+  with_server(() => {
+    start(["FRONT_END_TOKENS=web:{token(0)},web:{token(1)},other:{token(2)}"])
+    replies = List.filled_by(3, number => report_through(number, "b", 9))
+    expect replies.map(reply => (is_allowed(reply), reply.int_at("counted")))
+      == [(true, 9), (true, 9), (false, 18)]
+  })
+}
