@@ -1690,3 +1690,36 @@ test "front ends know each other's keys if they have one name, and not otherwise
       == [(true, 9), (true, 9), (false, 18)]
   })
 }
+
+// Tokens 0 and 1 are maintainers', and 2 and 3 are front ends'.
+type TokenNumber = Int where 0 <= it <= 3
+type Sends = List<(TokenNumber, Who)> where it.size <= 12
+
+test "a key is known to, and takes a place from, just the tokens of its own kind and name" (
+  names: [Who; 4],
+  sends: Sends,
+) {
+  with_server(() => {
+    pairs = List.filled_by(4, number => "{names[number].name}:{token(number)}")
+    start([
+      "RETRY_KEYS=2",
+      "MAINTAINER_TOKENS={pairs[..2].join(",")}",
+      "FRONT_END_TOKENS={pairs[2..].join(",")}",
+    ])
+
+    var count = 0, answers = Map<(Bool, Text), Map<Text, Int>>()
+    for (number, key) in sends {
+      edit own = answers.get_or_insert((number < 2, names[number].name), Map())
+      if not own.has(key.name) and own.size < 2 {
+        count += 10
+        own[key.name] = count
+      }
+
+      reply = report_through(number, key.name, 10)
+      match own.get(key.name) {
+        some(first) => expect reply.status() == 200 and reply.int_at("counted") == first
+        none => expect reply.status() == 429
+      }
+    }
+  })
+}
