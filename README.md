@@ -75,7 +75,7 @@ caller who isn't on it is never refused, unless they have a limit of their own.
 | `WINDOW` | 24h | A window's length |
 | `SKETCH_KB` | 1024 | A window's sketch, at 128 counters to the KB, up to 16384 |
 | `LIST_PLACES` | 1000 | A window's exact list, up to 10000 |
-| `RETRY_KEYS` | 20000 | The idempotency keys that one token may hold, each for ten minutes. Past that, a report or refund with a new key gets 429 and changes no count |
+| `RETRY_KEYS` | 20000 | The idempotency keys that one token's name may hold, each for ten minutes. Past that, a report or refund with a new key gets 429 and changes no count |
 | `HOST`, `PORT`, `DATA` | 127.0.0.1, 8080, data | Where it listens, and its data folder |
 
 **Shortening `WINDOW` starts everyone afresh.** If it's shorter than the current window, that one
@@ -95,6 +95,10 @@ limits of that are:
   are still known. Never use one key for two requests.
 - Keys that an earlier release saved still expire by the machine's clock, and don't count toward
   `RETRY_KEYS`. So keep the clock right for the ten minutes after you upgrade.
+
+**Front ends' keys go by the token's name,** since two front ends may choose the same key for
+different calls. So front ends that retry each other's requests need tokens with one name, and then
+share `RETRY_KEYS`. Maintainers' keys go by name too, but are never shared with a front end's.
 
 ## Refunding calls that weren't served
 If the front end reports a call and then fails to serve it, it can give the call back. `caller` and
@@ -274,7 +278,7 @@ were sent, and the settings that were read. These are only tested:
 - That each window's hash key is random, and that replies don't depend on it while no counters are
   shared. In a crowded sketch, estimates do show which callers share counters.
 - That counts, refunds and limits survive crashes, disk faults, retries and races.
-- That a key lasts ten minutes of running time under any clock, and the limit on keys.
+- That a key lasts ten minutes of running time under any clock, whose it is, and the limit on keys.
 
 The size of the data folder, journal included, is measured by test/flood.py and slow/largest.py, and
 isn't enforced.

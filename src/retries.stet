@@ -31,10 +31,10 @@ fn digest(parts: [[u8]]) -> Digest {
   short
 }
 
-// Whose a key is. Another owner may use the same text.
+// Whose a key is: the tokens that have one name and one role. Another owner may use the same text.
 pub type Owner { digest: Digest }
 
-pub fn Owner.new(name: Str) -> Owner { Owner { digest: digest([name]) } }
+pub fn Owner.new(name: Str, role: Int) -> Owner { Owner { digest: digest([name, "{role}"]) } }
 
 // A request's key, and what the request asks for.
 pub type Key { text: Digest, request: Digest }

@@ -83,7 +83,7 @@ pub fn write(
 
   hash_key = sketch.new_key()
   database.change(by, (state, tx) => {
-    owner = retries.Owner(tx.caller_id)
+    owner = retries.Owner(tx.caller_id, tx.role)
     if retry_key is some(key) {
       if state.keys.replay(owner, key) is some(first) { return first }
       if not state.keys.has_room_for(owner, key_rules.per_owner) { fail retries.no_room() }
