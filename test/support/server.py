@@ -1,25 +1,33 @@
 """Runs the built program, and calls it, for the scripts in test/ and slow/."""
-import contextlib, http.client, json, os, subprocess, tempfile, threading
+import contextlib, http.client, json, os, socket, subprocess, tempfile, threading
 from concurrent.futures import ThreadPoolExecutor
 
 TOKEN = "maintainer-token-0123456789"
+FRONT_END_TOKEN = "front-end-token-0123456789"
 local = threading.local()
+
+
+class WontStart(Exception):
+    """Has the server's exit code, and the last line of its log."""
 
 
 @contextlib.contextmanager
 def running(**settings):
     """Yields a function that returns the size of the server's data folder, in bytes."""
-    with tempfile.TemporaryDirectory(dir=".") as folder:
+    with tempfile.TemporaryDirectory(dir=".") as folder, open(f"{folder}/log", "w+") as log:
         data = settings.pop("DATA", os.path.join(folder, "data"))
         env = dict(os.environ, DATA=data, BACKUP_SENT="none", MAINTAINER_TOKENS=f"mia:{TOKEN}",
-                   FRONT_END_TOKENS="web:front-end-token-0123456789",
+                   FRONT_END_TOKENS=f"web:{FRONT_END_TOKEN}",
                    **{name: str(value) for name, value in settings.items()})
-        server = subprocess.Popen([os.environ["PROGRAM"]], env=env, stdout=subprocess.PIPE,
-                                  stderr=subprocess.DEVNULL)
+        server = subprocess.Popen([os.environ["PROGRAM"]], env=env, stdout=subprocess.PIPE, stderr=log)
         try:
-            assert server.stdout.readline().startswith(b"ready")
+            if not server.stdout.readline().startswith(b"ready"):
+                exit_code = server.wait()
+                log.seek(0)
+                raise WontStart(exit_code, log.readlines()[-1])
             yield lambda: sum(file.stat().st_size for file in os.scandir(data))
         finally:
+            vars(local).pop("connection", None)
             server.terminate()
             server.wait()
 
@@ -49,6 +57,46 @@ def refund(caller, calls, resets_at):
 def in_parallel(function, items):
     with ThreadPoolExecutor(16) as pool:
         return list(pool.map(function, items))
+
+
+def call_many(requests, token=TOKEN):
+    """Sends each (method, path, body, key), 32 at a time, and returns each (status, body).
+
+    It's several times faster than `call`.
+    """
+    def encode(method, path, body=None, key=None):
+        text = json.dumps(body) if body else ""
+        key_line = f"idempotency-key: {key}\r\n" if key else ""
+        return (f"{method} {path} HTTP/1.1\r\nhost: localhost\r\nauthorization: Bearer {token}\r\n"
+                f"{key_line}content-type: application/json\r\ncontent-length: {len(text)}\r\n\r\n{text}")
+
+    def read_answer(stream):
+        status, size = int(stream.readline().split()[1]), 0
+        while (line := stream.readline()).strip():
+            if line.startswith(b"content-length:"):
+                size = int(line.split()[1])
+        return status, json.loads(stream.read(size) or "null")
+
+    requests, answers = list(requests), []
+    with contextlib.ExitStack() as opened:
+        address = ("127.0.0.1", int(os.environ["PORT"]))
+        links = [opened.enter_context(socket.create_connection(address)) for _ in range(32)]
+        streams = [opened.enter_context(link.makefile("rb")) for link in links]
+        for at in range(0, len(requests), len(links)):
+            batch = requests[at:at + len(links)]
+            for link, request in zip(links, batch):
+                link.sendall(encode(*request).encode())
+            answers += [read_answer(stream) for stream in streams[:len(batch)]]
+    return answers
+
+
+def reports(callers, calls=1):
+    return [("POST", "/calls", {"caller": caller, "calls": calls}) for caller in callers]
+
+
+def expect_statuses(answers, *statuses):
+    wrong = [answer for answer in answers if answer[0] not in statuses]
+    assert not wrong, (len(wrong), wrong[0])
 
 
 def longest_name(kind, number):
