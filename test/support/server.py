@@ -32,6 +32,17 @@ def running(**settings):
             server.wait()
 
 
+def least_memory(**settings):
+    """Returns the lowest STET_MEMORY, in MB, with which the server starts."""
+    for megabytes in range(16, 1024):
+        try:
+            with running(STET_MEMORY=f"{megabytes}M", **settings):
+                return megabytes
+        except WontStart as refusal:
+            exit_code, message = refusal.args
+            assert exit_code == 2 and "STET_MEMORY" in message, refusal
+
+
 def call(method, path, body=None, statuses=(200, 204), key=None):
     if not hasattr(local, "connection"):
         local.connection = http.client.HTTPConnection("127.0.0.1", int(os.environ["PORT"]))
