@@ -252,6 +252,26 @@ pub fn refuses_as_a_report_would(edit meter: Meter, change: Change, me: Caller) 
   proof_only(is_refused == (usage.tier is :listed | :limited and usage.counted > limit))
 }
 
+// A preview shows me, the limits and the previous window just as they'd be after a write.
+pub fn previews_as_a_write_would(edit meter: Meter, change: Change, me: Caller) -> ProofOnly<Bool> {
+  proved require meter.is_valid()
+  claim result
+
+  var shown = copy meter
+  shown.preview(me, change.now, change.plan, change.key)
+  meter.advance(change.now, change.plan, change.key)
+  spec has_the_limits = every caller: Caller {
+    shown.current().usage(caller).own_limit == meter.current().usage(caller).own_limit
+  }
+
+  proof_only(
+    shown.current().usage(me) == meter.current().usage(me)
+      and shown.current().has_shape_of(meter.current())
+      and identical(shown.previous(), meter.previous())
+      and has_the_limits,
+  )
+}
+
 // From any point in a window at which I'm listed, a sponsor or limited, my count moves by just my
 // own calls and refunds. Only five things stop that, and each has a `return` here.
 pub fn counts_exactly(edit meter: Meter, history: [Change], me: Caller) -> ProofOnly<Bool> {

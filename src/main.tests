@@ -354,6 +354,17 @@ test "a sponsor is counted exactly and never refused, day after day, until that 
   })
 }
 
+test "sponsors show as such in a window that nothing has been saved in yet" {
+  with_server(() => {
+    for name in ["ann", "bo"] { _ = maintainer().put("/sponsors/{name}", "") }
+    _ = report("bo", 3)
+    move_clock(24h)
+    expect maintainer().get("/sponsors").body == `{"sponsors":["ann","bo"]}`
+    expect look_up("ann") == ("sponsor", 0, 0) and look_up("bo") == ("sponsor", 0, 0)
+    expect look_up("cy") == ("estimated", 0, 0) and look_up("bo", "previous") == ("sponsor", 3, 3)
+  })
+}
+
 test "a sponsor's name is as long as a caller's may be, and no longer" {
   with_server(() => {
     longest = "é".repeat(64)

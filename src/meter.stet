@@ -140,6 +140,26 @@ pub fn Meter.advance(edit self, now: Moment, plan: Plan, key: HashKey) {
   @is_odd = not @is_odd
 }
 
+// Returns whether `advance` would begin a new window.
+fn Meter.is_due_for_new(self, now: Moment, plan: Plan) -> Bool {
+  claim result == not (@current().carries_on(now, plan) or @previous().suits(now, plan))
+
+  (@current().is_over(now) or @current().is_longer_than(plan.window_length))
+    and not @previous().suits(now, plan)
+}
+
+// Does what `advance` does, to a copy that won't be saved, but in little memory: a new window gets
+// new tables, and no sponsor other than the caller that it's `about`.
+pub fn Meter.preview(edit self, about: Caller?, now: Moment, plan: Plan, key: HashKey) {
+  if not @is_due_for_new(now, plan) { return @advance(now, plan, key) }
+
+  _ = @shorten(now, plan)
+  var next = Window()
+  next.reopen(@current().with_sponsor_alone(about), now, plan, key)
+  @is_odd = not @is_odd
+  if @is_odd { @odd = next } else { @even = next }
+}
+
 // Returns whether the caller is already over their limit in the window that `advance` would leave
 // current. It doesn't call that, since beginning a window is too slow to do for every report.
 pub fn Meter.refuses(self, caller: Caller, now: Moment, plan: Plan) -> Bool {

@@ -39,7 +39,9 @@ fn show_caller(
   query: InWindow,
 ) -> CallerUsage {
   name = error.found(Caller.of(caller.text))
-  state.read(request, (meter, _) => CallerUsage(name, chosen(meter, query.window).usage(name)))
+  state.read(request, about: name, (meter, _) => {
+    CallerUsage(name, chosen(meter, query.window).usage(name))
+  })
 }
 
 type Top = Int where 1 <= it <= 1000

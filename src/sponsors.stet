@@ -16,7 +16,7 @@ pub fn add_routes(edit router: http.Router<Text>) {
 data Sponsors is Json { sponsors: List<Caller> }
 
 fn list(_: Staff<Text>, request: Request) -> Sponsors {
-  state.read(request, (meter, _) => Sponsors { sponsors: meter.current().sponsor_names() })
+  Sponsors { sponsors: state.sponsor_names(request) }
 }
 
 fn add(maintainer: Staff<Text>, request: Request, caller: WithSlashes) -> Response {

@@ -507,6 +507,22 @@ pub fn Window.reopen(edit self, last: Window, now: Moment, plan: Plan, key: Hash
   }
 }
 
+// Returns just what `reopen` takes from the last window, and no sponsor other than `caller`.
+pub fn Window.with_sponsor_alone(self, caller: Caller?) -> Window {
+  claim result.ends == @ends and if @is_valid() { result.is_valid() }
+  claim every other: Caller {
+    if @is_valid() {
+      result.usage(other).own_limit == @usage(other).own_limit
+        and (result.usage(other).tier is :sponsor)
+          == (caller == other and @usage(other).tier is :sponsor)
+    }
+  }
+
+  var sponsors: Tallies = store.Table()
+  if caller is some(name) and @sponsors.get(name) is some(tally) { sponsors.put(name, tally) }
+  Window { ends: @ends, sponsors, limited: copy @limited }
+}
+
 pub fn Window.usage(self, caller: Caller) -> Usage {
   if @sponsors.get(caller) is some(tally) { return tally.usage(:sponsor) }
   if @limited.get(caller) is some(row) { return row.usage() }
