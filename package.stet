@@ -8,7 +8,7 @@ limits src/main.stet
   may edit ($DATA or data) including $MORE_DATA
   // The proofs in src/history.stet cover these calls of the meter, so a new one belongs there too.
   only src/state, src/history may use src/meter.Meter.advance, src/meter.Meter.shorten
-  only src/state, src/history may use src/meter.Meter.preview
+  only src/state, src/history may use src/meter.Meter.make_way, src/meter.Meter.preview
   only src/calls, src/history may use src/meter.Meter.record
   only src/refunds, src/history may use src/meter.Meter.refund
   only src/sponsors, src/history may use src/meter.Meter.add_sponsor, src/meter.Meter.remove_sponsor

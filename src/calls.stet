@@ -32,7 +32,7 @@ fn report(front_end: SignedIn<Text>, request: Request, sent: Report) -> Response
 
   claim before state.is_refused(asked, _) { asked == sent.caller }
 
-  state.write(request, front_end, (meter, plan, _) => {
+  state.write(request, front_end, sent.caller, (meter, plan, _) => {
     http.json_of(200, count(edit meter, sent, plan))
   }) catch e {
     if e.server_kind() is not :too_many_keys { fail e }

@@ -2,6 +2,7 @@
 // NOTES.md lists what must always hold, and README.md says what checks each of those rules.
 
 import cores
+import semaphore
 import settings
 import system
 import server/auth
@@ -62,7 +63,8 @@ fn main() {
 
   // Check the settings first, since opening the data may upgrade it, and that can't be undone.
   http_config.validate(host)
-  with saved_state.Store = database.open(state.options) {
+  with saved_state.Store = database.open(state.options),
+      state.Clearing = semaphore.Semaphore.new(1) {
     state.shorten_window(free_tier)
     key_rules = state.key_rules(keys_per_owner, maintainers.names() + front_ends.names())
     with settings.Given = settings.give(free_tier), settings.Given = settings.give(key_rules) {

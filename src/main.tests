@@ -1734,3 +1734,54 @@ test "a key is known to, and takes a place from, just the tokens of its own kind
     }
   })
 }
+
+// Leaves too many sponsors in both windows to replace in one change, and ends the second.
+fn fill_two_windows() {
+  for n in 0..260 { _ = maintainer().put("/sponsors/sponsor-{n}", "") }
+  for n in 0..260 { _ = report("sponsor-{n}") }
+  _ = report("ann", 11)
+  _ = set_limit("bad", 0)
+  move_clock(24h)
+  _ = report("bo", 11)
+  _ = maintainer().delete("/sponsors/sponsor-0")
+  _ = maintainer().put("/sponsors/sam", "")
+  move_clock(24h)
+}
+
+fn expect_third_window() {
+  expect look_up("ann") == ("listed", 8, 8) and look_up("bo", "previous") == ("listed", 11, 11)
+  expect maintainer().get("/heaviest").int_at("callers.size") == 1
+  expect maintainer().get("/sponsors").int_at("sponsors.size") == 260
+  expect look_up("sam").0 == "sponsor" and look_up("sponsor-0").0 == "estimated"
+  expect not is_allowed(report("bad"))
+}
+
+test "whatever fails while a large window is cleared, the next begins whole" {
+  set_time_limit(300s)
+  with_server(() => {
+    fill_two_windows()
+    _ = simulate(() => report_with_key("key"))
+    expect is_allowed(report_with_key("key"))
+    expect_third_window()
+  })
+}
+
+test "when a report and its retries race to clear a large window, it's counted once" {
+  set_time_limit(300s)
+  with_server(() => {
+    fill_two_windows()
+    replies = simulate(only: [], () => tasks.map_index(3, _ => report_with_key("key")))
+    expect replies.all(reply => reply.int_at("counted") == 8)
+    expect_third_window()
+  })
+}
+
+test "a request that's refused doesn't clear a large window that the clock may come back to" {
+  with_server(() => {
+    fill_two_windows()
+    rows = stored_rows()
+    expect refund("bo", 1).status() == 409 and set_limit("sam", 1).status() == 409
+    expect maintainer().delete("/sponsors/bo").status() == 404 and stored_rows() == rows
+    expect maintainer().delete("/sponsors/sam").status() == 204
+  })
+}

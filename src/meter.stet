@@ -63,6 +63,14 @@ pub spec fn Meter.remembers(self, before: Meter, now: Moment) -> Bool {
       and @current().length_micros() < before.previous().length_micros())
 }
 
+// The current window is over, and the one before it is being cleared for the next.
+pub spec fn Meter.only_clears(self, before: Meter, now: Moment) -> Bool {
+  @is_odd == before.is_odd
+    and identical(@current(), before.current())
+    and not @current().takes_calls_at(now)
+    and @previous().is_given_up(before.previous())
+}
+
 // Cuts the current window short if it's longer than the plan's, and returns whether it did. That
 // leaves it over, for `advance` to replace.
 pub fn Meter.shorten(edit self, now: Moment, plan: Plan) -> Bool {
@@ -146,6 +154,29 @@ fn Meter.is_due_for_new(self, now: Moment, plan: Plan) -> Bool {
 
   (@current().is_over(now) or @current().is_longer_than(plan.window_length))
     and not @previous().suits(now, plan)
+}
+
+// Returns whether `advance` would begin a new window, and has too much to clear for one change.
+pub fn Meter.needs_clearing(self, now: Moment, plan: Plan) -> Bool {
+  @is_due_for_new(now, plan) and @previous().needs_clearing(@current())
+}
+
+// Does one step of the work that `advance` would have, and returns false if no more are needed.
+pub fn Meter.make_way(edit self, now: Moment, plan: Plan) -> Bool {
+  claim if not result {
+    identical(self, old self)
+  } else if (old self).current().takes_calls_at(now) {
+    @only_cuts_short(old self, now)
+  } else {
+    @only_clears(old self, now) and not (old self).previous().suits(now, plan)
+  }
+
+  claim if (old self).is_valid() { @is_valid() }
+
+  if @shorten(now, plan) { return true }
+  if not @needs_clearing(now, plan) { return false }
+  if @is_odd { @even.clear_some(@odd) } else { @odd.clear_some(@even) }
+  true
 }
 
 // Does what `advance` does, to a copy that won't be saved, but in little memory: a new window gets

@@ -5,7 +5,6 @@ import ./sketch { PageCount }
 pub type Limit = Int where it >= 1
 pub type WindowLength = Duration where it >= 1s
 
-// The limit lets one change to the store clear the whole list.
 const max_places = 10_000
 pub type Places = Int where 1 <= it <= max_places
 

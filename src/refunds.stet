@@ -14,7 +14,7 @@ data Refund is Json { caller: Caller, calls: Calls = 1, resets_at: Moment }
 fn refund(front_end: SignedIn<Text>, request: Request, sent: Refund) -> Response {
   claim before give_back(_, given) { given == sent }
 
-  state.write(request, front_end, (meter, _, _) => give_back(edit meter, sent))
+  state.write(request, front_end, sent.caller, (meter, _, _) => give_back(edit meter, sent))
 }
 
 // The window is tested inside the change, so that it can't end in between, and so that a retry

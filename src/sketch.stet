@@ -13,7 +13,7 @@ const columns = 32
 pub type Count = Int where it >= 0
 pub type HashKey = [u8; 16]
 
-// A page's counters take 1 KiB. The limit lets one change to the store clear them all.
+// A page's counters take 1 KiB.
 pub const max_pages = 16_384
 pub type PageCount = Int where 1 <= it <= max_pages
 
@@ -56,6 +56,14 @@ pub fn Sketch.reset(edit self, page_count: PageCount, key: HashKey) {
   @pages.clear()
   @page_count = page_count
   @key = key
+}
+
+// Forgets the calls on up to `limit` pages, for a sketch that's about to be reset.
+pub fn Sketch.drop_pages(edit self, limit: Size) {
+  claim @page_count == old @page_count
+  claim if (old self).fits() { @fits() }
+
+  _ = @pages.remove_range(:all, limit)
 }
 
 pub fn Sketch.stored_pages(self) -> Size {

@@ -23,7 +23,7 @@ fn add(maintainer: Staff<Text>, request: Request, caller: WithSlashes) -> Respon
   claim before begin_sponsorship(_, named) { named == caller.text }
 
   name = Caller.of(caller.text) else fail error.bad_request("a caller's name has 1 to 128 bytes")
-  state.write(request, maintainer, (meter, _, _) => begin_sponsorship(edit meter, name))
+  state.write(request, maintainer, name, (meter, _, _) => begin_sponsorship(edit meter, name))
 }
 
 fn begin_sponsorship(edit meter: Meter, name: Caller) -> Response {
@@ -42,7 +42,7 @@ fn remove(maintainer: Staff<Text>, request: Request, caller: WithSlashes) -> Res
   claim before end_sponsorship(_, named) { named == caller.text }
 
   name = error.found(Caller.of(caller.text))
-  state.write(request, maintainer, (meter, _, _) => end_sponsorship(edit meter, name))
+  state.write(request, maintainer, name, (meter, _, _) => end_sponsorship(edit meter, name))
 }
 
 fn end_sponsorship(edit meter: Meter, name: Caller) -> Response {

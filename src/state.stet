@@ -1,5 +1,6 @@
 // The stored data. Each change is synced to disk before its response is sent.
 import error
+import semaphore
 import settings
 import system
 import tasks
@@ -60,10 +61,12 @@ pub fn shorten_window(plan: Plan) {
 }
 
 // Makes a route's change to the meter, in the window that has the present time, which `change` is
-// given too. A retry under the same key gets the first response, and changes nothing.
+// given too. It's `about` one caller. A retry under the same key gets the first response, and
+// changes nothing.
 pub fn write(
   request: Request,
   by: any saved_state.Author,
+  about: Caller,
   change: pure fn(edit Meter, Plan, Moment) -> Response fails error.Error,
 ) -> Response {
   claim before Meter.advance(_, _, used_plan, _) {
@@ -82,21 +85,48 @@ pub fn write(
   }
 
   hash_key = sketch.new_key()
-  database.change(by, (state, tx) => {
-    owner = retries.Owner(tx.caller_id, tx.role)
-    if retry_key is some(key) {
-      if state.keys.replay(owner, key) is some(first) { return first }
-      if not state.keys.has_room_for(owner, key_rules.per_owner) { fail retries.no_room() }
-    }
+  loop {
+    outcome: Response? = database.change(by, (state, tx) => {
+      owner = retries.Owner(tx.caller_id, tx.role)
+      if retry_key is some(key) {
+        if state.keys.replay(owner, key) is some(first) { return some(first) }
+        if not state.keys.has_room_for(owner, key_rules.per_owner) { fail retries.no_room() }
+      }
 
-    state.meter.advance(tx.now, plan, hash_key)
-    response = change(edit state.meter, plan, tx.now)
-    if retry_key is some(key) {
-      state.keys.hold(owner, key, response, key_rules.uptime.now())
-    }
+      if state.meter.needs_clearing(tx.now, plan) {
+        // Clearing can't be undone, so first let a request that's going to be refused fail.
+        var trial = copy state.meter
 
-    response
-  })
+        // allow(lost-edit): only its failure matters
+        trial.preview(about, tx.now, plan, hash_key)
+        _ = change(edit trial, plan, tx.now)
+        return none
+      }
+
+      state.meter.advance(tx.now, plan, hash_key)
+      response = change(edit state.meter, plan, tx.now)
+      if retry_key is some(key) {
+        state.keys.hold(owner, key, response, key_rules.uptime.now())
+      }
+
+      some(response)
+    })
+
+    if outcome is some(response) { return response }
+    make_way(plan)
+  }
+}
+
+// Only one request clears a window. If many did, their steps would all be in memory together.
+pub locked port Clearing = semaphore.Semaphore
+
+// Clears the oldest window in small changes, so that beginning a new one takes little memory.
+fn make_way(plan: Plan) {
+  semaphore.with_permit(Clearing, () => {
+    while database.change(rules.no_caller(), (state, tx) => state.meter.make_way(tx.now, plan)) {}
+  }) catch tasks.CancelReason(_) {
+    fail error.unavailable("a new window is still beginning")
+  }
 }
 
 // Returns the first response to a request that an earlier release answered just before an upgrade.
@@ -183,11 +213,13 @@ pub State is saved_state.Stored {
 
     if not tx.skips_proof and not tx.saves_nothing() {
       proved require if before.meter.is_valid() { after.meter.is_valid() }
+      spec begins_nothing =
+        identical(after.meter, before.meter) or after.meter.only_clears(before.meter, tx.now)
       proved require if before.meter.is_valid() {
-        identical(after.meter, before.meter) or after.meter.follows(before.meter, tx.now)
+        begins_nothing
+          or (after.meter.follows(before.meter, tx.now)
+            and after.meter.remembers(before.meter, tx.now))
       }
-
-      proved require if before.meter.is_valid() { after.meter.remembers(before.meter, tx.now) }
     }
   }
 }

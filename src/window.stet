@@ -10,9 +10,12 @@ import ./sketch { Count, HashKey, Sketch }
 pub type Caller = Text where 1 <= it.size <= 128
 pub type Calls = Int where 1 <= it <= 1_000_000
 
-// These let one change to the store carry them all into a new window.
 const max_sponsors = 10_000
-const max_limits = 1000
+const max_limits = 1000  // One change to the store carries them all into a new window.
+
+// A change needs a KB or two of memory for each row that it edits, so a window that has more rows
+// than this to replace is cleared in steps.
+const rows_per_step = 250
 
 // What the maintainer has given one caller in place of the free limit.
 pub type Allowance = Int where 0 <= it <= 1_000_000_000
@@ -132,7 +135,7 @@ pub Window is store.Tables
 
 pub fn Window.new() -> Window { Window {} }
 
-// A new store's windows have no times until their first turn.
+// A window has no times until its first turn, or while it's being cleared.
 pub fn Window.was_opened(self) -> Bool { @starts != Moment.epoch() or @ends != Moment.epoch() }
 
 pub fn Window.is_longer_than(self, length: WindowLength) -> Bool {
@@ -479,17 +482,8 @@ pub fn Window.reopen(edit self, last: Window, now: Moment, plan: Plan, key: Hash
   @sketch.reset(plan.sketch_pages, key)
   @places = plan.list_places
   @listed.clear()
-  @sponsors.clear()
-  names = last.sponsor_names()
-  for done, sponsor in names {
-    invariant every caller: Caller {
-      @sponsors.row(caller) == if names[..done].has(caller) { some(Tally {}) } else { none }
-    }
-
-    @sponsors.put(sponsor, Tally {})
-  }
-
   @limited.clear()
+  @renew_sponsors(@stale_sponsors(last, none), last)
   limited_names = last.limited_names()
   for done, name in limited_names {
     invariant every caller: Caller {
@@ -504,6 +498,84 @@ pub fn Window.reopen(edit self, last: Window, now: Moment, plan: Plan, key: Hash
 
     limit = last.limited_row(name).limit
     if not limit.lapses_by(@starts) { @limited.put(name, Limited { limit }) }
+  }
+}
+
+// Returns whether `reopen` would have too many rows to replace for one change.
+pub fn Window.needs_clearing(self, last: Window) -> Bool {
+  rows = @sketch.stored_pages() + @listed.size() + @limited.size()
+  rows > rows_per_step or @stale_sponsors(last, rows_per_step).size >= rows_per_step
+}
+
+// Gives this window up, and does one step of the work that `reopen` would have.
+pub fn Window.clear_some(edit self, last: Window) {
+  claim @is_given_up(old self)
+  claim if (old self).is_valid() { @is_valid() }
+
+  @starts = Moment.epoch()
+  @ends = Moment.epoch()
+  if @sketch.stored_pages() > 0 {
+    @sketch.drop_pages(rows_per_step)
+  } else if @listed.size() > 0 {
+    _ = @listed.remove_range(:all, rows_per_step)
+  } else if @limited.size() > 0 {
+    _ = @limited.remove_range(:all, rows_per_step)
+  } else {
+    @renew_sponsors(@stale_sponsors(last, rows_per_step), last)
+  }
+}
+
+// It has no times, so nothing shows it, and no clock can come back to it.
+pub spec fn Window.is_given_up(self, before: Window) -> Bool {
+  not @was_opened() and @places == before.places and @sketch.page_count == before.sketch.page_count
+}
+
+// The caller's row among the sponsors of a new window that follows this one.
+spec fn Window.next_sponsor_row(self, caller: Caller) -> Tally? {
+  if @sponsors.row(caller) is none { none } else { Tally {} }
+}
+
+// Returns up to `limit` of the callers whose rows as sponsors aren't yet as a new window needs
+// them.
+fn Window.stale_sponsors(self, last: Window, limit: Size?) -> List<Caller> {
+  claim every caller: Caller {
+    limit is not none
+      or result.has(caller)
+      or @sponsors.row(caller) == last.next_sponsor_row(caller)
+  }
+
+  var stale = List<Caller>()
+  for row in @sponsors.all() {
+    if limit == stale.size { return stale }
+    if row.value() != Tally {} or not last.sponsors.has(row.key()) { stale.push(row.key()) }
+  }
+
+  for row in last.sponsors.all() {
+    if limit == stale.size { return stale }
+    if not @sponsors.has(row.key()) { stale.push(row.key()) }
+  }
+
+  stale
+}
+
+fn Window.renew_sponsors(edit self, names: [Caller], last: Window) {
+  claim identical(self, Window { ..old self, sponsors: @sponsors })
+  claim every caller: Caller {
+    @sponsors.row(caller)
+      == if names.has(caller) { last.next_sponsor_row(caller) } else { old @sponsors.row(caller) }
+  }
+
+  for done, name in names {
+    invariant every caller: Caller {
+      @sponsors.row(caller)
+        == if names[..done].has(caller) {
+          last.next_sponsor_row(caller)
+        } else {
+          old @sponsors.row(caller)
+        }
+    }
+
+    if last.sponsors.has(name) { @sponsors.put(name, Tally {}) } else { @sponsors.remove(name) }
   }
 }
 
