@@ -64,7 +64,7 @@ fn main() {
   // Check the settings first, since opening the data may upgrade it, and that can't be undone.
   http_config.validate(host)
   with saved_state.Store = database.open(state.options),
-      state.Clearing = semaphore.Semaphore.new(1) {
+      state.Beginning = semaphore.Semaphore.new(1) {
     state.shorten_window(free_tier)
     key_rules = state.key_rules(keys_per_owner, maintainers.names() + front_ends.names())
     with settings.Given = settings.give(free_tier), settings.Given = settings.give(key_rules) {

@@ -149,7 +149,7 @@ pub fn Meter.advance(edit self, now: Moment, plan: Plan, key: HashKey) {
 }
 
 // Returns whether `advance` would begin a new window.
-fn Meter.is_due_for_new(self, now: Moment, plan: Plan) -> Bool {
+pub fn Meter.is_due_for_new(self, now: Moment, plan: Plan) -> Bool {
   claim result == not (@current().carries_on(now, plan) or @previous().suits(now, plan))
 
   (@current().is_over(now) or @current().is_longer_than(plan.window_length))

@@ -60,6 +60,11 @@ pub fn shorten_window(plan: Plan) {
   }
 }
 
+// Only one request at a time may try to begin a window, so that the memory for that is needed once.
+pub locked port Beginning = semaphore.Semaphore
+
+pub type Change = pure fn(edit Meter, Plan, Moment) -> Response fails error.Error
+
 // Makes a route's change to the meter, in the window that has the present time, which `change` is
 // given too. It's `about` one caller. A retry under the same key gets the first response, and
 // changes nothing.
@@ -67,7 +72,7 @@ pub fn write(
   request: Request,
   by: any saved_state.Author,
   about: Caller,
-  change: pure fn(edit Meter, Plan, Moment) -> Response fails error.Error,
+  change: Change,
 ) -> Response {
   claim before Meter.advance(_, _, used_plan, _) {
     any settings.Given<Plan>.get() returned given { given == used_plan }
@@ -77,60 +82,66 @@ pub fn write(
     any sketch.new_key() returned made { made == used_key }
   }
 
-  plan = settings.Given<Plan>.get()
-  key_rules = settings.Given<KeyRules>.get()
   retry_key = retries.key_of(request)
-  if retry_key is not none and replay_old_key(request, by, key_rules) is some(first) {
-    return first
-  }
+  if retry_key is not none and replay_old_key(request, by) is some(first) { return first }
+  if try_write(by, retry_key, about, may_begin: false, change) is some(response) { return response }
 
-  hash_key = sketch.new_key()
-  loop {
-    outcome: Response? = database.change(by, (state, tx) => {
-      owner = retries.Owner(tx.caller_id, tx.role)
-      if retry_key is some(key) {
-        if state.keys.replay(owner, key) is some(first) { return some(first) }
-        if not state.keys.has_room_for(owner, key_rules.per_owner) { fail retries.no_room() }
+  plan = settings.Given<Plan>.get()
+  semaphore.with_permit(Beginning, () => {
+    loop {
+      if try_write(by, retry_key, about, may_begin: true, change) is some(response) {
+        return response
       }
 
-      if state.meter.needs_clearing(tx.now, plan) {
-        // Clearing can't be undone, so first let a request that's going to be refused fail.
-        var trial = copy state.meter
-
-        // allow(lost-edit): only its failure matters
-        trial.preview(about, tx.now, plan, hash_key)
-        _ = change(edit trial, plan, tx.now)
-        return none
-      }
-
-      state.meter.advance(tx.now, plan, hash_key)
-      response = change(edit state.meter, plan, tx.now)
-      if retry_key is some(key) {
-        state.keys.hold(owner, key, response, key_rules.uptime.now())
-      }
-
-      some(response)
-    })
-
-    if outcome is some(response) { return response }
-    make_way(plan)
-  }
-}
-
-// Only one request clears a window. If many did, their steps would all be in memory together.
-pub locked port Clearing = semaphore.Semaphore
-
-// Clears the oldest window in small changes, so that beginning a new one takes little memory.
-fn make_way(plan: Plan) {
-  semaphore.with_permit(Clearing, () => {
-    while database.change(rules.no_caller(), (state, tx) => state.meter.make_way(tx.now, plan)) {}
+      while database.change(rules.no_caller(), (state, tx) => state.meter.make_way(tx.now, plan)) {}
+    }
   }) catch tasks.CancelReason(_) {
     fail error.unavailable("a new window is still beginning")
   }
 }
 
+// Returns none, and saves nothing, if a new window is due that it may not begin, or has to make way
+// for.
+fn try_write(
+  by: any saved_state.Author,
+  retry_key: retries.Key?,
+  about: Caller,
+  may_begin: Bool,
+  change: Change,
+) -> Response? {
+  plan = settings.Given<Plan>.get()
+  key_rules = settings.Given<KeyRules>.get()
+  hash_key = sketch.new_key()
+  database.change(by, (state, tx) => {
+    owner = retries.Owner(tx.caller_id, tx.role)
+    if retry_key is some(key) {
+      if state.keys.replay(owner, key) is some(first) { return some(first) }
+      if not state.keys.has_room_for(owner, key_rules.per_owner) { fail retries.no_room() }
+    }
+
+    if not may_begin and state.meter.is_due_for_new(tx.now, plan) { return none }
+    if state.meter.needs_clearing(tx.now, plan) {
+      var trial = copy state.meter
+
+      // allow(lost-edit): clearing can't be undone, so a request that would be refused fails first
+      trial.preview(about, tx.now, plan, hash_key)
+      _ = change(edit trial, plan, tx.now)
+      return none
+    }
+
+    state.meter.advance(tx.now, plan, hash_key)
+    response = change(edit state.meter, plan, tx.now)
+    if retry_key is some(key) {
+      state.keys.hold(owner, key, response, key_rules.uptime.now())
+    }
+
+    some(response)
+  })
+}
+
 // Returns the first response to a request that an earlier release answered just before an upgrade.
-fn replay_old_key(request: Request, by: any saved_state.Author, key_rules: KeyRules) -> Response? {
+fn replay_old_key(request: Request, by: any saved_state.Author) -> Response? {
+  key_rules = settings.Given<KeyRules>.get()
   if not key_rules.has_old_keys or key_rules.uptime.now() > retries.key_lifetime { return none }
   response = database.write(request, by, (_, tx) => {
     tx.rollback()
