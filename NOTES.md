@@ -36,6 +36,7 @@ calls it's refunding, as it is about those that it reports.
 17. A refund changes nobody else's counts, and nobody's tier, place or limit. One that fails changes
     no count, and if the server can't tell whether it was saved, the error is `unsure`.
 18. No front end can use up my keys, or be given my answers, whatever its token's name.
+19. With settings that the server accepts, lack of memory never stops a new window from beginning.
 
 ## Other rules
 - Windows are fixed, and don't slide. One begins at a multiple of its length since 1970, so a daily

@@ -181,6 +181,20 @@ stayed under 100 MB, and the report that began a new window took 0.2 s.
 
 Data from earlier releases still opens, but they may not be able to open it afterwards.
 
+## Memory
+The server's memory limit is `STET_MEMORY`, or else its container's or the machine's. It won't start
+unless that's enough for two full windows, with every sponsor and limit, and it says what to change.
+
+| `SKETCH_KB` | `LIST_PLACES` | `STET_MEMORY` |
+|-|-|-|
+| 1024 | 1000 | 28M |
+| 1024 | 10000 | 38M |
+| 16384 | 1000 | 61M |
+| 16384 | 10000 | 71M |
+
+That's 24.2 MB, plus 2.3 KB for each of `SKETCH_KB`, plus 1.2 KB for each place. A stored window
+keeps its size, so lower the memory only after two windows have begun with the smaller settings.
+
 ## What's proved, and what's tested
 The proofs assume that the store and its tables work as documented. A caller's calls, or true count,
 are those in the reports that were saved, less each refund that was saved, stopping at 0. So calls

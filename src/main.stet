@@ -11,6 +11,7 @@ import server/http
 import server/saved_state
 import ./calls
 import ./limits
+import ./memory
 import ./plan
 import ./refunds
 import ./reports
@@ -63,8 +64,10 @@ fn main() {
 
   // Check the settings first, since opening the data may upgrade it, and that can't be undone.
   http_config.validate(host)
+  memory.check_plan(free_tier)
   with saved_state.Store = database.open(state.options),
       state.Beginning = semaphore.Semaphore.new(1) {
+    state.check_memory(free_tier)
     state.shorten_window(free_tier)
     key_rules = state.key_rules(keys_per_owner, maintainers.names() + front_ends.names())
     with settings.Given = settings.give(free_tier), settings.Given = settings.give(key_rules) {

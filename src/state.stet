@@ -8,6 +8,7 @@ import server/http { Request, Response, SignedIn }
 import server/rules
 import server/saved_state { Tx }
 import server/store
+import ./memory
 import ./meter { Meter }
 import ./plan { Plan }
 import ./retries { Keys, Uptime }
@@ -18,6 +19,8 @@ pub type State { meter: Meter = Meter(), keys: Keys = Keys() }
 pub State is store.Tables
 
 pub const database = saved_state.Database<State>.new()
+
+pub fn check_memory(plan: Plan) { memory.check_stored(database.state().meter, plan) }
 
 // Earlier releases had the store keep the keys. It's given no new ones, but still looks those up.
 pub const options = saved_state.Options {

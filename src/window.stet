@@ -10,8 +10,8 @@ import ./sketch { Count, HashKey, Sketch }
 pub type Caller = Text where 1 <= it.size <= 128
 pub type Calls = Int where 1 <= it <= 1_000_000
 
-const max_sponsors = 10_000
-const max_limits = 1000  // One change to the store carries them all into a new window.
+pub const max_sponsors = 10_000
+pub const max_limits = 1000  // One change to the store carries them all into a new window.
 
 // A change needs a KB or two of memory for each row that it edits, so a window that has more rows
 // than this to replace is cleared in steps.
