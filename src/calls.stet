@@ -5,22 +5,13 @@ import server/http { Request, Response, SignedIn }
 import server/verbs { Verbs }
 import ./meter { Meter }
 import ./plan { Plan }
-import ./sketch { Count }
+import ./reply { Answer }
 import ./state
-import ./window { Caller, Calls, Tier, Usage }
+import ./window { Caller, Calls, Usage }
 
 pub fn add_routes(edit router: http.Router<Text>) { router.write("POST /calls", report) }
 
 data Report is Json { caller: Caller, calls: Calls = 1 }
-
-data Answer is Json {
-  allowed: Bool,
-  tier: Tier,
-  counted: Count,
-  estimate: Count,
-  free_limit: Count,  // the caller's own, if they have one
-  resets_at: Moment,
-}
 
 data NoRoomForKey is Json { error: Text = "too_many", message: Text = "too_many", allowed: Bool }
 
@@ -33,7 +24,7 @@ fn report(front_end: SignedIn<Text>, request: Request, sent: Report) -> Response
   claim before state.is_refused(asked, _) { asked == sent.caller }
 
   state.write(request, front_end, sent.caller, (meter, plan, _) => {
-    http.json_of(200, count(edit meter, sent, plan))
+    :counted(count(edit meter, sent, plan))
   }) catch e {
     if e.server_kind() is not :too_many_keys { fail e }
 

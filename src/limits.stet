@@ -4,6 +4,7 @@ import json { Json }
 import server/http { Request, Response, Staff, WithSlashes }
 import server/verbs { Verbs }
 import ./meter { Meter }
+import ./reply { Reply }
 import ./sketch { Count }
 import ./state
 import ./window { Allowance, Caller, OwnLimit }
@@ -40,14 +41,14 @@ fn set(maintainer: Staff<Text>, request: Request, caller: WithSlashes, sent: New
 
 // `until` is tested inside the change, so that a retry under the same key gets the first answer
 // even if that time has passed since.
-fn give_limit(edit meter: Meter, name: Caller, sent: NewLimit, now: Moment) -> Response {
+fn give_limit(edit meter: Meter, name: Caller, sent: NewLimit, now: Moment) -> Reply {
   spec was = (old meter).current()
   spec limit = OwnLimit { calls: sent.limit, until: sent.until }
   claim if fails { identical(meter, old meter) }
   claim if sent.until is some(until) and until <= now {
     fails error.Error { status: 400, .. }
   } else if was.outcome_of_limiting(name) is :set {
-    succeeds and result.status == 204 and meter.current().adds_limit_to(was, name, limit)
+    succeeds and result is :done and meter.current().adds_limit_to(was, name, limit)
   } else {
     fails error.Error { status: 409, .. }
   }
@@ -57,7 +58,7 @@ fn give_limit(edit meter: Meter, name: Caller, sent: NewLimit, now: Moment) -> R
   }
 
   match meter.set_limit(name, OwnLimit { calls: sent.limit, until: sent.until }) {
-    :set => http.empty(204)
+    :set => :done
     :is_sponsor => fail error.conflict(code: "is_sponsor")
     :too_many => fail error.conflict(code: "too_many_limits")
   }
@@ -70,16 +71,16 @@ fn remove(maintainer: Staff<Text>, request: Request, caller: WithSlashes) -> Res
   state.write(request, maintainer, name, (meter, _, _) => end_limit(edit meter, name))
 }
 
-fn end_limit(edit meter: Meter, name: Caller) -> Response {
+fn end_limit(edit meter: Meter, name: Caller) -> Reply {
   spec was = (old meter).current()
   claim if was.is_valid() {
     if was.usage(name).tier is :limited {
-      succeeds and result.status == 204 and meter.current().drops_tally_of(was, name)
+      succeeds and result is :done and meter.current().drops_tally_of(was, name)
     } else {
       fails error.Error { status: 404, .. } and identical(meter, old meter)
     }
   }
 
   if not meter.remove_limit(name) { fail error.not_found() }
-  http.empty(204)
+  :done
 }

@@ -4,6 +4,7 @@ import json { Json }
 import server/http { Request, Response, SignedIn }
 import server/verbs { Verbs }
 import ./meter { Meter }
+import ./reply { Reply }
 import ./state
 import ./window { Caller, Calls }
 
@@ -19,11 +20,11 @@ fn refund(front_end: SignedIn<Text>, request: Request, sent: Refund) -> Response
 
 // The window is tested inside the change, so that it can't end in between, and so that a retry
 // under the same key gets the first answer even if it has ended since.
-fn give_back(edit meter: Meter, sent: Refund) -> Response {
+fn give_back(edit meter: Meter, sent: Refund) -> Reply {
   spec was = (old meter).current()
   claim if sent.resets_at == was.ends {
     succeeds
-      and result.status == 204
+      and result is :done
       and meter.current().takes_calls_off(was, sent.caller, sent.calls)
       and meter.changes_only_counts_of(old meter)
   } else {
@@ -32,5 +33,5 @@ fn give_back(edit meter: Meter, sent: Refund) -> Response {
 
   if sent.resets_at != meter.current().ends { fail error.conflict(code: "wrong_window") }
   meter.refund(sent.caller, sent.calls)
-  http.empty(204)
+  :done
 }

@@ -6,6 +6,7 @@ import error
 import sha256
 import server/http { Request, Response }
 import server/store
+import ./reply { Reply }
 
 // It's long enough to retry after a restart or a disk fault.
 pub const key_lifetime = 10m
@@ -54,8 +55,7 @@ fn odd_key() -> error.Error {
   error.with_field(refusal, "idempotency-key")
 }
 
-// Every write that succeeds is answered with 200 and some JSON, or with 204.
-data Held { request: Digest, since_ms: Int, json: Text? }
+data Held { request: Digest, since_ms: Int, reply: Reply }
 
 data ByAge { since_ms: store.Index<Int> }
 
@@ -86,8 +86,7 @@ pub fn Keys.replay(self, owner: Owner, key: Key) -> Response? {
     fail error.new_with_cause(409, reason, :key_conflict, code: "key_reused")
   }
 
-  response = if held.json is some(json) { http.json(200, json) } else { http.empty(204) }
-  response.as_repeat()
+  held.reply.response().as_repeat()
 }
 
 pub fn Keys.has_room_for(self, owner: Owner, per_owner: Int) -> Bool {
@@ -99,17 +98,9 @@ pub fn no_room() -> error.Error {
   error.with_retry_after(refusal, key_lifetime)
 }
 
-pub fn Keys.hold(edit self, owner: Owner, key: Key, response: Response, uptime: Duration) {
-  require response.status is 200 | 204
-
-  json: Text? = if response.status == 204 {
-    none
-  } else {
-    response.bytes()?.utf8() else panic("a write's answer is JSON")
-  }
-
+pub fn Keys.hold(edit self, owner: Owner, key: Key, reply: Reply, uptime: Duration) {
   @uptime_ms = uptime.ms()
-  @held.insert((owner.digest, key.text), Held { request: key.request, since_ms: @uptime_ms, json })
+  @held.insert((owner.digest, key.text), Held { request: key.request, since_ms: @uptime_ms, reply })
 }
 
 // This keeps each change short, and its memory small.

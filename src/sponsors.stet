@@ -4,6 +4,7 @@ import json { Json }
 import server/http { Request, Response, Staff, WithSlashes }
 import server/verbs { Verbs }
 import ./meter { Meter }
+import ./reply { Reply }
 import ./state
 import ./window { Caller }
 
@@ -26,16 +27,16 @@ fn add(maintainer: Staff<Text>, request: Request, caller: WithSlashes) -> Respon
   state.write(request, maintainer, name, (meter, _, _) => begin_sponsorship(edit meter, name))
 }
 
-fn begin_sponsorship(edit meter: Meter, name: Caller) -> Response {
+fn begin_sponsorship(edit meter: Meter, name: Caller) -> Reply {
   spec was = (old meter).current()
   claim if was.can_sponsor(name) {
-    succeeds and result.status == 204 and meter.current().adds_sponsor_to(was, name)
+    succeeds and result is :done and meter.current().adds_sponsor_to(was, name)
   } else {
     fails error.Error { status: 409, .. } and identical(meter, old meter)
   }
 
   if not meter.add_sponsor(name) { fail error.conflict(code: "too_many_sponsors") }
-  http.empty(204)
+  :done
 }
 
 fn remove(maintainer: Staff<Text>, request: Request, caller: WithSlashes) -> Response {
@@ -45,16 +46,14 @@ fn remove(maintainer: Staff<Text>, request: Request, caller: WithSlashes) -> Res
   state.write(request, maintainer, name, (meter, _, _) => end_sponsorship(edit meter, name))
 }
 
-fn end_sponsorship(edit meter: Meter, name: Caller) -> Response {
+fn end_sponsorship(edit meter: Meter, name: Caller) -> Reply {
   spec was = (old meter).current()
   claim if was.usage(name).tier is :sponsor {
-    succeeds
-      and result.status == 204
-      and if was.is_valid() { meter.current().drops_tally_of(was, name) }
+    succeeds and result is :done and if was.is_valid() { meter.current().drops_tally_of(was, name) }
   } else {
     fails error.Error { status: 404, .. } and identical(meter, old meter)
   }
 
   if not meter.remove_sponsor(name) { fail error.not_found() }
-  http.empty(204)
+  :done
 }

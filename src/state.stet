@@ -11,6 +11,7 @@ import server/store
 import ./memory
 import ./meter { Meter }
 import ./plan { Plan }
+import ./reply { Reply }
 import ./retries { Keys, Uptime }
 import ./sketch
 import ./window { Caller }
@@ -66,7 +67,7 @@ pub fn shorten_window(plan: Plan) {
 // Only one request at a time may try to begin a window, so that the memory for that is needed once.
 pub locked port Beginning = semaphore.Semaphore
 
-pub type Change = pure fn(edit Meter, Plan, Moment) -> Response fails error.Error
+pub type Change = pure fn(edit Meter, Plan, Moment) -> Reply fails error.Error
 
 // Makes a route's change to the meter, in the window that has the present time, which `change` is
 // given too. It's `about` one caller. A retry under the same key gets the first response, and
@@ -133,12 +134,10 @@ fn try_write(
     }
 
     state.meter.advance(tx.now, plan, hash_key)
-    response = change(edit state.meter, plan, tx.now)
-    if retry_key is some(key) {
-      state.keys.hold(owner, key, response, key_rules.uptime.now())
-    }
+    reply = change(edit state.meter, plan, tx.now)
+    if retry_key is some(key) { state.keys.hold(owner, key, reply, key_rules.uptime.now()) }
 
-    some(response)
+    some(reply.response())
   })
 }
 
