@@ -1,5 +1,6 @@
 // These tests run the real server on a simulated network, disk and clock.
 import json
+import runtime
 import tasks
 import time
 import server/auth
@@ -1783,5 +1784,26 @@ test "a request that's refused doesn't clear a large window that the clock may c
     expect refund("bo", 1).status() == 409 and set_limit("sam", 1).status() == 409
     expect maintainer().delete("/sponsors/bo").status() == 404 and stored_rows() == rows
     expect maintainer().delete("/sponsors/sam").status() == 204
+  })
+}
+
+test "whatever leaves no room for a key, a report gets 429, and says who is over their limit" {
+  shortage = each("places", "disk", "memory")
+  with_server(() => {
+    start(["RETRY_KEYS={if shortage == "places" { 1 } else { 100 }}"])
+    first = report_with_key("held", "ann", 11)
+    _ = set_limit("bad", 0)
+    for (caller, calls) in [("bad", 1), ("bo", 10)] { _ = report(caller, calls) }
+    if shortage == "disk" { scenarios.set_disk_fault(:full) }
+    runtime.simulate_memory_shortage(shortage == "memory")
+
+    for (caller, is_over) in [("ann", true), ("bad", true), ("bo", false), ("cy", false)] {
+      before = look_up(caller)
+      reply = report_with_key("for-{caller}", caller, 5)
+      expect verdict(reply) == (429, not is_over) and reply.text_at("error") == "too_many"
+      expect reply.header("retry-after") == "600" and look_up(caller) == before
+    }
+
+    expect report_with_key("held", "ann", 11).body == first.body
   })
 }

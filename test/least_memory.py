@@ -3,10 +3,11 @@
 
 Each start has a shorter WINDOW than the last, which begins a new window.
 """
-import os, sys, tempfile
+import os, sys, tempfile, uuid
 
 sys.path.insert(0, os.path.join(os.path.dirname(os.path.abspath(__file__)), "support"))
-from server import (call_many, expect_statuses, least_memory, longest_name, reports, running)
+from server import (FRONT_END_TOKEN, call, call_many, expect_statuses, least_memory, longest_name,
+                    reports, running)
 
 READS = ["/crowding", "/heaviest?limit=1000", "/callers/ann?window=previous"]
 
@@ -24,6 +25,18 @@ def fill(sketch_kb, places):
     expect_statuses(call_many(reports(map(str, range(4 * sketch_kb)), 400_000)), 200)
 
 
+def fill_keys():
+    """Returns how many keys the front end had room for."""
+    statuses = []
+    while 429 not in statuses:
+        keyed = [(*request, uuid.uuid4()) for request in reports(["scraper"] * 1000, 1_000_000)]
+        answers = call_many(keyed, FRONT_END_TOKEN)
+        expect_statuses(answers, 200, 429)
+        statuses += [status for status, _ in answers]
+    call("PUT", "/limits/" + longest_name("limited", 0), {"limit": 0}, key=str(uuid.uuid4()))
+    return statuses.count(200)
+
+
 def begin_window():
     expect_statuses(call_many(("GET", path) for path in READS * 4), 200)
     answers = call_many(reports(names("sponsor", 16) + names("limited", 16)))
@@ -32,20 +45,27 @@ def begin_window():
         == [("sponsor", 1)] * 16 + [("limited", 1)] * 16
 
 
-def check(sketch_kb, places):
-    sizes = dict(SKETCH_KB=sketch_kb, LIST_PLACES=places, FREE_LIMIT=1_000_000)
-    megabytes = least_memory(**sizes)
-    print(f"{sizes} start in {megabytes} MB", flush=True)
+def check(sketch_kb, places, megabytes=None, least_keys=1000):
+    sizes = dict(SKETCH_KB=sketch_kb, LIST_PLACES=places, FREE_LIMIT=1_000_000, RETRY_KEYS=10**9)
+    megabytes = megabytes or least_memory(**sizes)
     with tempfile.TemporaryDirectory(dir=".") as data:
-        for days in [36_500, 3650, 365]:
-            with running(DATA=data, STET_MEMORY=f"{megabytes}M", WINDOW=f"{days}d", **sizes):
-                if days != 36_500:
-                    begin_window()
-                if days != 365:
-                    fill(sketch_kb, places)
-    return megabytes
+        def start(days):
+            return running(DATA=data, STET_MEMORY=f"{megabytes}M", WINDOW=f"{days}d", **sizes)
+
+        with start(36_500):
+            keys = fill_keys()
+            assert keys >= least_keys, keys
+            fill(sketch_kb, places)
+        with start(3650):
+            begin_window()
+            fill(sketch_kb, places)
+        with start(365):
+            begin_window()
+            fill_keys()
+    print(f"{sizes} ran in {megabytes} MB, with {keys} keys", flush=True)
 
 
-assert check(1024, 1000) <= 32  # the default sizes
+check(1024, 1000, megabytes=32, least_keys=20_000)  # the default sizes
+check(1024, 1000)
 check(1, 10_000)
 check(16_384, 1)
