@@ -20,8 +20,8 @@ calls it's refunding, as it is about those that it reports.
    and someone twice as heavy needs it. If I'm made a sponsor or given a limit, I bring the count
    along, and free the place.
 8. Each window has a new, secret hash key, so nobody can work out names that share my counters.
-9. However full the retry keys are, a caller who is exactly counted over their limit is told no, and
-   a report that gets 429 refuses nobody else and changes no count.
+9. Whatever leaves no room for a key, a caller who is exactly counted over their limit is told no,
+   and a report that gets 429 refuses nobody else and changes no count.
 10. A window is cut short only by a `WINDOW` that's shorter than it, and then it keeps every count,
     and I keep every sponsor, and every limit that hasn't lapsed.
 11. With a limit of my own, I'm refused just when my exact count is over it, however crowded the
@@ -103,5 +103,6 @@ calls it's refunding, as it is about those that it reports.
   one first clears it in steps, and other writes wait. If it's interrupted, the old window is lost
   all the same, though that only shows if the clock is then set back.
 - The previous window is the last other one in which anything was saved, so it skips idle ones.
+- With a full disk, only a report that has a key gets 429. Any other write gets 507.
 - An `idempotency-key` is known for as long as it holds its place, which is until the first sweep
   after its ten minutes. There's one every ten seconds. A retry doesn't extend that time.

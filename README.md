@@ -33,9 +33,9 @@ them. If you retry reports, send each with an `idempotency-key` header, or it ma
 keys).
 
 The default `RETRY_KEYS` is enough for about 30 such reports a second. A report that has no room for
-its key gets 429 and isn't counted. **Obey `allowed` in that answer too.** It's false if the caller
-is listed or limited and was already over their limit in this window, whatever the report's own
-`calls` were.
+its key gets 429 and isn't counted, whether it's `RETRY_KEYS`, memory or the disk that ran out.
+**Obey `allowed` in that answer too.** It's false if the caller is listed or limited and was already
+over their limit in this window, whatever the report's own `calls` were.
 
     {"error":"too_many","message":"too_many","allowed":false}
 
@@ -171,9 +171,9 @@ their counts, and removes the limit. With 1,000 limits, another name gets 409 `t
 
 ## Disk space
 The stored rows take at most `SKETCH_KB` for each of the two windows, plus about 200 bytes for each
-place, sponsor and limit in each, plus about 500 for each idempotency key. The store also keeps a
+place, sponsor and limit in each, plus about 100 for each idempotency key. The store also keeps a
 journal, which it compacts as it goes, so allow the data folder 8 MB and twelve times the rows.
-That's 38 MB with the defaults, and up to 120 MB more for a front end that uses all of its keys. All
+That's 38 MB with the defaults, and up to 24 MB more for a front end that uses all of its keys. All
 1,000 limits take about 0.4 MB of rows, so allow 5 MB more for them.
 
 A 4 KB sketch stayed under 6 MB through 60,000 callers. With every size at its largest, the folder
@@ -185,15 +185,20 @@ Data from earlier releases still opens, but they may not be able to open it afte
 The server's memory limit is `STET_MEMORY`, or else its container's or the machine's. It won't start
 unless that's enough for two full windows, with every sponsor and limit, and it says what to change.
 
-| `SKETCH_KB` | `LIST_PLACES` | `STET_MEMORY` |
-|-|-|-|
-| 1024 | 1000 | 28M |
-| 1024 | 10000 | 38M |
-| 16384 | 1000 | 61M |
-| 16384 | 10000 | 71M |
+| `SKETCH_KB` | `LIST_PLACES` | To start | With room for the default `RETRY_KEYS` |
+|-|-|-|-|
+| 1024 | 1000 | 28M | 32M |
+| 1024 | 10000 | 38M | 41M |
+| 16384 | 1000 | 62M | 65M |
+| 16384 | 10000 | 72M | 75M |
 
-That's 24.2 MB, plus 2.3 KB for each of `SKETCH_KB`, plus 1.2 KB for each place. A stored window
-keeps its size, so lower the memory only after two windows have begun with the smaller settings.
+That's 24.5 MB, plus 2.3 KB for each of `SKETCH_KB`, plus 1.2 KB for each place, plus 185 bytes for
+each key. A stored window keeps its size, so lower the memory only after two windows have begun with
+the smaller settings. Stored keys have to fit too.
+
+Keys get the memory that's left, and all tokens share that, so allow `RETRY_KEYS` for each front
+end's name. When it's used up, a new key gets 429, but front ends always leave room for 1,000 of the
+maintainer's. The server logs a warning as it starts if one name's `RETRY_KEYS` won't fit.
 
 ## What's proved, and what's tested
 The proofs assume that the store and its tables work as documented. A caller's calls, or true count,

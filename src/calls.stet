@@ -6,6 +6,7 @@ import server/verbs { Verbs }
 import ./meter { Meter }
 import ./plan { Plan }
 import ./reply { Answer }
+import ./retries
 import ./state
 import ./window { Caller, Calls, Usage }
 
@@ -26,11 +27,11 @@ fn report(front_end: SignedIn<Text>, request: Request, sent: Report) -> Response
   state.write(request, front_end, sent.caller, (meter, plan, _) => {
     :counted(count(edit meter, sent, plan))
   }) catch e {
-    if e.server_kind() is not :too_many_keys { fail e }
+    if not retries.had_no_room(request, e) { fail e }
 
     // Without `allowed`, a caller could turn the limit off by using up the keys.
     allowed = not state.is_refused(sent.caller, front_end)
-    http.json(429, json.encode(NoRoomForKey { allowed })).with_failure(e)
+    http.json(429, json.encode(NoRoomForKey { allowed })).with_failure(retries.no_room())
   }
 }
 

@@ -16,7 +16,7 @@ import ./plan
 import ./refunds
 import ./reports
 import ./sponsors
-import ./state { database }
+import ./state { database, maintainer_role }
 
 fn add_routes(edit router: http.Router<Text>) {
   calls.add_routes(edit router)
@@ -27,8 +27,6 @@ fn add_routes(edit router: http.Router<Text>) {
   router.health("/healthz", () => true)
   router.background(() => state.sweep_keys())
 }
-
-const maintainer_role = 1
 
 fn sign_in(
   request: http.SignInRequest,
@@ -67,9 +65,8 @@ fn main() {
   memory.check_plan(free_tier)
   with saved_state.Store = database.open(state.options),
       state.Beginning = semaphore.Semaphore.new(1) {
-    state.check_memory(free_tier)
+    key_rules = state.key_rules(free_tier, keys_per_owner, maintainers.names() + front_ends.names())
     state.shorten_window(free_tier)
-    key_rules = state.key_rules(keys_per_owner, maintainers.names() + front_ends.names())
     with settings.Given = settings.give(free_tier), settings.Given = settings.give(key_rules) {
       cores.each(config.core_count(port), _ => {
         http.serve(

@@ -1,6 +1,8 @@
-// How much memory the settings need. README.md has the same sum, and test/least_memory.py tries it.
+// How much memory the settings need, and how much that leaves for keys.
+// README.md has the same sum, and test/least_memory.py tries it.
 import runtime
 import settings
+import system
 import ./meter { Meter }
 import ./plan { Plan }
 import ./window { Window }
@@ -14,6 +16,11 @@ const percent_for_data = 70
 const for_program = 8 * megabyte + megabyte / 2  // its code, its requests and rewriting the journal
 const per_page = 800  // That's enough until a page's counters average over ten billion.
 const per_exact_count = 400
+const per_key = 128
+
+// Front ends leave room for this many keys, so that they can't use up the maintainer's.
+pub const maintainers_keys = 1000
+const least_keys = 2 * maintainers_keys
 
 // Returns the most that a window's rows can take, now or after it's next reopened.
 fn most_for(stored: Window, plan: Plan) -> Int {
@@ -22,28 +29,29 @@ fn most_for(stored: Window, plan: Plan) -> Int {
   pages * per_page + exact_counts * per_exact_count
 }
 
-fn most_for_meter(meter: Meter, plan: Plan) -> Int {
-  for_program + most_for(meter.even, plan) + most_for(meter.odd, plan)
-}
-
 // Fails unless full windows of the plan's sizes would fit.
 pub fn check_plan(plan: Plan) {
-  require_room(most_for_meter(Meter(), plan), "or lower SKETCH_KB or LIST_PLACES")
+  _ = room_for_keys_or_fail(Meter(), plan, least_keys, "or lower SKETCH_KB or LIST_PLACES")
 }
 
-// Fails unless the stored windows would fit too, since they keep their sizes until they're
-// replaced.
-pub fn check_stored(meter: Meter, plan: Plan) {
-  require_room(most_for_meter(meter, plan), "until what's stored has shrunk to these settings")
+// Returns how many keys fit in the memory that the windows can never need. Fails unless what's
+// stored fits too, since a window keeps its size until it's replaced.
+pub fn room_for_keys(meter: Meter, plan: Plan, stored_keys: Size) -> Int {
+  advice: Literal = "until the stored windows and keys have been replaced"
+  room_for_keys_or_fail(meter, plan, max(stored_keys, least_keys), advice)
 }
 
-fn require_room(bytes: Int, advice: Literal) {
-  limit = runtime.read(:memory_limit) else return
-  needed = (bytes * 100).ceil_div(percent_for_data)
-  if limit < needed {
+fn room_for_keys_or_fail(meter: Meter, plan: Plan, keys: Size, advice: Literal) -> Int {
+  limit = runtime.read(:memory_limit) else return system.no_limit
+  for_meter = for_program + most_for(meter.even, plan) + most_for(meter.odd, plan)
+  room = (limit * percent_for_data / 100 - for_meter) / per_key
+  if room < keys {
+    megabytes = ((for_meter + keys * per_key) * 100).ceil_div(percent_for_data * megabyte)
     fail settings.invalid(
       "STET_MEMORY",
-      "is too low. Raise it, and any container's limit, to {needed.ceil_div(megabyte)}M, {advice}",
+      "is too low. Raise it, and any container's limit, to {megabytes}M, {advice}",
     )
   }
+
+  room
 }

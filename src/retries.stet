@@ -89,13 +89,19 @@ pub fn Keys.replay(self, owner: Owner, key: Key) -> Response? {
   held.reply.response().as_repeat()
 }
 
-pub fn Keys.has_room_for(self, owner: Owner, per_owner: Int) -> Bool {
-  @held.count_under(owner.digest) < per_owner
+pub fn Keys.has_room_for(self, owner: Owner, per_owner: Int, in_all: Int) -> Bool {
+  @held.count_under(owner.digest) < per_owner and @held.size() < in_all
 }
 
 pub fn no_room() -> error.Error {
   refusal = error.with_server_kind(error.new(429, code: "too_many"), :too_many_keys)
   error.with_retry_after(refusal, key_lifetime)
+}
+
+// Returns whether a write changed nothing because its key couldn't be stored, whatever ran out.
+pub fn had_no_room(request: Request, failure: error.Error) -> Bool {
+  is_full = failure.status == 507 and failure.had_no_effect()
+  failure.server_kind() is :too_many_keys or (is_full and key_of(request) is not none)
 }
 
 pub fn Keys.hold(edit self, owner: Owner, key: Key, reply: Reply, uptime: Duration) {

@@ -4,6 +4,7 @@ import semaphore
 import settings
 import system
 import tasks
+import server/config
 import server/http { Request, Response, SignedIn }
 import server/rules
 import server/saved_state { Tx }
@@ -21,7 +22,7 @@ pub State is store.Tables
 
 pub const database = saved_state.Database<State>.new()
 
-pub fn check_memory(plan: Plan) { memory.check_stored(database.state().meter, plan) }
+pub const maintainer_role = 1
 
 // Earlier releases had the store keep the keys. It's given no new ones, but still looks those up.
 pub const options = saved_state.Options {
@@ -29,16 +30,30 @@ pub const options = saved_state.Options {
   max_idempotency_keys_per_caller: system.no_limit,
 }
 
-pub data KeyRules { per_owner: Int, uptime: Uptime, has_old_keys: Bool }
+pub type KeyRules { per_owner: Int, room_in_memory: Int, uptime: Uptime, has_old_keys: Bool }
 
-// Call this as the server starts, with the names of all the tokens.
-pub fn key_rules(per_owner: Int, names: [Text]) -> KeyRules {
+// Call this as the server starts, with the names of all the tokens. It fails if there's too little
+// memory for what's stored.
+pub fn key_rules(plan: Plan, per_owner: Int, names: [Text]) -> KeyRules {
+  stored = database.state()
+  room_in_memory = memory.room_for_keys(stored.meter, plan, stored.keys.size())
+  for_front_ends = room_in_memory - memory.maintainers_keys
+  if for_front_ends < per_owner {
+    Log.line("WARNING: RETRY_KEYS is more than the {for_front_ends} keys that fit in STET_MEMORY")
+  }
+
   has_old_keys = database.change(rules.no_caller(), (_, tx) => {
     tx.rollback()
     names.any(name => tx.remove_idempotency_keys(name))
   })
 
-  KeyRules { per_owner, uptime: database.state().keys.resume_uptime(), has_old_keys }
+  KeyRules { per_owner, room_in_memory, uptime: stored.keys.resume_uptime(), has_old_keys }
+}
+
+// Returns how many keys there may be in all, once someone with this role has added theirs.
+fn KeyRules.room_for(self, role: Int, is_memory_short: Bool) -> Int {
+  if role == maintainer_role { return @room_in_memory }
+  if is_memory_short { 0 } else { @room_in_memory - memory.maintainers_keys }
 }
 
 // Removes keys as their time is up. It also saves the uptime, so that a restart delays that little.
@@ -116,11 +131,15 @@ fn try_write(
   plan = settings.Given<Plan>.get()
   key_rules = settings.Given<KeyRules>.get()
   hash_key = sketch.new_key()
+
+  // It can be short of what was planned, as when an earlier release's keys have filled it.
+  is_memory_short = retry_key is not none and not config.has_memory_for_growth()
   database.change(by, (state, tx) => {
     owner = retries.Owner(tx.caller_id, tx.role)
     if retry_key is some(key) {
       if state.keys.replay(owner, key) is some(first) { return some(first) }
-      if not state.keys.has_room_for(owner, key_rules.per_owner) { fail retries.no_room() }
+      in_all = key_rules.room_for(tx.role, is_memory_short)
+      if not state.keys.has_room_for(owner, key_rules.per_owner, in_all) { fail retries.no_room() }
     }
 
     if not may_begin and state.meter.is_due_for_new(tx.now, plan) { return none }
