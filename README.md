@@ -208,8 +208,8 @@ that you serve after a 429 aren't among them, unless you report them again.
 **Proved for every sequence of reports, refunds, sponsorships, limits, restarts, clock readings and
 settings** (src/history.stet):
 - An estimate is never below the caller's true count for the window. That holds even if the clock
-  leaves the window and comes back, unless two others began meanwhile or `WINDOW` is now shorter
-  than it.
+  leaves the window and comes back, unless two others began meanwhile, it was being cleared for the
+  second, or `WINDOW` is now shorter than it.
 - A caller is refused only if they really made more calls than their limit in the window, not
   counting those that were refunded, or made as a sponsor. A sponsor is never refused.
 - A caller is a sponsor from when they're named until they're removed, and at no other time. Someone
@@ -226,6 +226,8 @@ settings** (src/history.stet):
   current window and the previous one both show a `counted` that's no more than the caller's calls
   in that time, and an `estimate` that's no less. That assumes that the clock moves on during a
   restart with a shorter `WINDOW`.
+- Before anything is saved in a new window, a read finds the caller that it names, the limits, the
+  window's times and the previous window just as a write would (from 1970 to the year 11,000).
 - No report is counted in a window that's longer than the present `WINDOW`.
 - When a report has no room for its key, the meter says no to a listed or limited caller who is
   already over their limit in this window, and to nobody else.
@@ -241,6 +243,7 @@ src/limits.stet):
 - A new window has no calls, the same sponsors and the configured sizes, and ends at the next
   multiple of `WINDOW` (if that's before the year 20,000). It doesn't overlap the last, unless the
   clock was set back.
+- The previous window is only cleared once the current one is over, and never if it could carry on.
 - If a window ends while the clock is back in the previous one, that one carries on, with its counts
   and the latest sponsors and limits. But if it's longer than `WINDOW`, a new one begins.
 - An estimated caller is listed at their next report if their estimate is then at least
@@ -263,12 +266,12 @@ src/limits.stet):
 **Proved of every change that's saved** (src/state.stet):
 - No window gets more counters or listed callers than its size. Each write also checks that as it
   runs.
-- A window isn't edited while it's the previous one.
+- A window isn't edited while it's the previous one, except to clear it once the current one is over.
 - Within a window, an estimate falls only as it does in a refund: the caller is counted exactly, and
   that count falls by at least as much, or to 0.
 - A window that's ended early keeps every count, sponsor and limit.
-- The window that the clock is in is never discarded, unless it's the previous one and makes way for
-  a shorter one.
+- The window that the clock is in is never discarded, unless it's the previous one, and makes way
+  for a shorter one or is cleared as above.
 
 **Where the proofs stop:**
 - They're about the meter, and not about HTTP requests. If a retry is saved again, they take it for
@@ -297,6 +300,7 @@ were sent, and the settings that were read. These are only tested:
 - That each window's hash key is random, and that replies don't depend on it while no counters are
   shared. In a crowded sketch, estimates do show which callers share counters.
 - That counts, refunds and limits survive crashes, disk faults, retries and races.
+- That the memory which the server asks for is enough. test/least_memory.py fills every table in it.
 - That a key lasts ten minutes of running time under any clock, whose it is, and the limit on keys.
 
 The size of the data folder, journal included, is measured by test/flood.py and slow/largest.py, and

@@ -14,17 +14,23 @@ pub type Action =
   | set_limit(Caller, OwnLimit)
   | remove_limit(Caller)
   | start
+  | make_way  // one step of clearing a window, after which the server may stop
 
 // The clock, the settings and the key may be anything at each change.
 pub data Change { now: Moment, plan: Plan, key: HashKey, action: Action }
 
-// Returns false if the route would refuse the change, or a start has nothing to save.
+// It's a route's change, which is made in the window that has its time.
+fn Change.is_a_write(self) -> Bool { @action is not :start | :make_way }
+
+// Returns false if the route would refuse the change, or there's nothing to save.
 fn apply(edit meter: Meter, change: Change) -> Bool {
   spec was = (old meter).current()
   spec earlier = (old meter).previous()
   claim if (old meter).is_valid() { meter.is_valid() }
   claim every me: Caller {
-    meter.previous().usage(me) == if change.leaves(was) { was.usage(me) } else { earlier.usage(me) }
+    meter.only_clears(old meter, change.now)
+      or meter.previous().usage(me)
+        == if change.leaves(was) { was.usage(me) } else { earlier.usage(me) }
   }
 
   claim every me: Caller {
@@ -42,13 +48,17 @@ fn apply(edit meter: Meter, change: Change) -> Bool {
     }
   }
 
-  if change.action is not :start { meter.advance(change.now, change.plan, change.key) }
+  if change.is_a_write() { meter.advance(change.now, change.plan, change.key) }
   act(edit meter, change)
 }
 
 fn act(edit meter: Meter, change: Change) -> Bool {
   claim if change.action is :start {
     identical(meter, old meter) or meter.only_cuts_short(old meter, change.now)
+  } else if change.action is :make_way {
+    identical(meter, old meter)
+      or meter.only_cuts_short(old meter, change.now)
+      or meter.only_clears(old meter, change.now)
   } else {
     meter.changes_only_counts_of(old meter)
   }
@@ -62,6 +72,7 @@ fn act(edit meter: Meter, change: Change) -> Bool {
 
   match change.action {
     :start => meter.shorten(change.now, change.plan)
+    :make_way => meter.make_way(change.now, change.plan)
     :report(caller, calls) => {
       meter.record(caller, calls, change.plan)
       true
@@ -105,7 +116,7 @@ spec fn Change.count_for(self, me: Caller, count: Int) -> Int {
 
 // A start can cut a window short, but it's the next change that leaves it for another.
 spec fn Change.leaves(self, current: Window) -> Bool {
-  @action is not :start and not current.carries_on(@now, @plan)
+  @is_a_write() and not current.carries_on(@now, @plan)
 }
 
 // What I really did in one window, less the calls that were refunded.
@@ -132,7 +143,7 @@ pub fn keeps_promises(history: [Change], me: Caller, free_limit: plan.Limit) -> 
   for change in history {
     invariant meter.is_valid()
     invariant truth.fits(meter.current().usage(me))
-    invariant earlier_truth.fits(meter.previous().usage(me))
+    invariant if meter.previous().was_opened() { earlier_truth.fits(meter.previous().usage(me)) }
     invariant is_sponsor == (meter.current().usage(me).tier is :sponsor)
 
     spec is_over = change.leaves(meter.current())
@@ -252,23 +263,41 @@ pub fn refuses_as_a_report_would(edit meter: Meter, change: Change, me: Caller) 
   proof_only(is_refused == (usage.tier is :listed | :limited and usage.counted > limit))
 }
 
-// A preview shows me, the limits and the previous window just as they'd be after a write.
-pub fn previews_as_a_write_would(edit meter: Meter, change: Change, me: Caller) -> ProofOnly<Bool> {
+// A preview shows the caller that it's about, the limits, the times and the previous window just as
+// a write would find them.
+pub fn previews_as_a_write_would(
+  edit meter: Meter,
+  change: Change,
+  about: Caller?,
+) -> ProofOnly<Bool> {
   proved require meter.is_valid()
+  require 0 <= change.now.micros() < 1 << 58 and change.plan.window_length.micros() < 1 << 58
   claim result
 
   var shown = copy meter
-  shown.preview(me, change.now, change.plan, change.key)
+
+  // allow(lost-edit): this copy is only for the proof
+  shown.preview(about, change.now, change.plan, change.key)
   meter.advance(change.now, change.plan, change.key)
-  spec has_the_limits = every caller: Caller {
+  prove identical(shown.previous(), meter.previous())
+  prove shown.current().has_shape_of(meter.current())
+  prove every caller: Caller {
+    shown.current().usage(caller).own_limit == meter.current().usage(caller).own_limit
+  }
+
+  spec shows_the_caller = if about is some(me) {
+    shown.current().usage(me) == meter.current().usage(me)
+  }
+
+  spec shows_the_limits = every caller: Caller {
     shown.current().usage(caller).own_limit == meter.current().usage(caller).own_limit
   }
 
   proof_only(
-    shown.current().usage(me) == meter.current().usage(me)
+    shows_the_caller
+      and shows_the_limits
       and shown.current().has_shape_of(meter.current())
-      and identical(shown.previous(), meter.previous())
-      and has_the_limits,
+      and identical(shown.previous(), meter.previous()),
   )
 }
 
@@ -335,13 +364,15 @@ pub fn counts_by_the_clock(history: [Change], me: Caller) -> ProofOnly<Bool> {
           or meter.current().length_micros() <= history[done - 1].plan.window_length.micros())
     }
 
-    invariant meter.current().starts <= meter.current().ends
+    invariant Moment.epoch() <= meter.current().starts <= meter.current().ends
     invariant every earlier in history[..done] {
-      earlier.action is :start or earlier.now < meter.current().ends
+      not earlier.is_a_write() or earlier.now < meter.current().ends
     }
 
     invariant accounts_for(meter.current(), history[..done], me)
-    invariant accounts_for(meter.previous(), history[..done], me)
+    invariant if meter.previous().was_opened() {
+      accounts_for(meter.previous(), history[..done], me)
+    }
 
     spec was = meter.current()
     prove if was.ends > change.now and was.length_micros() > change.plan.window_length.micros() {
@@ -362,18 +393,18 @@ pub fn counts_by_the_clock(history: [Change], me: Caller) -> ProofOnly<Bool> {
         calls_between(history[..done], me, was.starts, was.ends)
       }
 
-    prove change.action is :start or (previous.ends <= current.starts <= change.now < current.ends)
+    prove not change.is_a_write() or (previous.ends <= current.starts <= change.now < current.ends)
   }
 
   current = meter.current()
   spec has_the_present = if history.last() is some(last) {
-    last.action is :start or current.starts <= last.now < current.ends
+    not last.is_a_write() or current.starts <= last.now < current.ends
   }
 
   proof_only(
     has_the_present
       and accounts_for(current, history, me)
-      and accounts_for(meter.previous(), history, me),
+      and if meter.previous().was_opened() { accounts_for(meter.previous(), history, me) },
   )
 }
 
@@ -383,7 +414,7 @@ spec fn accounts_for(window: Window, history: [Change], me: Caller) -> Bool {
 }
 
 spec fn calls_between(history: [Change], me: Caller, starts: Moment, ends: Moment) -> Int {
-  claim if (every change in history { change.action is :start or change.now < starts }) {
+  claim if (every change in history { not change.is_a_write() or change.now < starts }) {
     result == 0
   }
 
@@ -399,7 +430,7 @@ proof fn cutting_loses_no_call(
   cut: Moment,
   ends: Moment,
 ) {
-  require cut <= ends and every change in history { change.action is :start or change.now < cut }
+  require cut <= ends and every change in history { not change.is_a_write() or change.now < cut }
   claim calls_between(history, me, starts, cut) == calls_between(history, me, starts, ends)
 }
 
@@ -407,7 +438,7 @@ proof fn cutting_loses_no_call(
 // longer than the WINDOW that the server has now. So my calls aren't held against me for longer
 // than that.
 pub fn keeps_to_window(edit meter: Meter, change: Change) -> ProofOnly<Bool> {
-  require change.action is not :start
+  require change.is_a_write()
   claim result
 
   _ = apply(edit meter, change)

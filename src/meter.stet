@@ -119,6 +119,7 @@ pub fn Meter.advance(edit self, now: Moment, plan: Plan, key: HashKey) {
     every caller: Caller {
       @current().usage(caller).estimate == 0
         and @current().usage(caller).counted == 0
+        and @current().usage(caller).tier is not :listed
         and (@current().usage(caller).tier is :sponsor) == (was.usage(caller).tier is :sponsor)
     }
   }

@@ -245,13 +245,13 @@ pub State is saved_state.Stored {
 
     if not tx.skips_proof and not tx.saves_nothing() {
       proved require if before.meter.is_valid() { after.meter.is_valid() }
-      spec begins_nothing =
-        identical(after.meter, before.meter) or after.meter.only_clears(before.meter, tx.now)
-      proved require if before.meter.is_valid() {
-        begins_nothing
-          or (after.meter.follows(before.meter, tx.now)
-            and after.meter.remembers(before.meter, tx.now))
-      }
+
+      // Sweeping keys and clearing a window are the only changes that don't advance the meter.
+      spec advances = before.meter.is_valid()
+        and not identical(after.meter, before.meter)
+        and not after.meter.only_clears(before.meter, tx.now)
+      proved require if advances { after.meter.follows(before.meter, tx.now) }
+      proved require if advances { after.meter.remembers(before.meter, tx.now) }
     }
   }
 }

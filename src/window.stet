@@ -466,6 +466,7 @@ pub fn Window.reopen(edit self, last: Window, now: Moment, plan: Plan, key: Hash
   claim if last.ends <= now { last.ends <= @starts }
   claim @length_micros() <= plan.window_length.micros()
   claim every caller: Caller { @usage(caller).counted == 0 and @usage(caller).estimate == 0 }
+  claim every caller: Caller { @usage(caller).tier is not :listed }
   claim every caller: Caller {
     (@usage(caller).tier is :sponsor) == (last.usage(caller).tier is :sponsor)
   }
@@ -546,11 +547,24 @@ fn Window.stale_sponsors(self, last: Window, limit: Size?) -> List<Caller> {
 
   var stale = List<Caller>()
   for row in @sponsors.all() {
+    invariant every caller: Caller {
+      @sponsors.row(caller) is none
+        or stale.has(caller)
+        or @sponsors.row(caller) == last.next_sponsor_row(caller)
+        or _rest.rows_left().has(caller)
+    }
+
     if limit == stale.size { return stale }
     if row.value() != Tally {} or not last.sponsors.has(row.key()) { stale.push(row.key()) }
   }
 
   for row in last.sponsors.all() {
+    invariant every caller: Caller {
+      stale.has(caller)
+        or @sponsors.row(caller) == last.next_sponsor_row(caller)
+        or (@sponsors.row(caller) is none and _rest.rows_left().has(caller))
+    }
+
     if limit == stale.size { return stale }
     if not @sponsors.has(row.key()) { stale.push(row.key()) }
   }
