@@ -93,8 +93,9 @@ limits of that are:
 - Time that the server spends stopped doesn't count, and each restart can lose up to ten seconds
   more. So after a long stop, keys still hold their places for the rest of their ten minutes, and
   are still known. Never use one key for two requests.
-- Keys that an earlier release saved still expire by the machine's clock, and don't count toward
-  `RETRY_KEYS`. So keep the clock right for the ten minutes after you upgrade.
+- Keys that an earlier release saved still expire by the machine's clock, so keep that right for
+  the ten minutes after you upgrade. They don't count toward `RETRY_KEYS`, and until they expire,
+  they take about 300 bytes each on top of what Memory allows for.
 
 **Front ends' keys go by the token's name,** since two front ends may choose the same key for
 different calls. So front ends that retry each other's requests need tokens with one name, and then
