@@ -579,16 +579,7 @@ fn Window.renew_sponsors(edit self, names: [Caller], last: Window) {
       == if names.has(caller) { last.next_sponsor_row(caller) } else { old @sponsors.row(caller) }
   }
 
-  for done, name in names {
-    invariant every caller: Caller {
-      @sponsors.row(caller)
-        == if names[..done].has(caller) {
-          last.next_sponsor_row(caller)
-        } else {
-          old @sponsors.row(caller)
-        }
-    }
-
+  for name in names {
     if last.sponsors.has(name) { @sponsors.put(name, Tally {}) } else { @sponsors.remove(name) }
   }
 }
