@@ -100,8 +100,8 @@ calls it's refunding, as it is about those that it reports.
 - `resets_at` is compared as a time, so it may be written with any offset. A refund is refused first
   for a bad body, then for its key, and then for its window.
 - If the window that a new one replaces has more than about 250 rows, the write that begins the new
-  one first clears it in steps, and other writes wait. If it's interrupted, the old window is lost
-  all the same, though that only shows if the clock is then set back.
+  one first clears it in steps, and other writes wait. If it's then interrupted, or names one
+  sponsor too many, the old window is lost all the same. That only shows if the clock is set back.
 - The previous window is the last other one in which anything was saved, so it skips idle ones.
 - With a full disk, only a report that has a key gets 429. Any other write gets 507.
 - An `idempotency-key` is known for as long as it holds its place, which is until the first sweep

@@ -201,6 +201,9 @@ Keys get the memory that's left, and all tokens share that, so allow `RETRY_KEYS
 end's name. When it's used up, a new key gets 429, but front ends always leave room for 1,000 of the
 maintainer's. The server logs a warning as it starts if one name's `RETRY_KEYS` won't fit.
 
+When a wrong clock is put right, the window that carries on takes the latest sponsors in one write.
+If thousands were added or removed meanwhile, that can need up to 20 MB more than the table says.
+
 ## What's proved, and what's tested
 The proofs assume that the store and its tables work as documented. A caller's calls, or true count,
 are those in the reports that were saved, less each refund that was saved, stopping at 0. So calls
