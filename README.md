@@ -270,7 +270,8 @@ src/limits.stet):
 **Proved of every change that's saved** (src/state.stet):
 - No window gets more counters or listed callers than its size. Each write also checks that as it
   runs.
-- A window isn't edited while it's the previous one, except to clear it once the current one is over.
+- A window isn't edited while it's the previous one, except to clear it once the current one is
+  over.
 - Within a window, an estimate falls only as it does in a refund: the caller is counted exactly, and
   that count falls by at least as much, or to 0.
 - A window that's ended early keeps every count, sponsor and limit.
