@@ -24,7 +24,7 @@ def wait_for_next_window():
 
 
 with running(SKETCH_KB=SKETCH_KB, LIST_PLACES=LIST_PLACES, FREE_LIMIT=1_000_000,
-             NEAR_LIMIT=1_000_000, WINDOW=f"{WINDOW}s") as disk:
+             NEAR_LIMIT=1_000_000, WINDOW=f"{WINDOW}s") as server:
     in_parallel(lambda n: call("PUT", "/sponsors/" + longest_name("sponsor", n)), range(SPONSORS))
     largest_limit = {"limit": 1_000_000_000, "until": "9999-12-31T23:59:59.999Z"}
     timed("1,000 limits", lambda: in_parallel(
@@ -34,7 +34,7 @@ with running(SKETCH_KB=SKETCH_KB, LIST_PLACES=LIST_PLACES, FREE_LIMIT=1_000_000,
     def visit(number):
         assert report(longest_name("visitor", number), 400_000)["allowed"]
         if number % 50 == 0:
-            sizes.append(disk())
+            sizes.append(server.bytes_on_disk())
 
     for _ in range(2):
         wait_for_next_window()

@@ -1807,3 +1807,99 @@ test "whatever leaves no room for a key, a report gets 429, and says who is over
     expect report_with_key("held", "ann", 11).body == first.body
   })
 }
+
+test "a retry of a report gets the first answer, even after its window has ended" {
+  with_server(() => {
+    move_clock(14h + 58m)
+    first = report_with_key("a", "ann", 11)
+    expect not is_allowed(first) and first.int_at("counted") == 11
+    wait(5m)
+    retry = report_with_key("a", "ann", 11)
+    expect retry.body == first.body and retry.text_at("resets_at") == end_of_first_day
+    expect look_up("ann").2 == 0 and look_up("ann", "previous") == ("listed", 11, 11)
+  })
+}
+
+test "keys are still known after RETRY_KEYS is lowered, and leave no room for more" {
+  with_server(() => {
+    for key in ["a", "b", "c"] { _ = report_with_key(key, "ann", 9) }
+    start(["RETRY_KEYS=1"])
+    for (key, count) in [("a", 9), ("b", 18), ("c", 27)] {
+      retry = report_with_key(key, "ann", 9)
+      expect retry.status() == 200 and retry.int_at("counted") == count
+    }
+
+    expect verdict(report_with_key("d", "ann", 1)) == (429, false) and counted("ann") == 27
+  })
+}
+
+test "a retry of a limit's removal doesn't remove a newer limit" {
+  with_server(() => {
+    retrying = maintainer().with_header("idempotency-key", "d")
+    _ = set_limit("ann", 0)
+    expect retrying.delete("/limits/ann").status() == 204
+    _ = set_limit("ann", 3)
+    expect retrying.delete("/limits/ann").status() == 204 and look_up("ann").0 == "limited"
+  })
+}
+
+test "after a long stop, a key is known, and holds its place for the rest of its ten minutes" {
+  with_server(() => {
+    start(["RETRY_KEYS=1"])
+    first = report_with_key("a", "ann", 9)
+    wait(1m)
+    kill()
+    wait(48h)
+    start([])
+    expect report_with_key("a", "ann", 9).body == first.body and look_up("ann").2 == 0
+    expect verdict(report_with_key("b", "bo", 1)) == (429, true)
+
+    wait(10m)
+    reply = report_with_key("b", "bo", 1)
+    expect reply.status() == 200 and reply.int_at("estimate") == 1
+  })
+}
+
+test "a key outlasts a spell with a full disk, and then makes way on time" {
+  with_server(() => {
+    start(["RETRY_KEYS=1"])
+    _ = report_with_key("a", "ann", 9)
+    scenarios.set_disk_fault(:full)
+    wait(1m)
+    scenarios.set_disk_fault(:ok)
+    wait(5m)
+    retry = report_with_key("a", "ann", 9)
+    expect retry.status() == 200 and retry.int_at("counted") == 9
+
+    wait(6m)
+    reply = report_with_key("b", "ann", 1)
+    expect reply.status() == 200 and reply.int_at("counted") == 10
+  })
+}
+
+test "with a full disk, any write but a report with a key gets 507, and changes nothing" {
+  with_server(() => {
+    _ = report("ann", 11)
+    scenarios.set_disk_fault(:full)
+    keyless = report("ann")
+    expect keyless.status() == 507 and not keyless.body.contains("allowed")
+    expect refund_with_key("a", "ann", 2).status() == 507
+    retrying = maintainer().with_header("idempotency-key", "d")
+    expect retrying.put("/limits/ann", `{"limit":0}`).status() == 507
+    expect look_up("ann") == ("listed", 11, 11)
+  })
+}
+
+test "a name that can't be sent in a path is metered, but can't be looked up or given anything" {
+  with_server(() => {
+    for at, (name, status) in [("\u{fffd}", 404), ("a/../b", 400)] {
+      expect verdict(report(name, 11)) == (200, false)
+      heaviest = maintainer().get("/heaviest")
+      expect List.filled_by(at + 1, n => heaviest.text_at("callers.{n}.caller")).has(name)
+
+      expect maintainer().get("/callers/{name.percent_encode()}").status() == status
+      expect maintainer().put("/sponsors/{name.percent_encode()}", "").status() == status
+      expect set_limit(name, 0).status() == status
+    }
+  })
+}

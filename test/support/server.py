@@ -1,5 +1,5 @@
 """Runs the built program, and calls it, for the scripts in test/ and slow/."""
-import contextlib, http.client, json, os, socket, subprocess, tempfile, threading
+import contextlib, dataclasses, http.client, json, os, pathlib, socket, subprocess, tempfile, threading
 from concurrent.futures import ThreadPoolExecutor
 
 TOKEN = "maintainer-token-0123456789"
@@ -11,9 +11,18 @@ class WontStart(Exception):
     """Has the server's exit code, and the last line of its log."""
 
 
+@dataclasses.dataclass
+class Server:
+    data: pathlib.Path
+    log: pathlib.Path
+
+    def bytes_on_disk(self):
+        return sum(file.stat().st_size for file in os.scandir(self.data))
+
+
 @contextlib.contextmanager
 def running(**settings):
-    """Yields a function that returns the size of the server's data folder, in bytes."""
+    """Runs the program with these settings, and yields it as a Server once it's ready."""
     with tempfile.TemporaryDirectory(dir=".") as folder, open(f"{folder}/log", "w+") as log:
         data = settings.pop("DATA", os.path.join(folder, "data"))
         env = dict(os.environ, DATA=data, BACKUP_SENT="none", MAINTAINER_TOKENS=f"mia:{TOKEN}",
@@ -25,7 +34,7 @@ def running(**settings):
                 exit_code = server.wait()
                 log.seek(0)
                 raise WontStart(exit_code, log.readlines()[-1])
-            yield lambda: sum(file.stat().st_size for file in os.scandir(data))
+            yield Server(pathlib.Path(data), pathlib.Path(log.name))
         finally:
             vars(local).pop("connection", None)
             server.terminate()
