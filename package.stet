@@ -8,10 +8,12 @@ limits src/main.stet
   may edit ($DATA or data) including $MORE_DATA
   // The proofs in src/history.stet cover these calls of the meter, so a new one belongs there too.
   only src/state, src/history may use src/meter.Meter.advance, src/meter.Meter.shorten
-  only src/state, src/history may use src/meter.Meter.make_way, src/meter.Meter.preview
+  only src/state, src/history may use src/meter.Meter.make_way
+  only src/state, src/reads, src/history may use src/meter.Meter.preview
   only src/calls, src/history may use src/meter.Meter.record
   only src/refunds, src/history may use src/meter.Meter.refund
   only src/sponsors, src/history may use src/meter.Meter.add_sponsor, src/meter.Meter.remove_sponsor
   only src/limits, src/history may use src/meter.Meter.set_limit, src/meter.Meter.remove_limit
   only src/state may use saved_state.Database.write, saved_state.Database.change
+  only src/state, src/reads may use saved_state.Database.read, saved_state.Database.state
   nobody may use saved_state.Tx.skip_proof

@@ -4,6 +4,7 @@ import json { Json }
 import server/http { Request, Response, Staff, WithSlashes }
 import server/verbs { Verbs }
 import ./meter { Meter }
+import ./reads
 import ./reply { Reply }
 import ./sketch { Count }
 import ./state
@@ -21,7 +22,7 @@ CallerLimit is Json { writes_null = true }
 data Limits is Json { limits: List<CallerLimit> }
 
 fn list(_: Staff<Text>, request: Request) -> Limits {
-  state.read(request, (meter, _) => {
+  reads.read(request, (meter, _) => {
     limits = meter.current().limits().map(((caller, limit, counted)) => {
       CallerLimit { caller, limit: limit.calls, until: limit.until, counted }
     })

@@ -5,8 +5,8 @@ import server/http { Request, Staff, WithSlashes }
 import server/verbs { Verbs }
 import ./meter { Meter }
 import ./plan { Places }
+import ./reads
 import ./sketch { Count, Crowding }
-import ./state
 import ./window { Caller, Tier, Usage, Window }
 
 pub fn add_routes(edit router: http.Router<Text>) {
@@ -39,7 +39,7 @@ fn show_caller(
   query: InWindow,
 ) -> CallerUsage {
   name = error.found(Caller.of(caller.text))
-  state.read(request, about: name, (meter, _) => {
+  reads.read(request, about: name, (meter, _) => {
     CallerUsage(name, chosen(meter, query.window).usage(name))
   })
 }
@@ -49,7 +49,7 @@ data TopInWindow is http.Query { window: Which = :current, limit: Top = 20 }
 data Heaviest is Json { starts: Moment, ends: Moment, callers: List<CallerUsage> }
 
 fn show_heaviest(_: Staff<Text>, request: Request, query: TopInWindow) -> Heaviest {
-  state.read(request, (meter, _) => {
+  reads.read(request, (meter, _) => {
     shown = chosen(meter, query.window)
     callers = shown.heaviest(query.limit).map(((caller, usage)) => CallerUsage(caller, usage))
     Heaviest { starts: shown.starts, ends: shown.ends, callers }
@@ -60,7 +60,7 @@ data ListUse { places: Places, used: Size }
 data Tables is Json { starts: Moment, ends: Moment, sketch: Crowding, list: ListUse }
 
 fn show_crowding(_: Staff<Text>, request: Request, query: InWindow) -> Tables {
-  state.read(request, (meter, plan) => {
+  reads.read(request, (meter, plan) => {
     shown = chosen(meter, query.window)
     Tables {
       starts: shown.starts,

@@ -4,6 +4,7 @@ import json { Json }
 import server/http { Request, Response, Staff, WithSlashes }
 import server/verbs { Verbs }
 import ./meter { Meter }
+import ./reads
 import ./reply { Reply }
 import ./state
 import ./window { Caller }
@@ -17,7 +18,7 @@ pub fn add_routes(edit router: http.Router<Text>) {
 data Sponsors is Json { sponsors: List<Caller> }
 
 fn list(_: Staff<Text>, request: Request) -> Sponsors {
-  Sponsors { sponsors: state.sponsor_names(request) }
+  Sponsors { sponsors: reads.sponsor_names(request) }
 }
 
 fn add(maintainer: Staff<Text>, request: Request, caller: WithSlashes) -> Response {
