@@ -14,6 +14,7 @@ limits src/main.stet
   only src/refunds, src/history may use src/meter.Meter.refund
   only src/sponsors, src/history may use src/meter.Meter.add_sponsor, src/meter.Meter.remove_sponsor
   only src/limits, src/history may use src/meter.Meter.set_limit, src/meter.Meter.remove_limit
-  only src/state may use saved_state.Database.write, saved_state.Database.change
-  only src/state, src/reads may use saved_state.Database.read, saved_state.Database.state
+  only src/state, src/retries, src/old_keys may use saved_state.Database.change
+  only src/old_keys may use saved_state.Database.write
+  only src/reads, src/retries may use saved_state.Database.read, saved_state.Database.state
   nobody may use saved_state.Tx.skip_proof

@@ -12,9 +12,11 @@ import server/saved_state
 import ./calls
 import ./limits
 import ./memory
+import ./old_keys
 import ./plan
 import ./refunds
 import ./reports
+import ./retries
 import ./sponsors
 import ./state { database, maintainer_role }
 
@@ -25,7 +27,7 @@ fn add_routes(edit router: http.Router<Text>) {
   reports.add_routes(edit router)
   sponsors.add_routes(edit router)
   router.health("/healthz", () => true)
-  router.background(() => state.sweep_keys())
+  router.background(() => retries.sweep_keys())
 }
 
 fn sign_in(
@@ -63,11 +65,16 @@ fn main() {
   // Check the settings first, since opening the data may upgrade it, and that can't be undone.
   http_config.validate(host)
   memory.check_plan(free_tier)
-  with saved_state.Store = database.open(state.options),
+  with saved_state.Store = database.open(old_keys.store_options),
       state.Beginning = semaphore.Semaphore.new(1) {
-    key_rules = state.key_rules(free_tier, keys_per_owner, maintainers.names() + front_ends.names())
+    key_quota = retries.quota(free_tier, keys_per_owner)
+    earlier_keys = old_keys.find(maintainers.names() + front_ends.names())
+    uptime = retries.resume_uptime()
     state.shorten_window(free_tier)
-    with settings.Given = settings.give(free_tier), settings.Given = settings.give(key_rules) {
+    with settings.Given = settings.give(free_tier),
+        settings.Given = settings.give(key_quota),
+        settings.Given = settings.give(earlier_keys),
+        settings.Given = settings.give(uptime) {
       cores.each(config.core_count(port), _ => {
         http.serve(
           host,

@@ -1637,7 +1637,7 @@ test "a keyed report leaves neither its key nor a light caller's name on disk" {
 // This stands for a release that had the store keep the keys.
 fn earlier_release() {
   front_ends = config.tokens_from_env("FRONT_END_TOKENS")
-  with saved_state.Store = database.open(state.options) {
+  with saved_state.Store = database.open(old_keys.store_options) {
     http.serve(
       "127.0.0.1",
       scenarios.port,

@@ -3,18 +3,48 @@
 // The store's own keys expire by the machine's clock, which may be wrong. These go by how long the
 // server has run, which can't pass faster than real time.
 import error
+import settings
 import sha256
+import tasks
+import server/config
 import server/http { Request, Response }
+import server/rules
 import server/store
+import ./memory
+import ./plan { Plan }
 import ./reply { Reply }
+import ./state { database, maintainer_role }
 
 // It's long enough to retry after a restart or a disk fault.
 pub const key_lifetime = 10m
 
 // A stopwatch for the server's running time, over all of its starts.
-pub data Uptime { at_start: Duration, started: MonotonicTime }
+pub type Uptime { at_start: Duration, started: MonotonicTime }
+
+// Call this as the server starts.
+pub fn resume_uptime() -> Uptime {
+  Uptime { at_start: Duration.from_ms(database.state().keys.uptime_ms), started: Clock.monotonic() }
+}
 
 pub fn Uptime.now(self) -> Duration { @at_start + (Clock.monotonic() - @started) }
+
+// How many keys may be held: by one owner, and by all of them together.
+pub type Quota { per_owner: Int, in_memory: Int }
+
+// Call this as the server starts. It fails if there's too little memory for what's stored.
+pub fn quota(plan: Plan, per_owner: Int) -> Quota {
+  stored = database.state()
+  in_memory = memory.room_for_keys(stored.meter, plan, stored.keys.held.size())
+  quota = Quota { per_owner, in_memory }
+  for_front_ends = quota.for_front_ends()
+  if for_front_ends < per_owner {
+    Log.line("WARNING: RETRY_KEYS is more than the {for_front_ends} keys that fit in STET_MEMORY")
+  }
+
+  quota
+}
+
+fn Quota.for_front_ends(self) -> Int { @in_memory - memory.maintainers_keys }
 
 // Only hashes are stored, so that a key's size is fixed, and no caller's name is kept with it.
 type Digest = [u8; 12]
@@ -33,9 +63,11 @@ fn digest(parts: [[u8]]) -> Digest {
 }
 
 // Whose a key is: the tokens that have one name and one role. Another owner may use the same text.
-pub type Owner { digest: Digest }
+pub type Owner { digest: Digest, is_maintainer: Bool }
 
-pub fn Owner.new(name: Str, role: Int) -> Owner { Owner { digest: digest([name, "{role}"]) } }
+pub fn Owner.new(name: Str, role: Int) -> Owner {
+  Owner { digest: digest([name, "{role}"]), is_maintainer: role == maintainer_role }
+}
 
 // A request's key, and what the request asks for.
 pub type Key { text: Digest, request: Digest }
@@ -55,6 +87,25 @@ fn odd_key() -> error.Error {
   error.with_field(refusal, "idempotency-key")
 }
 
+// A write that has a key, and all else that its change to the store needs to know about keys, since
+// a change can't ask for settings or about memory.
+pub type KeyedWrite { key: Key, quota: Quota, uptime: Uptime, is_memory_short: Bool }
+
+pub fn KeyedWrite.new(key: Key) -> KeyedWrite {
+  KeyedWrite {
+    key,
+    quota: settings.Given<Quota>.get(),
+    uptime: settings.Given<Uptime>.get(),
+    is_memory_short: not config.has_memory_for_growth(),  // The quota is only a forecast.
+  }
+}
+
+// Returns how many keys there may be in all, once this owner has added theirs.
+fn KeyedWrite.room_in_all(self, owner: Owner) -> Int {
+  if owner.is_maintainer { return @quota.in_memory }
+  if @is_memory_short { 0 } else { @quota.for_front_ends() }
+}
+
 data Held { request: Digest, since_ms: Int, reply: Reply }
 
 data ByAge { since_ms: store.Index<Int> }
@@ -72,25 +123,26 @@ pub Keys is store.Tables
 
 pub fn Keys.new() -> Keys { Keys {} }
 
-pub fn Keys.size(self) -> Size { @held.size() }
-
-pub fn Keys.resume_uptime(self) -> Uptime {
-  Uptime { at_start: Duration.from_ms(@uptime_ms), started: Clock.monotonic() }
+// Returns the first response under the write's key. If the key is new, it returns none, or fails if
+// there's no room for it.
+pub fn Keys.replay_or_admit(self, owner: Owner, write: KeyedWrite) -> Response? {
+  if @held.get((owner.digest, write.key.text)) is some(held) { return held.replay(write.key) }
+  if not @has_room_for(owner, write) { fail no_room() }
+  none
 }
 
-// Returns the first response under this key, or none if the key is new.
-pub fn Keys.replay(self, owner: Owner, key: Key) -> Response? {
-  held = try @held.get((owner.digest, key.text))
-  if held.request != key.request {
+fn Held.replay(self, key: Key) -> Response {
+  if @request != key.request {
     reason: error.Sentence = "this key was already used for a different request"
     fail error.new_with_cause(409, reason, :key_conflict, code: "key_reused")
   }
 
-  held.reply.response().as_repeat()
+  @reply.response().as_repeat()
 }
 
-pub fn Keys.has_room_for(self, owner: Owner, per_owner: Int, in_all: Int) -> Bool {
-  @held.count_under(owner.digest) < per_owner and @held.size() < in_all
+fn Keys.has_room_for(self, owner: Owner, write: KeyedWrite) -> Bool {
+  @held.count_under(owner.digest) < write.quota.per_owner
+    and @held.size() < write.room_in_all(owner)
 }
 
 pub fn no_room() -> error.Error {
@@ -104,16 +156,28 @@ pub fn had_no_room(request: Request, failure: error.Error) -> Bool {
   failure.server_kind() is :too_many_keys or (is_full and key_of(request) is not none)
 }
 
-pub fn Keys.hold(edit self, owner: Owner, key: Key, reply: Reply, uptime: Duration) {
-  @uptime_ms = uptime.ms()
-  @held.insert((owner.digest, key.text), Held { request: key.request, since_ms: @uptime_ms, reply })
+pub fn Keys.hold(edit self, owner: Owner, write: KeyedWrite, reply: Reply) {
+  @uptime_ms = write.uptime.now().ms()
+  held = Held { request: write.key.request, since_ms: @uptime_ms, reply }
+  @held.insert((owner.digest, write.key.text), held)
+}
+
+// Removes keys as their time is up. It also saves the uptime, so that a restart delays that little.
+pub fn sweep_keys() {
+  uptime = settings.Given<Uptime>.get()
+  while tasks.sleep(10s) is :woke {
+    var has_more = database.state().keys.held.size() > 0
+    while has_more {
+      has_more = database.change(rules.no_caller(), (state, _) => state.keys.sweep(uptime.now()))
+    }
+  }
 }
 
 // This keeps each change short, and its memory small.
 const keys_per_sweep = 500
 
 // Removes some of the keys whose time is up, and returns whether there may be more.
-pub fn Keys.sweep(edit self, uptime: Duration) -> Bool {
+fn Keys.sweep(edit self, uptime: Duration) -> Bool {
   @uptime_ms = uptime.ms()
   expired = @held.remove_range_by(
     it => it.since_ms,

@@ -2,18 +2,16 @@
 import error
 import semaphore
 import settings
-import system
 import tasks
-import server/config
-import server/http { Request, Response, SignedIn }
+import server/http { Request, Response }
 import server/rules
 import server/saved_state { Tx }
 import server/store
-import ./memory
 import ./meter { Meter }
+import ./old_keys
 import ./plan { Plan }
 import ./reply { Reply }
-import ./retries { Keys, Uptime }
+import ./retries { Keys }
 import ./sketch
 import ./window { Caller }
 
@@ -23,49 +21,6 @@ pub State is store.Tables
 pub const database = saved_state.Database<State>.new()
 
 pub const maintainer_role = 1
-
-// Earlier releases had the store keep the keys. It's given no new ones, but still looks those up.
-pub const options = saved_state.Options {
-  idempotency_key_ttl: retries.key_lifetime,
-  max_idempotency_keys_per_caller: system.no_limit,
-}
-
-pub type KeyRules { per_owner: Int, room_in_memory: Int, uptime: Uptime, has_old_keys: Bool }
-
-// Call this as the server starts, with the names of all the tokens. It fails if there's too little
-// memory for what's stored.
-pub fn key_rules(plan: Plan, per_owner: Int, names: [Text]) -> KeyRules {
-  stored = database.state()
-  room_in_memory = memory.room_for_keys(stored.meter, plan, stored.keys.size())
-  for_front_ends = room_in_memory - memory.maintainers_keys
-  if for_front_ends < per_owner {
-    Log.line("WARNING: RETRY_KEYS is more than the {for_front_ends} keys that fit in STET_MEMORY")
-  }
-
-  has_old_keys = database.change(rules.no_caller(), (_, tx) => {
-    tx.rollback()
-    names.any(name => tx.remove_idempotency_keys(name))
-  })
-
-  KeyRules { per_owner, room_in_memory, uptime: stored.keys.resume_uptime(), has_old_keys }
-}
-
-// Returns how many keys there may be in all, once someone with this role has added theirs.
-fn KeyRules.room_for(self, role: Int, is_memory_short: Bool) -> Int {
-  if role == maintainer_role { return @room_in_memory }
-  if is_memory_short { 0 } else { @room_in_memory - memory.maintainers_keys }
-}
-
-// Removes keys as their time is up. It also saves the uptime, so that a restart delays that little.
-pub fn sweep_keys() {
-  uptime = settings.Given<KeyRules>.get().uptime
-  while tasks.sleep(10s) is :woke {
-    var has_more = database.state().keys.size() > 0
-    while has_more {
-      has_more = database.change(rules.no_caller(), (state, _) => state.keys.sweep(uptime.now()))
-    }
-  }
-}
 
 // Call this as the server starts. Each write would cut a long window short anyway, but saving that
 // now fixes its `ends`, which would otherwise move with every read until then.
@@ -102,7 +57,7 @@ pub fn write(
   }
 
   retry_key = retries.key_of(request)
-  if retry_key is not none and replay_old_key(request, by) is some(first) { return first }
+  if retry_key is not none and old_keys.replay(request, by) is some(first) { return first }
   if try_write(by, retry_key, about, may_begin: false, change) is some(response) { return response }
 
   plan = settings.Given<Plan>.get()
@@ -129,17 +84,12 @@ fn try_write(
   change: Change,
 ) -> Response? {
   plan = settings.Given<Plan>.get()
-  key_rules = settings.Given<KeyRules>.get()
   hash_key = sketch.new_key()
-
-  // It can be short of what was planned, as when an earlier release's keys have filled it.
-  is_memory_short = retry_key is not none and not config.has_memory_for_growth()
+  keyed = retry_key.map(key => retries.KeyedWrite(key))
   database.change(by, (state, tx) => {
     owner = retries.Owner(tx.caller_id, tx.role)
-    if retry_key is some(key) {
-      if state.keys.replay(owner, key) is some(first) { return some(first) }
-      in_all = key_rules.room_for(tx.role, is_memory_short)
-      if not state.keys.has_room_for(owner, key_rules.per_owner, in_all) { fail retries.no_room() }
+    if keyed is some(it) and state.keys.replay_or_admit(owner, it) is some(first) {
+      return some(first)
     }
 
     if not may_begin and state.meter.is_due_for_new(tx.now, plan) { return none }
@@ -154,22 +104,10 @@ fn try_write(
 
     state.meter.advance(tx.now, plan, hash_key)
     reply = change(edit state.meter, plan, tx.now)
-    if retry_key is some(key) { state.keys.hold(owner, key, reply, key_rules.uptime.now()) }
+    if keyed is some(it) { state.keys.hold(owner, it, reply) }
 
     some(reply.response())
   })
-}
-
-// Returns the first response to a request that an earlier release answered just before an upgrade.
-fn replay_old_key(request: Request, by: any saved_state.Author) -> Response? {
-  key_rules = settings.Given<KeyRules>.get()
-  if not key_rules.has_old_keys or key_rules.uptime.now() > retries.key_lifetime { return none }
-  response = database.write(request, by, (_, tx) => {
-    tx.rollback()
-    http.empty(204)
-  })
-
-  if response.is_repeat { response } else { none }
 }
 
 // Returns whether a write would now find the caller over the limit, and saves nothing. It's a
