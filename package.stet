@@ -7,14 +7,14 @@ limits src/main.stet
   // `including` lets an operator link a subfolder to another disk, which they name in MORE_DATA.
   may edit ($DATA or data) including $MORE_DATA
   // The proofs in src/history.stet cover these calls of the meter, so a new one belongs there too.
-  only src/state, src/history may use src/meter.Meter.advance, src/meter.Meter.shorten
-  only src/state, src/history may use src/meter.Meter.make_way
-  only src/state, src/reads, src/history may use src/meter.Meter.preview
+  only src/writes, src/history may use src/meter.Meter.advance, src/meter.Meter.shorten
+  only src/writes, src/history may use src/meter.Meter.make_way
+  only src/writes, src/reads, src/history may use src/meter.Meter.preview
   only src/calls, src/history may use src/meter.Meter.record
   only src/refunds, src/history may use src/meter.Meter.refund
   only src/sponsors, src/history may use src/meter.Meter.add_sponsor, src/meter.Meter.remove_sponsor
   only src/limits, src/history may use src/meter.Meter.set_limit, src/meter.Meter.remove_limit
-  only src/state, src/retries, src/old_keys may use saved_state.Database.change
+  only src/writes, src/retries, src/old_keys may use saved_state.Database.change
   only src/old_keys may use saved_state.Database.write
   only src/reads, src/retries may use saved_state.Database.read, saved_state.Database.state
   nobody may use saved_state.Tx.skip_proof

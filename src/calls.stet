@@ -7,8 +7,8 @@ import ./meter { Meter }
 import ./plan { Plan }
 import ./reply { Answer }
 import ./retries
-import ./state
 import ./window { Caller, Calls, Usage }
+import ./writes
 
 pub fn add_routes(edit router: http.Router<Text>) { router.write("POST /calls", report) }
 
@@ -22,15 +22,15 @@ fn report(front_end: SignedIn<Text>, request: Request, sent: Report) -> Response
     counted == sent and any settings.Given<Plan>.get() returned given { given == used_plan }
   }
 
-  claim before state.is_refused(asked, _) { asked == sent.caller }
+  claim before writes.is_refused(asked, _) { asked == sent.caller }
 
-  state.write(request, front_end, sent.caller, (meter, plan, _) => {
+  writes.write(request, front_end, sent.caller, (meter, plan, _) => {
     :counted(count(edit meter, sent, plan))
   }) catch e {
     if not retries.had_no_room(request, e) { fail e }
 
     // Without `allowed`, a caller could turn the limit off by using up the keys.
-    allowed = not state.is_refused(sent.caller, front_end)
+    allowed = not writes.is_refused(sent.caller, front_end)
     http.json(429, json.encode(NoRoomForKey { allowed })).with_failure(retries.no_room())
   }
 }

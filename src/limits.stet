@@ -7,8 +7,8 @@ import ./meter { Meter }
 import ./reads
 import ./reply { Reply }
 import ./sketch { Count }
-import ./state
 import ./window { Allowance, Caller, OwnLimit }
+import ./writes
 
 pub fn add_routes(edit router: http.Router<Text>) {
   router.read("GET /limits", list)
@@ -37,7 +37,12 @@ fn set(maintainer: Staff<Text>, request: Request, caller: WithSlashes, sent: New
   claim before give_limit(_, named, given, _) { named == caller.text and given == sent }
 
   name = Caller.of(caller.text) else fail error.bad_request("a caller's name has 1 to 128 bytes")
-  state.write(request, maintainer, name, (meter, _, now) => give_limit(edit meter, name, sent, now))
+  writes.write(
+    request,
+    maintainer,
+    name,
+    (meter, _, now) => give_limit(edit meter, name, sent, now),
+  )
 }
 
 // `until` is tested inside the change, so that a retry under the same key gets the first answer
@@ -69,7 +74,7 @@ fn remove(maintainer: Staff<Text>, request: Request, caller: WithSlashes) -> Res
   claim before end_limit(_, named) { named == caller.text }
 
   name = error.found(Caller.of(caller.text))
-  state.write(request, maintainer, name, (meter, _, _) => end_limit(edit meter, name))
+  writes.write(request, maintainer, name, (meter, _, _) => end_limit(edit meter, name))
 }
 
 fn end_limit(edit meter: Meter, name: Caller) -> Reply {

@@ -19,6 +19,7 @@ import ./reports
 import ./retries
 import ./sponsors
 import ./state { database, maintainer_role }
+import ./writes
 
 fn add_routes(edit router: http.Router<Text>) {
   calls.add_routes(edit router)
@@ -66,11 +67,11 @@ fn main() {
   http_config.validate(host)
   memory.check_plan(free_tier)
   with saved_state.Store = database.open(old_keys.store_options),
-      state.Beginning = semaphore.Semaphore.new(1) {
+      writes.Beginning = semaphore.Semaphore.new(1) {
     key_quota = retries.quota(free_tier, keys_per_owner)
     earlier_keys = old_keys.find(maintainers.names() + front_ends.names())
     uptime = retries.resume_uptime()
-    state.shorten_window(free_tier)
+    writes.shorten_window(free_tier)
     with settings.Given = settings.give(free_tier),
         settings.Given = settings.give(key_quota),
         settings.Given = settings.give(earlier_keys),

@@ -5,8 +5,8 @@ import server/http { Request, Response, SignedIn }
 import server/verbs { Verbs }
 import ./meter { Meter }
 import ./reply { Reply }
-import ./state
 import ./window { Caller, Calls }
+import ./writes
 
 pub fn add_routes(edit router: http.Router<Text>) { router.write("POST /refunds", refund) }
 
@@ -15,7 +15,7 @@ data Refund is Json { caller: Caller, calls: Calls = 1, resets_at: Moment }
 fn refund(front_end: SignedIn<Text>, request: Request, sent: Refund) -> Response {
   claim before give_back(_, given) { given == sent }
 
-  state.write(request, front_end, sent.caller, (meter, _, _) => give_back(edit meter, sent))
+  writes.write(request, front_end, sent.caller, (meter, _, _) => give_back(edit meter, sent))
 }
 
 // The window is tested inside the change, so that it can't end in between, and so that a retry

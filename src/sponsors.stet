@@ -6,8 +6,8 @@ import server/verbs { Verbs }
 import ./meter { Meter }
 import ./reads
 import ./reply { Reply }
-import ./state
 import ./window { Caller }
+import ./writes
 
 pub fn add_routes(edit router: http.Router<Text>) {
   router.read("GET /sponsors", list)
@@ -25,7 +25,7 @@ fn add(maintainer: Staff<Text>, request: Request, caller: WithSlashes) -> Respon
   claim before begin_sponsorship(_, named) { named == caller.text }
 
   name = Caller.of(caller.text) else fail error.bad_request("a caller's name has 1 to 128 bytes")
-  state.write(request, maintainer, name, (meter, _, _) => begin_sponsorship(edit meter, name))
+  writes.write(request, maintainer, name, (meter, _, _) => begin_sponsorship(edit meter, name))
 }
 
 fn begin_sponsorship(edit meter: Meter, name: Caller) -> Reply {
@@ -44,7 +44,7 @@ fn remove(maintainer: Staff<Text>, request: Request, caller: WithSlashes) -> Res
   claim before end_sponsorship(_, named) { named == caller.text }
 
   name = error.found(Caller.of(caller.text))
-  state.write(request, maintainer, name, (meter, _, _) => end_sponsorship(edit meter, name))
+  writes.write(request, maintainer, name, (meter, _, _) => end_sponsorship(edit meter, name))
 }
 
 fn end_sponsorship(edit meter: Meter, name: Caller) -> Reply {
