@@ -7,7 +7,7 @@ import ./meter { Meter }
 import ./plan { Plan }
 import ./reply { Answer }
 import ./retries
-import ./window { Caller, Calls, Usage }
+import ./usage { Caller, Calls, Usage }
 import ./writes
 
 pub fn add_routes(edit router: http.Router<Text>) { router.write("POST /calls", report) }

@@ -4,7 +4,8 @@
 import ./meter { Meter }
 import ./plan { Places, Plan }
 import ./sketch { HashKey, PageCount }
-import ./window { Caller, Calls, OwnLimit, Usage, Window }
+import ./usage { Caller, Calls, OwnLimit, Usage, limit_carried_to }
+import ./window { Window }
 
 pub type Action =
   | report(Caller, Calls)
@@ -221,11 +222,7 @@ pub fn keeps_my_limit(history: [Change], me: Caller, free_limit: plan.Limit) -> 
 
     // allow(lost-edit): this meter is only for the proof
     was_accepted = apply(edit meter, change)
-    spec carried = if is_new {
-      window.limit_carried_to(meter.current().starts, limit)
-    } else {
-      limit
-    }
+    spec carried = if is_new { limit_carried_to(meter.current().starts, limit) } else { limit }
 
     spec limit = change.limit_for(me, carried, was_accepted)
     spec calls = if carried is none or limit is none {

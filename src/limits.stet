@@ -7,7 +7,7 @@ import ./meter { Meter }
 import ./reads
 import ./reply { Reply }
 import ./sketch { Count }
-import ./window { Allowance, Caller, OwnLimit }
+import ./usage { Allowance, Caller, OwnLimit }
 import ./writes
 
 pub fn add_routes(edit router: http.Router<Text>) {

@@ -3,7 +3,8 @@
 import server/store
 import ./plan { Plan }
 import ./sketch { HashKey }
-import ./window { Caller, Calls, LimitOutcome, OwnLimit, Usage, Window }
+import ./usage { Caller, Calls, OwnLimit, Usage, limit_carried_to }
+import ./window { LimitOutcome, Window }
 
 pub type Meter {
   // The store can't move a table to another field, so the windows stay put and a flag changes.
@@ -127,7 +128,7 @@ pub fn Meter.advance(edit self, now: Moment, plan: Plan, key: HashKey) {
   claim if is_new {
     every caller: Caller {
       @current().usage(caller).own_limit
-        == window.limit_carried_to(@current().starts, was.usage(caller).own_limit)
+        == limit_carried_to(@current().starts, was.usage(caller).own_limit)
     }
   }
 

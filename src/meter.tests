@@ -1,3 +1,5 @@
+import ./usage { Allowance, Tier }
+
 const hourly = Plan {
   free_limit: 10,
   near_limit: 8,
@@ -60,10 +62,10 @@ test "when the clock is put right, its window carries on with the sponsors as th
   resumed = meter.current()
   expect meter.span() == (0h, 1h) and resumed.sponsor_names() == ["ann", "cy"]
   expect ["ann", "bo", "cy", "di"].map(caller => resumed.usage(caller)) == [
-    window.Usage { tier: :sponsor, counted: 9, estimate: 9 },
-    window.Usage { tier: :estimated, counted: 0, estimate: 8 },
-    window.Usage { tier: :sponsor, counted: 8, estimate: 8 },
-    window.Usage { tier: :listed, counted: 8, estimate: 8 },
+    Usage { tier: :sponsor, counted: 9, estimate: 9 },
+    Usage { tier: :estimated, counted: 0, estimate: 8 },
+    Usage { tier: :sponsor, counted: 8, estimate: 8 },
+    Usage { tier: :listed, counted: 8, estimate: 8 },
   ]
 
   meter.call_at(1h, "di", 1)
@@ -71,7 +73,7 @@ test "when the clock is put right, its window carries on with the sponsors as th
 }
 
 // Ann makes 11 calls, unless she's to stay estimated.
-fn Meter.put_ann_in(edit self, tier: window.Tier, limit: window.Allowance) {
+fn Meter.put_ann_in(edit self, tier: Tier, limit: Allowance) {
   _ = @remove_sponsor("ann")
   _ = @remove_limit("ann")
   if tier is :sponsor { expect @add_sponsor("ann") }
@@ -81,7 +83,7 @@ fn Meter.put_ann_in(edit self, tier: window.Tier, limit: window.Allowance) {
 
 test "when the clock is put right, its window carries on with the limits as they are now" {
   (earlier, later, tier, counted) = each(
-    (window.Tier.estimated, window.Tier.limited, window.Tier.limited, 0),
+    (Tier.estimated, Tier.limited, Tier.limited, 0),
     (:listed, :limited, :limited, 11),
     (:sponsor, :limited, :limited, 0),
     (:limited, :limited, :limited, 11),
@@ -201,7 +203,7 @@ test "a caller who was heavy in the last window is counted exactly from their fi
   meter.call_at(0h, "ann", 8)
   meter.call_at(0h, "bo", 7)
   for caller in ["ann", "bo"] { meter.call_at(1h, caller, 1) }
-  expect meter.current().usage("ann") == window.Usage { tier: :listed, counted: 1, estimate: 1 }
+  expect meter.current().usage("ann") == Usage { tier: :listed, counted: 1, estimate: 1 }
   expect meter.current().usage("bo").tier is :estimated
 
   meter.call_at(2h, "ann", 1)

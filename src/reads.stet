@@ -6,7 +6,7 @@ import ./meter { Meter }
 import ./plan { Plan }
 import ./sketch { HashKey }
 import ./state { database }
-import ./window { Caller }
+import ./usage { Caller }
 
 // Reads the meter as it is at the present time. A window that has ended is only replaced on disk by
 // the next write, so this advances a copy, which shares the stored rows. Its new window has no

@@ -5,7 +5,7 @@ import server/http { Request, Response, SignedIn }
 import server/verbs { Verbs }
 import ./meter { Meter }
 import ./reply { Reply }
-import ./window { Caller, Calls }
+import ./usage { Caller, Calls }
 import ./writes
 
 pub fn add_routes(edit router: http.Router<Text>) { router.write("POST /refunds", refund) }

@@ -2,7 +2,7 @@
 import json { Json }
 import server/http { Response }
 import ./sketch { Count }
-import ./window { Tier }
+import ./usage { Tier }
 
 pub data Answer is Json {
   allowed: Bool,

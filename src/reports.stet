@@ -7,7 +7,8 @@ import ./meter { Meter }
 import ./plan { Places }
 import ./reads
 import ./sketch { Count, Crowding }
-import ./window { Caller, Tier, Usage, Window }
+import ./usage { Caller, Tier, Usage }
+import ./window { Window }
 
 pub fn add_routes(edit router: http.Router<Text>) {
   router.read("GET /callers/:caller*", show_caller)

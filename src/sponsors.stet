@@ -6,7 +6,7 @@ import server/verbs { Verbs }
 import ./meter { Meter }
 import ./reads
 import ./reply { Reply }
-import ./window { Caller }
+import ./usage { Caller }
 import ./writes
 
 pub fn add_routes(edit router: http.Router<Text>) {

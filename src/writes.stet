@@ -13,7 +13,7 @@ import ./reply { Reply }
 import ./retries
 import ./sketch { HashKey }
 import ./state { database }
-import ./window { Caller }
+import ./usage { Caller }
 
 // Only one request at a time may try to begin a window, so that the memory for that is needed once.
 pub locked port Beginning = semaphore.Semaphore
