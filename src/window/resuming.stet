@@ -10,81 +10,41 @@ pub fn Window.resume(edit self, last: Window) {
   }
 
   // Sponsors come first, so that a limited caller who has become one keeps their count.
-  @take_sponsors_of(last)
-  @take_limits_of(last)
+  @take_grants_of(last, :sponsorship)
+  @take_grants_of(last, :own_limit)
 }
 
-fn Window.take_sponsors_of(edit self, last: Window) {
-  claim @has_shape_of(old self)
-  claim if (old self).is_valid() {
-    @is_valid() and every caller: Caller {
-      was = (old self).usage(caller)
-      @keeps_bounds_of(old self, caller)
-        and if last.usage(caller).tier is :sponsor {
-          @usage(caller).tier is :sponsor
-            and (was.tier is :estimated or @usage(caller) == was.as_sponsor())
-        } else if was.tier is :listed | :limited {
-          @usage(caller) == was
-        } else {
-          @usage(caller).tier is :estimated
-        }
-    }
-  }
-
-  ended = @sponsor_names().filter(name => not last.sponsors.has(name))
-  for done, name in ended {
-    invariant if (old self).is_valid() {
-      @is_valid() and every caller: Caller {
-        @keeps_bounds_of(old self, caller)
-          and if ended[..done].has(caller) {
-            @usage(caller).tier is :estimated
-          } else {
-            @keeps_tally_of(old self, caller)
-          }
-      }
-    }
-
-    _ = @remove_sponsor(name)
-  }
-
-  spec between = self
-  names = last.sponsor_names()
-  for done, name in names {
-    invariant every caller: Caller {
-      @usage(caller)
-        == if names[..done].has(caller) {
-          between.usage(caller).as_sponsor()
-        } else {
-          between.usage(caller)
-        }
-    }
-
-    @make_sponsor(name)
-  }
+// What the maintainer can give a caller, and the tier that it puts them in.
+table Grant   | tier: Tier {
+  sponsorship | :sponsor
+  own_limit   | :limited
 }
 
-fn Window.take_limits_of(edit self, last: Window) {
+// Ends the grants of this kind that `last` doesn't have, and then makes those that it does.
+fn Window.take_grants_of(edit self, last: Window, grant: Grant) {
   spec is_ready = (old self).is_valid() and every caller: Caller {
-    last.limited.row(caller) is none or (old self).usage(caller).tier is not :sponsor
+    grant is :sponsorship
+      or not last.has_granted(grant, caller)
+      or (old self).usage(caller).tier is not :sponsor
   }
 
   claim @has_shape_of(old self)
   claim if is_ready {
     @is_valid() and every caller: Caller {
       was = (old self).usage(caller)
+      usage = @usage(caller)
       @keeps_bounds_of(old self, caller)
-        and if last.limited.row(caller) is some(row) {
-          @usage(caller).own_limit == row.limit
-            and (was.tier is :estimated or @usage(caller) == was.as_limited(row.limit))
-        } else if was.tier is :limited {
-          @usage(caller).tier is :estimated
+        and if last.has_granted(grant, caller) {
+          usage == last.with_grant(grant, caller, if was.tier is :estimated { usage } else { was })
+        } else if was.tier is :estimated or was.tier == grant.tier {
+          usage.tier is :estimated
         } else {
-          @usage(caller).tier == was.tier and (was.tier is :estimated or @usage(caller) == was)
+          usage == was
         }
     }
   }
 
-  ended = @limited_names().filter(name => not last.limited.has(name))
+  ended = @holders(grant).filter(name => not last.has_granted(grant, name))
   for done, name in ended {
     invariant if is_ready {
       @is_valid() and every caller: Caller {
@@ -97,23 +57,42 @@ fn Window.take_limits_of(edit self, last: Window) {
       }
     }
 
-    _ = @remove_limit(name)
+    _ = match grant {
+      :sponsorship => @remove_sponsor(name)
+      :own_limit => @remove_limit(name)
+    }
   }
 
   spec between = self
-  names = last.limited_names()
+  names = last.holders(grant)
   for done, name in names {
     invariant if is_ready {
       @is_valid() and every caller: Caller {
+        was = between.usage(caller)
         @usage(caller)
-          == if names[..done].has(caller) {
-            between.usage(caller).as_limited(last.limited.row(caller)?.limit)
-          } else {
-            between.usage(caller)
-          }
+          == if names[..done].has(caller) { last.with_grant(grant, caller, was) } else { was }
       }
     }
 
-    @make_limited(name, last.limited_row(name).limit)
+    match grant {
+      :sponsorship => @make_sponsor(name)
+      :own_limit => @make_limited(name, last.limited_row(name).limit)
+    }
+  }
+}
+
+fn Window.has_granted(self, grant: Grant, caller: Caller) -> Bool {
+  match grant {
+    :sponsorship => @sponsors.has(caller)
+    :own_limit => @limited.has(caller)
+  }
+}
+
+fn Window.holders(self, grant: Grant) -> List<Caller> {
+  claim every caller: Caller { result.has(caller) == @has_granted(grant, caller) }
+
+  match grant {
+    :sponsorship => @sponsor_names()
+    :own_limit => @limited_names()
   }
 }

@@ -183,6 +183,14 @@ pub spec fn Window.resumes_for(self, caller: Caller, before: Window, last: Windo
     }
 }
 
+// It's `usage`, with the grant of this kind that the caller has in this window.
+spec fn Window.with_grant(self, grant: Grant, caller: Caller, usage: Usage) -> Usage {
+  match grant {
+    :sponsorship => usage.as_sponsor()
+    :own_limit => usage.as_limited(@limited.row(caller)?.limit)
+  }
+}
+
 // It has no times, so nothing shows it, and no clock can come back to it.
 pub spec fn Window.is_given_up(self, before: Window) -> Bool {
   not @was_opened() and @places == before.places and @sketch.page_count == before.sketch.page_count
