@@ -144,7 +144,7 @@ pub fn keeps_promises(history: [Change], me: Caller, free_limit: plan.Limit) -> 
   for change in history {
     invariant meter.is_valid()
     invariant truth.fits(meter.current().usage(me))
-    invariant if meter.previous().was_opened() { earlier_truth.fits(meter.previous().usage(me)) }
+    invariant if meter.previous().has_times() { earlier_truth.fits(meter.previous().usage(me)) }
     invariant is_sponsor == (meter.current().usage(me).tier is :sponsor)
 
     spec is_over = change.leaves(meter.current())
@@ -367,7 +367,7 @@ pub fn counts_by_the_clock(history: [Change], me: Caller) -> ProofOnly<Bool> {
     }
 
     invariant accounts_for(meter.current(), history[..done], me)
-    invariant if meter.previous().was_opened() {
+    invariant if meter.previous().has_times() {
       accounts_for(meter.previous(), history[..done], me)
     }
 
@@ -401,7 +401,7 @@ pub fn counts_by_the_clock(history: [Change], me: Caller) -> ProofOnly<Bool> {
   proof_only(
     has_the_present
       and accounts_for(current, history, me)
-      and if meter.previous().was_opened() { accounts_for(meter.previous(), history, me) },
+      and if meter.previous().has_times() { accounts_for(meter.previous(), history, me) },
   )
 }
 

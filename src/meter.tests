@@ -172,7 +172,7 @@ test "a window that's cut short at or before its start is still kept, and isn't 
   meter.call_at(24h, "ann", 11, daily)
   for _ in 0..2 { meter.call_at(time, "ann", 1) }
   expect meter.current().usage("ann").counted == 2 and meter.span().0 == time
-  expect meter.previous().was_opened() and meter.previous().ends == midnight + time
+  expect meter.previous().has_times() and meter.previous().ends == midnight + time
   expect meter.previous().usage("ann").counted == 11
 }
 

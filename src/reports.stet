@@ -22,7 +22,7 @@ data InWindow is http.Query { window: Which = :current }
 fn chosen(meter: Meter, which: Which) -> read Window {
   match which {
     :current => meter.current()
-    :previous if meter.previous().was_opened() => meter.previous()
+    :previous if meter.previous().has_times() => meter.previous()
     :previous => fail error.new(404, code: "no_previous_window")
   }
 }

@@ -99,8 +99,9 @@ pub fn Window.listed_count(self) -> Size {
 
 // Returns up to `limit` exactly counted callers who have called, heaviest first.
 pub fn Window.heaviest(self, limit: Size) -> List<(Caller, Usage)> {
-  top_limited = @limited.all_by(it => it.weight).reversed().limit(limit).keys()
-  callers = top_of(@listed, limit) + top_of(@sponsors, limit) + top_limited
+  callers = top_of(@listed.all_by(it => it.weight), limit)
+    + top_of(@sponsors.all_by(it => it.weight), limit)
+    + top_of(@limited.all_by(it => it.weight), limit)
   var ranked = callers.map(caller => (copy caller, @usage(caller)))
   ranked.retain(((_, usage)) => usage.estimate > 0)
   ranked.sort_by(((caller, _)) => -@weight(caller))
@@ -108,6 +109,9 @@ pub fn Window.heaviest(self, limit: Size) -> List<(Caller, Usage)> {
   ranked
 }
 
-fn top_of(tallies: Tallies, limit: Size) -> List<Caller> {
-  tallies.all_by(it => it.weight).reversed().limit(limit).keys()
+fn top_of<Row: Copy + Owned>(
+  take lightest_first: store.Iter<Caller, Row, store.InMemory, store.ByIndex<Int>>,
+  limit: Size,
+) -> List<Caller> {
+  lightest_first.reversed().limit(limit).keys()
 }

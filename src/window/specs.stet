@@ -193,7 +193,7 @@ spec fn Window.with_grant(self, grant: Grant, caller: Caller, usage: Usage) -> U
 
 // It has no times, so nothing shows it, and no clock can come back to it.
 pub spec fn Window.is_given_up(self, before: Window) -> Bool {
-  not @was_opened() and @places == before.places and @sketch.page_count == before.sketch.page_count
+  not @has_times() and @places == before.places and @sketch.page_count == before.sketch.page_count
 }
 
 // The caller's row among the sponsors of a new window that follows this one.

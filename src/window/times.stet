@@ -2,7 +2,7 @@
 part of window
 
 // A window has no times until its first turn, or while it's being cleared.
-pub fn Window.was_opened(self) -> Bool { @starts != Moment.epoch() or @ends != Moment.epoch() }
+pub fn Window.has_times(self) -> Bool { @starts != Moment.epoch() or @ends != Moment.epoch() }
 
 pub fn Window.is_longer_than(self, length: WindowLength) -> Bool {
   claim result == (@length_micros() > length.micros())
