@@ -72,6 +72,15 @@ pub spec fn Meter.only_clears(self, before: Meter, now: Moment) -> Bool {
     and @previous().is_given_up(before.previous())
 }
 
+type Destination = current | previous | new
+
+// Returns the window that a write belongs in. If the clock was wrong for a while, and is now back
+// in the previous window, that one carries on if it isn't too long.
+fn Meter.destination(self, now: Moment, plan: Plan) -> Destination {
+  if @current().status(now, plan) is :running { return :current }
+  if @previous().suits(now, plan) { :previous } else { :new }
+}
+
 // Cuts the current window short if it's longer than the plan's, and returns whether it did. That
 // leaves it over, for `advance` to replace.
 pub fn Meter.shorten(edit self, now: Moment, plan: Plan) -> Bool {
@@ -80,15 +89,13 @@ pub fn Meter.shorten(edit self, now: Moment, plan: Plan) -> Bool {
   claim if result { @only_cuts_short(old self, now) } else { identical(self, old self) }
   claim if (old self).is_valid() { @is_valid() }
 
-  if @current().is_over(now) or not @current().is_longer_than(plan.window_length) { return false }
+  if @current().status(now, plan) is not :too_long { return false }
   @current_to_edit().cut_short(now)
   true
 }
 
-// Begins a new window if the current one is over, or is longer than the plan's. Each has a new key,
-// so callers who shared counters in one window are unlikely to in the next. But if the clock was
-// wrong for a while, and is now back in the previous window, that one carries on if it isn't too
-// long.
+// Makes a write's destination the current window. Each new one has a new key, so callers who shared
+// counters in one window are unlikely to in the next.
 pub fn Meter.advance(edit self, now: Moment, plan: Plan, key: HashKey) {
   spec was = (old self).current()
   spec earlier = (old self).previous()
@@ -139,9 +146,11 @@ pub fn Meter.advance(edit self, now: Moment, plan: Plan, key: HashKey) {
 
   claim if (old self).is_valid() { @is_valid() }
 
+  destination = @destination(now, plan)
+  if destination is :current { return }
+
   _ = @shorten(now, plan)
-  if not @current().is_over(now) { return }
-  if @previous().suits(now, plan) {
+  if destination is :previous {
     if @is_odd { @even.resume(@odd) } else { @odd.resume(@even) }
   } else {
     if @is_odd { @even.reopen(@odd, now, plan, key) } else { @odd.reopen(@even, now, plan, key) }
@@ -154,8 +163,7 @@ pub fn Meter.advance(edit self, now: Moment, plan: Plan, key: HashKey) {
 pub fn Meter.is_due_for_new(self, now: Moment, plan: Plan) -> Bool {
   claim result == not (@current().carries_on(now, plan) or @previous().suits(now, plan))
 
-  (@current().is_over(now) or @current().is_longer_than(plan.window_length))
-    and not @previous().suits(now, plan)
+  @destination(now, plan) is :new
 }
 
 // Returns whether `advance` would begin a new window, and has too much to clear for one change.
@@ -182,7 +190,8 @@ pub fn Meter.make_way(edit self, now: Moment, plan: Plan) -> Bool {
 }
 
 // Does what `advance` does, to a copy that won't be saved, but in little memory: a new window gets
-// new tables, and no sponsor other than the caller that it's `about`.
+// new tables, and no sponsor other than the caller that it's `about`. It's for whatever
+// needs a whole meter, as a read does. To ask only whether one caller is refused, use `refuses`.
 pub fn Meter.preview(edit self, about: Caller?, now: Moment, plan: Plan, key: HashKey) {
   if not @is_due_for_new(now, plan) { return @advance(now, plan, key) }
 
@@ -194,16 +203,20 @@ pub fn Meter.preview(edit self, about: Caller?, now: Moment, plan: Plan, key: Ha
 }
 
 // Returns whether the caller is already over their limit in the window that `advance` would leave
-// current. It doesn't call that, since beginning a window is too slow to do for every report.
+// current. A `preview` would give the same answer, but it goes through every limit, and in a window
+// that carries on, every sponsor too. Reports with no room for their keys come in floods, and save
+// nothing, so each would do all of that again. This only looks up one caller.
 pub fn Meter.refuses(self, caller: Caller, now: Moment, plan: Plan) -> Bool {
-  usage = @current().usage(caller)
-  if not @current().is_over(now) and not @current().is_longer_than(plan.window_length) {
-    return usage.is_refused(plan.free_limit)
+  match @destination(now, plan) {
+    :current => @current().usage(caller).is_refused(plan.free_limit)
+    :previous => @refuses_on_resuming(caller, plan)
+    :new => false
   }
+}
 
-  if not @previous().suits(now, plan) { return false }
-
-  // The previous window would carry on with its own counts, but this one's sponsors and limits.
+// The previous window would carry on with its own counts, but this one's sponsors and limits.
+fn Meter.refuses_on_resuming(self, caller: Caller, plan: Plan) -> Bool {
+  usage = @current().usage(caller)
   earlier = @previous().usage(caller)
   match (earlier.tier, usage.tier) {
     (:listed, :estimated | :listed) => earlier.is_refused(plan.free_limit)

@@ -26,6 +26,20 @@ pub fn Window.is_over(self, now: Moment) -> Bool {
   now >= @ends or now < @starts - (@ends - @starts)
 }
 
+pub type Status =
+  | running
+  | too_long  // The clock hasn't ended it, but WINDOW is shorter, so it has to be cut short.
+  | over
+
+// Says whether the current window carries on, or what ends it.
+pub fn Window.status(self, now: Moment, plan: Plan) -> Status {
+  claim (result is :running) == @carries_on(now, plan)
+  claim (result is :over) == not @takes_calls_at(now)
+
+  if @is_over(now) { return :over }
+  if @is_longer_than(plan.window_length) { :too_long } else { :running }
+}
+
 // Ends it now. If the clock has been set back to before its start, that leaves it no length.
 pub fn Window.cut_short(edit self, now: Moment) {
   claim @is_cut_from(old self, now)
