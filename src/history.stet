@@ -17,8 +17,8 @@ pub type Action =
   | start
   | make_way  // one step of clearing a window, after which the server may stop
 
-// The clock, the settings and the key may be anything at each change.
-pub data Change { now: Moment, plan: Plan, key: HashKey, action: Action }
+// The clock, the settings and the hash key may be anything at each change.
+pub data Change { now: Moment, plan: Plan, hash_key: HashKey, action: Action }
 
 // It's a route's change, which is made in the window that has its time.
 fn Change.is_a_write(self) -> Bool { @action is not :start | :make_way }
@@ -49,7 +49,7 @@ fn apply(edit meter: Meter, change: Change) -> Bool {
     }
   }
 
-  if change.is_a_write() { meter.advance(change.now, change.plan, change.key) }
+  if change.is_a_write() { meter.advance(change.now, change.plan, change.hash_key) }
   act(edit meter, change)
 }
 
@@ -134,7 +134,11 @@ spec fn Truth.fits(self, usage: Usage) -> Bool {
     and if @always_sponsor { is_exact(usage, @calls) }
 }
 
-pub fn keeps_promises(history: [Change], me: Caller, free_limit: plan.Limit) -> ProofOnly<Bool> {
+pub fn keeps_promises(
+  history: [Change],
+  me: Caller,
+  free_limit: plan.FreeLimit,
+) -> ProofOnly<Bool> {
   claim result
 
   var meter = Meter()
@@ -204,7 +208,11 @@ spec fn Change.limit_for(self, me: Caller, limit: OwnLimit?, was_accepted: Bool)
 
 // I have the last limit that I was given, until it's removed, I'm made a sponsor, or a new window
 // starts at or after its `until`. While I have it, I'm refused just when my count is over it.
-pub fn keeps_my_limit(history: [Change], me: Caller, free_limit: plan.Limit) -> ProofOnly<Bool> {
+pub fn keeps_my_limit(
+  history: [Change],
+  me: Caller,
+  free_limit: plan.FreeLimit,
+) -> ProofOnly<Bool> {
   claim result
 
   var meter = Meter()
@@ -254,7 +262,7 @@ pub fn refuses_as_a_report_would(edit meter: Meter, change: Change, me: Caller) 
   claim result
 
   is_refused = meter.refuses(me, change.now, change.plan)
-  meter.advance(change.now, change.plan, change.key)
+  meter.advance(change.now, change.plan, change.hash_key)
   usage = meter.current().usage(me)
   spec limit = usage.own_limit?.calls else change.plan.free_limit
   proof_only(is_refused == (usage.tier is :listed | :limited and usage.counted > limit))
@@ -274,8 +282,8 @@ pub fn previews_as_a_write_would(
   var shown = copy meter
 
   // allow(lost-edit): this copy is only for the proof
-  shown.preview(about, change.now, change.plan, change.key)
-  meter.advance(change.now, change.plan, change.key)
+  shown.preview(about, change.now, change.plan, change.hash_key)
+  meter.advance(change.now, change.plan, change.hash_key)
   prove identical(shown.previous(), meter.previous())
   prove shown.current().has_shape_of(meter.current())
   prove every caller: Caller {

@@ -7,7 +7,7 @@ import ./meter { Meter }
 import ./reads
 import ./reply { Reply }
 import ./sketch { Count }
-import ./usage { Allowance, Caller, OwnLimit }
+import ./usage { OwnLimitCalls, Caller, OwnLimit }
 import ./writes
 
 pub fn add_routes(edit router: http.Router<Text>) {
@@ -16,7 +16,7 @@ pub fn add_routes(edit router: http.Router<Text>) {
   router.write("DELETE /limits/:caller*", remove)
 }
 
-data CallerLimit { caller: Caller, limit: Allowance, until: Moment?, counted: Count }
+data CallerLimit { caller: Caller, limit: OwnLimitCalls, until: Moment?, counted: Count }
 CallerLimit is Json { writes_null = true }
 
 data Limits is Json { limits: List<CallerLimit> }
@@ -31,7 +31,7 @@ fn list(_: Staff<Text>, request: Request) -> Limits {
   })
 }
 
-data NewLimit is Json { limit: Allowance, until: Moment? }
+data NewLimit is Json { limit: OwnLimitCalls, until: Moment? }
 
 fn set(maintainer: Staff<Text>, request: Request, caller: WithSlashes, sent: NewLimit) -> Response {
   claim before give_limit(_, named, given, _) { named == caller.text and given == sent }

@@ -13,9 +13,9 @@ import ./calls
 import ./limits
 import ./memory
 import ./old_keys
+import ./overview
 import ./plan
 import ./refunds
-import ./reports
 import ./retries
 import ./sponsors
 import ./state { database, maintainer_role }
@@ -25,7 +25,7 @@ fn add_routes(edit router: http.Router<Text>) {
   calls.add_routes(edit router)
   limits.add_routes(edit router)
   refunds.add_routes(edit router)
-  reports.add_routes(edit router)
+  overview.add_routes(edit router)
   sponsors.add_routes(edit router)
   router.health("/healthz", () => true)
   router.background(() => retries.sweep_keys())

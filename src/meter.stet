@@ -94,9 +94,9 @@ pub fn Meter.shorten(edit self, now: Moment, plan: Plan) -> Bool {
   true
 }
 
-// Makes a write's destination the current window. Each new one has a new key, so callers who shared
-// counters in one window are unlikely to in the next.
-pub fn Meter.advance(edit self, now: Moment, plan: Plan, key: HashKey) {
+// Makes a write's destination the current window. Each new one has a new hash key, so callers who
+// shared counters in one window are unlikely to in the next.
+pub fn Meter.advance(edit self, now: Moment, plan: Plan, hash_key: HashKey) {
   spec was = (old self).current()
   spec earlier = (old self).previous()
   spec is_over = not was.carries_on(now, plan)
@@ -107,7 +107,7 @@ pub fn Meter.advance(edit self, now: Moment, plan: Plan, key: HashKey) {
   claim if is_over and not is_cut { identical(@previous(), was) }
   claim if is_cut { @previous().is_cut_from(was, now) }
   claim @current().length_micros() <= plan.window_length.micros()
-  claim if is_new { @current().sketch.has_key(key) }
+  claim if is_new { @current().sketch.has_hash_key(hash_key) }
   claim if is_new {
     @current().places == plan.list_places and @current().sketch.page_count == plan.sketch_pages
   }
@@ -153,7 +153,11 @@ pub fn Meter.advance(edit self, now: Moment, plan: Plan, key: HashKey) {
   if destination is :previous {
     if @is_odd { @even.resume(@odd) } else { @odd.resume(@even) }
   } else {
-    if @is_odd { @even.reopen(@odd, now, plan, key) } else { @odd.reopen(@even, now, plan, key) }
+    if @is_odd {
+      @even.reopen(@odd, now, plan, hash_key)
+    } else {
+      @odd.reopen(@even, now, plan, hash_key)
+    }
   }
 
   @is_odd = not @is_odd
@@ -192,12 +196,12 @@ pub fn Meter.make_way(edit self, now: Moment, plan: Plan) -> Bool {
 // Does what `advance` does, to a copy that won't be saved, but in little memory: a new window gets
 // new tables, and no sponsor other than the caller that it's `about`. It's for whatever
 // needs a whole meter, as a read does. To ask only whether one caller is refused, use `refuses`.
-pub fn Meter.preview(edit self, about: Caller?, now: Moment, plan: Plan, key: HashKey) {
-  if not @is_due_for_new(now, plan) { return @advance(now, plan, key) }
+pub fn Meter.preview(edit self, about: Caller?, now: Moment, plan: Plan, hash_key: HashKey) {
+  if not @is_due_for_new(now, plan) { return @advance(now, plan, hash_key) }
 
   _ = @shorten(now, plan)
   var next = Window()
-  next.reopen(@current().with_sponsor_alone(about), now, plan, key)
+  next.reopen(@current().with_sponsor_alone(about), now, plan, hash_key)
   @is_odd = not @is_odd
   if @is_odd { @odd = next } else { @even = next }
 }

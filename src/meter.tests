@@ -1,4 +1,4 @@
-import ./usage { Allowance, Tier }
+import ./usage { OwnLimitCalls, Tier }
 
 const hourly = Plan {
   free_limit: 10,
@@ -73,7 +73,7 @@ test "when the clock is put right, its window carries on with the sponsors as th
 }
 
 // Ann makes 11 calls, unless she's to stay estimated.
-fn Meter.put_ann_in(edit self, tier: Tier, limit: Allowance) {
+fn Meter.put_ann_in(edit self, tier: Tier, limit: OwnLimitCalls) {
   _ = @remove_sponsor("ann")
   _ = @remove_limit("ann")
   if tier is :sponsor { expect @add_sponsor("ann") }

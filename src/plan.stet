@@ -2,16 +2,20 @@
 import settings
 import ./sketch { PageCount }
 
-pub type Limit = Int where it >= 1
+// The calls that a caller may make in a window, unless they have an `OwnLimit`.
+pub type FreeLimit = Int where it >= 1
+
+// The estimate at which a caller moves to the exact list. It refuses nobody.
+pub type NearLimit = Int where it >= 1
+
 pub type WindowLength = Duration where it >= 1s
 
 const max_places = 10_000
 pub type Places = Int where 1 <= it <= max_places
 
 pub data Plan {
-  free_limit: Limit,
-  near_limit: Limit,  // A caller whose estimate reaches this moves to the exact list.
-
+  free_limit: FreeLimit,
+  near_limit: NearLimit,
   window_length: WindowLength,  // A window that's longer than this is cut short.
 
   // A window keeps the size that it began with, since its counts depend on it.

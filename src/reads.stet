@@ -17,13 +17,13 @@ pub fn read<T: Copy + Owned>(
   view: pure fn(Meter, Plan) -> T fails error.Error,
 ) -> T {
   plan = settings.Given<Plan>.get()
-  key = sketch.new_key()
+  hash_key = sketch.new_hash_key()
   now = Clock.now()
   database.read(request, state => {
     var meter = copy state.meter
 
     // allow(lost-edit): a read saves nothing
-    advance_for_read(edit meter, about, now, plan, key)
+    advance_for_read(edit meter, about, now, plan, hash_key)
     view(meter, plan)
   })
 }
@@ -31,7 +31,7 @@ pub fn read<T: Copy + Owned>(
 // A read's `now` can be behind a write's: it's taken before the data is, and `tx.now` stands still
 // while the clock is set back by up to a minute. So only a write may decide that the clock was set
 // back far enough to end a window, or a read could hide calls that are still being counted.
-fn advance_for_read(edit meter: Meter, about: Caller?, now: Moment, plan: Plan, key: HashKey) {
+fn advance_for_read(edit meter: Meter, about: Caller?, now: Moment, plan: Plan, hash_key: HashKey) {
   spec was = (old meter).current()
   claim if now < was.ends and was.length_micros() <= plan.window_length.micros() {
     identical(meter, old meter)
@@ -42,7 +42,7 @@ fn advance_for_read(edit meter: Meter, about: Caller?, now: Moment, plan: Plan, 
   }
 
   if now >= meter.current().ends or meter.current().is_longer_than(plan.window_length) {
-    meter.preview(about, now, plan, key)
+    meter.preview(about, now, plan, hash_key)
   }
 }
 

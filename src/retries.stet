@@ -70,13 +70,13 @@ pub fn Owner.new(name: Str, role: Int) -> Owner {
 }
 
 // A request's key, and what the request asks for.
-pub type Key { text: Digest, request: Digest }
+pub type RetryKey { text: Digest, request: Digest }
 
 // Returns none if the request has no key.
-pub fn key_of(request: Request) -> Key? {
+pub fn key_of(request: Request) -> RetryKey? {
   text = try (request.header("idempotency-key") catch _ { fail odd_key() })
   if text.is_empty() { fail odd_key() }
-  Key {
+  RetryKey {
     text: digest([text]),
     request: digest([text, request.method, request.target(), request.any_sent().body()]),
   }
@@ -89,9 +89,9 @@ fn odd_key() -> error.Error {
 
 // A write that has a key, and all else that its change to the store needs to know about keys, since
 // a change can't ask for settings or about memory.
-pub type KeyedWrite { key: Key, quota: Quota, uptime: Uptime, is_memory_short: Bool }
+pub type KeyedWrite { key: RetryKey, quota: Quota, uptime: Uptime, is_memory_short: Bool }
 
-pub fn KeyedWrite.new(key: Key) -> KeyedWrite {
+pub fn KeyedWrite.new(key: RetryKey) -> KeyedWrite {
   KeyedWrite {
     key,
     quota: settings.Given<Quota>.get(),
@@ -131,7 +131,7 @@ pub fn Keys.replay_or_admit(self, owner: Owner, write: KeyedWrite) -> Response? 
   none
 }
 
-fn Held.replay(self, key: Key) -> Response {
+fn Held.replay(self, key: RetryKey) -> Response {
   if @request != key.request {
     reason: error.Sentence = "this key was already used for a different request"
     fail error.new_with_cause(409, reason, :key_conflict, code: "key_reused")

@@ -40,9 +40,9 @@ pub spec fn Sketch.fits(self) -> Bool {
   every number: Int { @pages.row(number) is none or 0 <= number < @page_count }
 }
 
-pub spec fn Sketch.has_key(self, key: HashKey) -> Bool { @key == key }
+pub spec fn Sketch.has_hash_key(self, key: HashKey) -> Bool { @key == key }
 
-pub fn new_key() -> HashKey {
+pub fn new_hash_key() -> HashKey {
   var key: HashKey = [0; 16]
   for at, byte in Random.bytes(16) { key[at] = byte }
   key
@@ -50,7 +50,7 @@ pub fn new_key() -> HashKey {
 
 // Forgets every call, and takes a new size and key.
 pub fn Sketch.reset(edit self, page_count: PageCount, key: HashKey) {
-  claim @fits() and @page_count == page_count and @has_key(key)
+  claim @fits() and @page_count == page_count and @has_hash_key(key)
   claim every caller: Text { @estimate(caller) == 0 }
 
   @pages.clear()
@@ -58,12 +58,12 @@ pub fn Sketch.reset(edit self, page_count: PageCount, key: HashKey) {
   @key = key
 }
 
-// Forgets the calls on up to `limit` pages, for a sketch that's about to be reset.
-pub fn Sketch.drop_pages(edit self, limit: Size) {
+// Forgets the calls on up to `max_rows` pages, for a sketch that's about to be reset.
+pub fn Sketch.drop_pages(edit self, max_rows: Size) {
   claim @page_count == old @page_count
   claim if (old self).fits() { @fits() }
 
-  _ = @pages.remove_range(:all, limit)
+  _ = @pages.remove_range(:all, max_rows)
 }
 
 pub fn Sketch.stored_pages(self) -> Size {

@@ -43,7 +43,7 @@ test "crowding is what strangers really meet" {
 }
 
 test "every byte of a new key is random" {
-  keys = List.filled_by(64, _ => new_key())
+  keys = List.filled_by(64, _ => new_hash_key())
   for at in 0..16 { expect Set.of(keys.map(key => key[at])).size > 32 }
   expect Set.of(keys.flat_map(key => [key[..8].be64(0), key[8..].be64(0)])).size == 128
 }

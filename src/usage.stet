@@ -1,15 +1,17 @@
 // A caller, and what's known of their calls in one window.
 import json { Json }
-import ./plan { Limit }
+import ./plan { FreeLimit }
 import ./sketch { Count }
 
 // Whatever the front end knows a caller by, such as an address or an API key's id.
 pub type Caller = Text where 1 <= it.size <= 128
 pub type Calls = Int where 1 <= it <= 1_000_000
 
-// What the maintainer has given one caller in place of the free limit.
-pub type Allowance = Int where 0 <= it <= 1_000_000_000
-pub data OwnLimit { calls: Allowance, until: Moment? = none }
+// What the maintainer has given one caller in place of the free limit, and when it lapses.
+pub data OwnLimit { calls: OwnLimitCalls, until: Moment? = none }
+
+// Unlike the free limit, it may be 0, which blocks the caller.
+pub type OwnLimitCalls = Int where 0 <= it <= 1_000_000_000
 
 // A limit is only tested against the start of a new window, so it never lapses within one.
 pub fn OwnLimit.lapses_by(self, starts: Moment) -> Bool {
@@ -28,10 +30,10 @@ pub data Usage {
   own_limit: OwnLimit? = none,  // They have one just if their tier is `limited`.
 }
 
-pub fn Usage.limit(self, free_limit: Limit) -> Count { @own_limit?.calls else free_limit }
+pub fn Usage.limit(self, free_limit: FreeLimit) -> Count { @own_limit?.calls else free_limit }
 
 // The one rule for refusals. It doesn't look at the estimate.
-pub fn Usage.is_refused(self, free_limit: Limit) -> Bool {
+pub fn Usage.is_refused(self, free_limit: FreeLimit) -> Bool {
   @tier is :listed | :limited and @counted > @limit(free_limit)
 }
 

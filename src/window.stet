@@ -5,7 +5,7 @@ part window/times, window/counting, window/sponsors, window/limits
 part window/reopening, window/resuming, window/specs
 
 import server/store
-import ./plan { Limit, Places, Plan, WindowLength }
+import ./plan { NearLimit, Places, Plan, WindowLength }
 import ./sketch { Count, HashKey, Sketch }
 import ./usage { Caller, Calls, OwnLimit, Tier, Usage, limit_carried_to }
 
@@ -97,21 +97,21 @@ pub fn Window.listed_count(self) -> Size {
   @listed.size()
 }
 
-// Returns up to `limit` exactly counted callers who have called, heaviest first.
-pub fn Window.heaviest(self, limit: Size) -> List<(Caller, Usage)> {
-  callers = top_of(@listed.all_by(it => it.weight), limit)
-    + top_of(@sponsors.all_by(it => it.weight), limit)
-    + top_of(@limited.all_by(it => it.weight), limit)
+// Returns up to `max_rows` exactly counted callers who have called, heaviest first.
+pub fn Window.heaviest(self, max_rows: Size) -> List<(Caller, Usage)> {
+  callers = top_of(@listed.all_by(it => it.weight), max_rows)
+    + top_of(@sponsors.all_by(it => it.weight), max_rows)
+    + top_of(@limited.all_by(it => it.weight), max_rows)
   var ranked = callers.map(caller => (copy caller, @usage(caller)))
   ranked.retain(((_, usage)) => usage.estimate > 0)
   ranked.sort_by(((caller, _)) => -@weight(caller))
-  ranked.truncate(limit)
+  ranked.truncate(max_rows)
   ranked
 }
 
 fn top_of<Row: Copy + Owned>(
   take lightest_first: store.Iter<Caller, Row, store.InMemory, store.ByIndex<Int>>,
-  limit: Size,
+  max_rows: Size,
 ) -> List<Caller> {
-  lightest_first.reversed().limit(limit).keys()
+  lightest_first.reversed().limit(max_rows).keys()
 }

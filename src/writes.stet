@@ -36,8 +36,8 @@ pub fn write(request: Request, by: any Author, about: Caller, change: Change) ->
     any settings.Given<Plan>.get() returned given { given == used_plan }
   }
 
-  claim before Meter.advance(_, _, _, used_key) {
-    any sketch.new_key() returned made { made == used_key }
+  claim before Meter.advance(_, _, _, used_hash_key) {
+    any sketch.new_hash_key() returned made { made == used_hash_key }
   }
 
   retry_key = retries.key_of(request)
@@ -71,14 +71,14 @@ fn clear_previous_window() {
 // looks the key up again, since a retry may have overtaken this request.
 fn try_write(
   by: any Author,
-  retry_key: retries.Key?,
+  retry_key: retries.RetryKey?,
   about: Caller,
   has_permit: Bool,
   change: Change,
 ) -> Attempt {
   plan = settings.Given<Plan>.get()
-  hash_key = sketch.new_key()
-  keyed = retry_key.map(key => retries.KeyedWrite(key))
+  hash_key = sketch.new_hash_key()
+  keyed = retry_key.map(it => retries.KeyedWrite(it))
   database.change(by, (state, tx) => {
     owner = retries.Owner(tx.caller_id, tx.role)
     if keyed is some(it) and state.keys.replay_or_admit(owner, it) is some(first) {

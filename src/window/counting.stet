@@ -3,7 +3,13 @@ part of window
 
 // Counts calls, even ones that will be refused. A caller who `was_heavy` in the last window is
 // listed without having to near the limit again.
-pub fn Window.record(edit self, caller: Caller, calls: Calls, near_limit: Limit, was_heavy: Bool) {
+pub fn Window.record(
+  edit self,
+  caller: Caller,
+  calls: Calls,
+  near_limit: NearLimit,
+  was_heavy: Bool,
+) {
   spec was = (old self).usage(caller)
   spec is_heavy = was_heavy or was.estimate + calls >= near_limit
   claim @usage(caller).adds_calls_to(was, calls)

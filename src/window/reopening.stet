@@ -7,10 +7,10 @@ const rows_per_step = 250
 
 // Forgets every call, and becomes the window that has `now` in it and follows `last`, whose
 // sponsors it keeps, and whose limits too unless they've lapsed.
-pub fn Window.reopen(edit self, last: Window, now: Moment, plan: Plan, key: HashKey) {
+pub fn Window.reopen(edit self, last: Window, now: Moment, plan: Plan, hash_key: HashKey) {
   claim if last.is_valid() { @is_valid() }
   claim @places == plan.list_places and @sketch.page_count == plan.sketch_pages
-  claim @sketch.has_key(key) and @is_timed_from(now, plan.window_length, last)
+  claim @sketch.has_hash_key(hash_key) and @is_timed_from(now, plan.window_length, last)
   claim @starts <= now and (now < @ends or not is_on_clock(now.micros() + 1))
   claim if last.ends <= now { last.ends <= @starts }
   claim @length_micros() <= plan.window_length.micros()
@@ -29,7 +29,7 @@ pub fn Window.reopen(edit self, last: Window, now: Moment, plan: Plan, key: Hash
   // If the length was changed, `aligned` may be inside the last window.
   @starts = if last.ends <= now { max(aligned, last.ends) } else { aligned }
   @ends = aligned + plan.window_length
-  @sketch.reset(plan.sketch_pages, key)
+  @sketch.reset(plan.sketch_pages, hash_key)
   @places = plan.list_places
   @listed.clear()
   @limited.clear()
@@ -75,11 +75,11 @@ pub fn Window.clear_some(edit self, last: Window) {
   }
 }
 
-// Returns up to `limit` of the callers whose rows as sponsors aren't yet as a new window needs
+// Returns up to `max_rows` of the callers whose rows as sponsors aren't yet as a new window needs
 // them.
-fn Window.stale_sponsors(self, last: Window, limit: Size?) -> List<Caller> {
+fn Window.stale_sponsors(self, last: Window, max_rows: Size?) -> List<Caller> {
   claim every caller: Caller {
-    limit is not none
+    max_rows is not none
       or result.has(caller)
       or @sponsors.row(caller) == last.next_sponsor_row(caller)
   }
@@ -93,7 +93,7 @@ fn Window.stale_sponsors(self, last: Window, limit: Size?) -> List<Caller> {
         or _rest.rows_left().has(caller)
     }
 
-    if limit == stale.size { return stale }
+    if max_rows == stale.size { return stale }
     if row.value() != Tally {} or not last.sponsors.has(row.key()) { stale.push(row.key()) }
   }
 
@@ -104,7 +104,7 @@ fn Window.stale_sponsors(self, last: Window, limit: Size?) -> List<Caller> {
         or (@sponsors.row(caller) is none and _rest.rows_left().has(caller))
     }
 
-    if limit == stale.size { return stale }
+    if max_rows == stale.size { return stale }
     if not @sponsors.has(row.key()) { stale.push(row.key()) }
   }
 

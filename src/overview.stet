@@ -45,14 +45,16 @@ fn show_caller(
   })
 }
 
-type Top = Int where 1 <= it <= 1000
-data TopInWindow is http.Query { window: Which = :current, limit: Top = 20 }
+type RowCount = Int where 1 <= it <= 1000
+data TopInWindow { window: Which = :current, max_rows: RowCount = 20 }
+TopInWindow is http.Query { max_rows as "limit" }
+
 data Heaviest is Json { starts: Moment, ends: Moment, callers: List<CallerUsage> }
 
 fn show_heaviest(_: Staff<Text>, request: Request, query: TopInWindow) -> Heaviest {
   reads.read(request, (meter, _) => {
     shown = chosen(meter, query.window)
-    callers = shown.heaviest(query.limit).map(((caller, usage)) => CallerUsage(caller, usage))
+    callers = shown.heaviest(query.max_rows).map(((caller, usage)) => CallerUsage(caller, usage))
     Heaviest { starts: shown.starts, ends: shown.ends, callers }
   })
 }
