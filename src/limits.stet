@@ -4,6 +4,7 @@ import json { Json }
 import server/http { Request, Response, Staff, WithSlashes }
 import server/verbs { Verbs }
 import ./meter { Meter }
+import ./paths
 import ./reads
 import ./reply { Reply }
 import ./sketch { Count }
@@ -36,13 +37,10 @@ data NewLimit is Json { limit: OwnLimitCalls, until: Moment? }
 fn set(maintainer: Staff<Text>, request: Request, caller: WithSlashes, sent: NewLimit) -> Response {
   claim before give_limit(_, named, given, _) { named == caller.text and given == sent }
 
-  name = Caller.of(caller.text) else fail error.bad_request("a caller's name has 1 to 128 bytes")
-  writes.write(
-    request,
-    maintainer,
-    name,
-    (meter, _, now) => give_limit(edit meter, name, sent, now),
-  )
+  name = paths.caller_to_set(caller)
+  writes.write(request, maintainer, name, (meter, _, now) => {
+    give_limit(edit meter, name, sent, now)
+  })
 }
 
 // `until` is tested inside the change, so that a retry under the same key gets the first answer
@@ -73,7 +71,7 @@ fn give_limit(edit meter: Meter, name: Caller, sent: NewLimit, now: Moment) -> R
 fn remove(maintainer: Staff<Text>, request: Request, caller: WithSlashes) -> Response {
   claim before end_limit(_, named) { named == caller.text }
 
-  name = error.found(Caller.of(caller.text))
+  name = paths.caller_to_find(caller)
   writes.write(request, maintainer, name, (meter, _, _) => end_limit(edit meter, name))
 }
 

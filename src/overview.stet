@@ -4,6 +4,7 @@ import json { Json }
 import server/http { Request, Staff, WithSlashes }
 import server/verbs { Verbs }
 import ./meter { Meter }
+import ./paths
 import ./plan { Places }
 import ./reads
 import ./sketch { Count, Crowding }
@@ -39,7 +40,7 @@ fn show_caller(
   caller: WithSlashes,
   query: InWindow,
 ) -> CallerUsage {
-  name = error.found(Caller.of(caller.text))
+  name = paths.caller_to_find(caller)
   reads.read(request, about: name, (meter, _) => {
     CallerUsage(name, chosen(meter, query.window).usage(name))
   })

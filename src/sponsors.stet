@@ -4,6 +4,7 @@ import json { Json }
 import server/http { Request, Response, Staff, WithSlashes }
 import server/verbs { Verbs }
 import ./meter { Meter }
+import ./paths
 import ./reads
 import ./reply { Reply }
 import ./usage { Caller }
@@ -24,7 +25,7 @@ fn list(_: Staff<Text>, request: Request) -> Sponsors {
 fn add(maintainer: Staff<Text>, request: Request, caller: WithSlashes) -> Response {
   claim before begin_sponsorship(_, named) { named == caller.text }
 
-  name = Caller.of(caller.text) else fail error.bad_request("a caller's name has 1 to 128 bytes")
+  name = paths.caller_to_set(caller)
   writes.write(request, maintainer, name, (meter, _, _) => begin_sponsorship(edit meter, name))
 }
 
@@ -43,7 +44,7 @@ fn begin_sponsorship(edit meter: Meter, name: Caller) -> Reply {
 fn remove(maintainer: Staff<Text>, request: Request, caller: WithSlashes) -> Response {
   claim before end_sponsorship(_, named) { named == caller.text }
 
-  name = error.found(Caller.of(caller.text))
+  name = paths.caller_to_find(caller)
   writes.write(request, maintainer, name, (meter, _, _) => end_sponsorship(edit meter, name))
 }
 
