@@ -13,31 +13,13 @@ import server/scenarios {
   Reply, TestClient, anonymous, as_user, checkpoint, count_writes_containing, kill, move_clock,
   power_loss, run_command, start, stored_rows, wait,
 }
+import ./scenes/helpers {
+  add_sponsor, counted, counts, end_of_first_day, failure, front_end, front_end_tokens, is_allowed,
+  keyed, limited_names, look_up, maintainer, maintainer_tokens, refund, remove_limit,
+  remove_sponsor, report, set_limit, verdict, with_server,
+}
 
 with scenarios
-
-const front_end_tokens = "FRONT_END_TOKENS=web:[REDACTED]"
-const maintainer_tokens = "MAINTAINER_TOKENS=mia:[REDACTED]"
-
-fn with_server(scenario: fn()) {
-  scenarios.run(
-    main,
-    settings: [front_end_tokens, maintainer_tokens, "FREE_LIMIT=10", "LIST_PLACES=3"],
-    scenario,
-  )
-}
-
-fn front_end() -> TestClient {
-  as_user("web").with_header("authorization", "Bearer [REDACTED]")
-}
-
-fn maintainer() -> TestClient {
-  as_user("mia").with_header("authorization", "Bearer [REDACTED]")
-}
-
-fn report(caller: Str, calls: Int = 1) -> Reply {
-  front_end().post("/calls", json.object().put("caller", caller).put("calls", calls).finish())
-}
 
 test "calls add up, and outlast a crash" {
   with_server(() => {
@@ -72,8 +54,6 @@ test "counts begin again each day, across restarts" {
     }
   })
 }
-
-fn is_allowed(reply: Reply) -> Bool { reply.json_at("allowed") == "true" }
 
 test "a heavy caller is refused after an exact excess, and next day at the limit itself" {
   with_server(() => {
@@ -152,7 +132,7 @@ test "a window of the configured length ends on time, and a longer one waits for
 test "a shorter WINDOW ends the window at once, and keeps its counts and the sponsors" {
   with_server(() => {
     start(["WINDOW=365d"])
-    _ = maintainer().put("/sponsors/acme", "")
+    _ = add_sponsor("acme")
     _ = report("acme", 3)
     expect not is_allowed(report("ann", 11))
 
@@ -187,11 +167,11 @@ test "a shorter WINDOW ends the window at once, and keeps its counts and the spo
 test "a window is cut short as the server starts, and stays so with no report" {
   with_server(() => {
     start(["RETRY_KEYS=1"])
-    _ = report_with_key("a", "ann", 11)
+    _ = report("ann", 11, by: keyed("a"))
     start(["WINDOW=1h"])
     current = maintainer().get("/crowding")
     wait(1m)
-    expect verdict(report_with_key("b", "ann", 1)) == (429, true)
+    expect verdict(report("ann", 1, by: keyed("b"))) == (429, true)
     expect maintainer().get("/crowding?window=previous").text_at("ends")
       == current.text_at("starts")
 
@@ -206,7 +186,7 @@ test "a cut that the start couldn't make is shown at once, and is saved by the f
   trouble = each("full disk", "wrong clock")
   with_server(() => {
     start(["RETRY_KEYS=1"])
-    _ = report_with_key("a", "ann", 11)
+    _ = report("ann", 11, by: keyed("a"))
     kill()
     if trouble == "full disk" { scenarios.set_disk_fault(:full) } else { move_clock(-72h) }
     start(["WINDOW=1h"])
@@ -215,7 +195,7 @@ test "a cut that the start couldn't make is shown at once, and is saved by the f
     expect counted("ann") == 0
     expect maintainer().get("/callers/ann?window=previous").int_at("counted") == 11
     wait(1m)
-    expect verdict(report_with_key("b", "ann", 1)) == (429, true)
+    expect verdict(report("ann", 1, by: keyed("b"))) == (429, true)
     expect report("ann").int_at("counted") == 1
     expect maintainer().get("/crowding?window=previous").text_at("ends").contains("T09:01:")
   })
@@ -223,15 +203,15 @@ test "a cut that the start couldn't make is shown at once, and is saved by the f
 
 test "whatever fails while a window is cut short, it keeps its counts and the sponsors" {
   with_server(() => {
-    _ = maintainer().put("/sponsors/acme", "")
+    _ = add_sponsor("acme")
     _ = report("ann", 11)
     kill()
     simulate(() => {
       start(["WINDOW=1h"])
-      _ = report_with_key("key")
+      _ = report("ann", 8, by: keyed("key"))
     })
 
-    expect is_allowed(report_with_key("key")) and counted("ann") == 8
+    expect is_allowed(report("ann", 8, by: keyed("key"))) and counted("ann") == 8
     expect maintainer().get("/callers/ann?window=previous").int_at("counted") == 11
     expect maintainer().get("/sponsors").body == `{"sponsors":["acme"]}`
   })
@@ -242,7 +222,7 @@ test "when reports and a sponsorship race after WINDOW is shortened, only one wi
     _ = report("ann", 11)
     start(["WINDOW=1h"])
     _ = simulate(only: [], () => tasks.map_index(3, n => {
-      if n == 0 { maintainer().put("/sponsors/ann", "") } else { report("ann", n) }
+      if n == 0 { add_sponsor("ann") } else { report("ann", n) }
     }))
 
     expect counted("ann") == 3
@@ -279,7 +259,7 @@ test "when the clock is set back, the maintainer sees the window that reports ar
 test "a clock that's days out for one report loses none of today's counts" {
   error = each(3 * 24h, -3 * 24h)
   with_server(() => {
-    _ = maintainer().put("/sponsors/sam", "")
+    _ = add_sponsor("sam")
     for (caller, calls) in [("ann", 5), ("bo", 11), ("sam", 20)] { _ = report(caller, calls) }
     move_clock(error)
     _ = report("cy")
@@ -333,10 +313,10 @@ test "when three reports race for the last free call, one gets it, and all are c
 
 test "a sponsor is counted exactly and never refused, day after day, until that ends" {
   with_server(() => {
-    expect maintainer().put("/sponsors/10.0.0.0%2F8", "").status() == 204
+    expect add_sponsor("10.0.0.0/8").status() == 204
     for _ in 0..3 {
       expect report("10.0.0.0/8").int_at("counted") == 1
-      expect maintainer().put("/sponsors/10.0.0.0%2F8", "").status() == 204
+      expect add_sponsor("10.0.0.0/8").status() == 204
       reply = report("10.0.0.0/8", 500)
       expect is_allowed(reply) and reply.text_at("tier") == "sponsor"
       expect reply.int_at("counted") == 501 and reply.int_at("estimate") == 501
@@ -347,8 +327,8 @@ test "a sponsor is counted exactly and never refused, day after day, until that 
       expect maintainer().get("/sponsors").body == `{"sponsors":["10.0.0.0/8"]}`
     }
 
-    expect maintainer().delete("/sponsors/10.0.0.0%2F8").status() == 204
-    expect maintainer().delete("/sponsors/10.0.0.0%2F8").status() == 404
+    expect remove_sponsor("10.0.0.0/8").status() == 204
+    expect remove_sponsor("10.0.0.0/8").status() == 404
     expect not is_allowed(report("10.0.0.0/8", 11))
     move_clock(24h)
     expect maintainer().get("/sponsors").body == `{"sponsors":[]}`
@@ -357,7 +337,7 @@ test "a sponsor is counted exactly and never refused, day after day, until that 
 
 test "sponsors show as such in a window that nothing has been saved in yet" {
   with_server(() => {
-    for name in ["ann", "bo"] { _ = maintainer().put("/sponsors/{name}", "") }
+    for name in ["ann", "bo"] { _ = add_sponsor(name) }
     _ = report("bo", 3)
     move_clock(24h)
     expect maintainer().get("/sponsors").body == `{"sponsors":["ann","bo"]}`
@@ -369,9 +349,9 @@ test "sponsors show as such in a window that nothing has been saved in yet" {
 test "a sponsor's name is as long as a caller's may be, and no longer" {
   with_server(() => {
     longest = "é".repeat(64)
-    expect maintainer().put("/sponsors/{longest.percent_encode()}", "").status() == 204
-    expect maintainer().put("/sponsors/{longest.percent_encode()}a", "").status() == 400
-    expect maintainer().delete("/sponsors/{longest.percent_encode()}a").status() == 404
+    expect add_sponsor(longest).status() == 204
+    expect add_sponsor(longest + "a").status() == 400
+    expect remove_sponsor(longest + "a").status() == 404
     expect report(longest).text_at("tier") == "sponsor"
   })
 }
@@ -390,7 +370,7 @@ test "only the maintainer can use any route but those for reports and refunds" {
 
 test "the maintainer sees the heaviest callers, of this window and the last" {
   with_server(() => {
-    for sponsor in ["sam", "idle"] { _ = maintainer().put("/sponsors/{sponsor}", "") }
+    for sponsor in ["sam", "idle"] { _ = add_sponsor(sponsor) }
     for (caller, calls) in [("ann", 7), ("ann", 2), ("bo", 30), ("cy", 2), ("sam", 12)] {
       _ = report(caller, calls)
     }
@@ -445,13 +425,6 @@ test "the maintainer sees how full the sketch and the list are" {
   })
 }
 
-fn report_with_key(key: Str, caller: Str = "ann", calls: Int = 8) -> Reply {
-  body = json.object().put("caller", caller).put("calls", calls).finish()
-  front_end().with_header("idempotency-key", key).post("/calls", body)
-}
-
-fn counted(caller: Str) -> Int { maintainer().get("/callers/{caller}").int_at("counted") }
-
 // `simulate` tries a crash, a power loss, a full disk and a failed sync at each write in turn.
 test "whatever fails, a retried report is counted once, even if it begins a new window" {
   with_server(() => {
@@ -461,8 +434,8 @@ test "whatever fails, a retried report is counted once, even if it begins a new 
       move_clock(24h)
     }
 
-    _ = simulate(() => report_with_key("key"))
-    expect is_allowed(report_with_key("key"))
+    _ = simulate(() => report("ann", 8, by: keyed("key")))
+    expect is_allowed(report("ann", 8, by: keyed("key")))
     expect counted("ann") == 8 and counted("cy") == 0
     expect maintainer().get("/callers/cy?window=previous").int_at("counted") == 9
   })
@@ -481,7 +454,7 @@ test "a report that was answered outlasts a power loss" {
 test "whatever fails, a sponsor is named wholly or not at all, and keeps their count" {
   with_server(() => {
     _ = report("ann", 11)
-    answered = simulate(() => maintainer().put("/sponsors/ann", "")).end is :status(204)
+    answered = simulate(() => add_sponsor("ann")).end is :status(204)
     power_loss()
     start([])
     is_sponsor = maintainer().get("/sponsors").contains("ann")
@@ -497,7 +470,7 @@ test "when reports and a sponsorship race to begin a window, only one window beg
     _ = report("ann", 11)
     move_clock(24h)
     replies = simulate(only: [], () => tasks.map_index(3, n => {
-      if n == 0 { maintainer().put("/sponsors/ann", "") } else { report("ann", n) }
+      if n == 0 { add_sponsor("ann") } else { report("ann", n) }
     }))
 
     expect replies.map(reply => reply.status()) == [204, 200, 200]
@@ -512,53 +485,51 @@ test "keys are limited in number, and make way for new ones" {
   with_server(() => {
     kill()
     start(["RETRY_KEYS=2"])
-    for key in ["a", "b", "a"] { expect report_with_key(key).status() == 200 }
-    expect report_with_key("c").status() == 429 and counted("ann") == 16
+    for key in ["a", "b", "a"] { expect report("ann", 8, by: keyed(key)).status() == 200 }
+    expect report("ann", 8, by: keyed("c")).status() == 429 and counted("ann") == 16
     expect report("bo").status() == 200
 
     wait(9m)
-    expect report_with_key("a").status() == 200 and counted("ann") == 16
+    expect report("ann", 8, by: keyed("a")).status() == 200 and counted("ann") == 16
 
-    wait(2m)  // A key lasts ten minutes, and then holds its place until the store's next sweep.
-    expect report_with_key("c").status() == 200 and counted("ann") == 24
+    wait(2m)  // A key lasts ten minutes, and then holds its place until the next sweep.
+    expect report("ann", 8, by: keyed("c")).status() == 200 and counted("ann") == 24
   })
 }
-
-fn verdict(reply: Reply) -> (Int, Bool) { (reply.status(), is_allowed(reply)) }
 
 test "a report with no room for its key isn't counted, but says who is over the limit" {
   with_server(() => {
     start(["RETRY_KEYS=2"])
-    expect verdict(report_with_key("a", "ann", 11)) == (200, false) and counted("ann") == 11
-    first = report_with_key("b", "bo", 10)
+    expect verdict(report("ann", 11, by: keyed("a"))) == (200, false) and counted("ann") == 11
+    first = report("bo", 10, by: keyed("b"))
     expect verdict(first) == (200, true) and first.int_at("counted") == 10
 
-    refusal = report_with_key("c", "ann", 1)
+    refusal = report("ann", 1, by: keyed("c"))
     expect refusal.status() == 429 and refusal.header("retry-after") == "600"
     expect refusal.body == `{"error":"too_many","message":"too_many","allowed":false}`
     expect maintainer().get("/callers/ann").body
       == `{"caller":"ann","tier":"listed","counted":11,"estimate":11}`
 
-    expect verdict(report_with_key("d", "bo", 1)) == (429, true)
-    expect verdict(report_with_key("e", "cy", 500)) == (429, true)
+    expect verdict(report("bo", 1, by: keyed("d"))) == (429, true)
+    expect verdict(report("cy", 500, by: keyed("e"))) == (429, true)
     expect maintainer().get("/callers/cy").int_at("estimate") == 0
-    _ = maintainer().put("/sponsors/ann", "")
-    expect verdict(report_with_key("f", "ann", 1)) == (429, true)
+    _ = add_sponsor("ann")
+    expect verdict(report("ann", 1, by: keyed("f"))) == (429, true)
 
     keyless = report("bo")
     expect verdict(keyless) == (200, false) and keyless.int_at("counted") == 11
-    repeat = report_with_key("b", "bo", 10)
+    repeat = report("bo", 10, by: keyed("b"))
     expect repeat.status() == 200 and repeat.body == first.body and counted("bo") == 11
-    expect verdict(report_with_key("g", "bo", 1)) == (429, false)
+    expect verdict(report("bo", 1, by: keyed("g"))) == (429, false)
   })
 }
 
 test "a report with no room for its key refuses nobody for a window that has ended" {
   with_server(() => {
     start(["RETRY_KEYS=1", "WINDOW=5s"])
-    expect verdict(report_with_key("a", "ann", 11)) == (200, false)
+    expect verdict(report("ann", 11, by: keyed("a"))) == (200, false)
     wait(5s)
-    expect verdict(report_with_key("b", "ann", 1)) == (429, true)
+    expect verdict(report("ann", 1, by: keyed("b"))) == (429, true)
   })
 }
 
@@ -566,7 +537,7 @@ test "when three reports race for the last key, one is counted, and all are told
   with_server(() => {
     start(["RETRY_KEYS=1"])
     _ = report("ann", 11)
-    replies = simulate(only: [], () => tasks.map_index(3, n => report_with_key("{n}", "ann", 1)))
+    replies = simulate(only: [], () => tasks.map_index(3, n => report("ann", 1, by: keyed("{n}"))))
     expect replies.map(verdict).sorted() == [(200, false), (429, false), (429, false)]
     expect counted("ann") == 12
   })
@@ -575,34 +546,19 @@ test "when three reports race for the last key, one is counted, and all are told
 test "other errors say nothing of the caller, however full the keys are" {
   with_server(() => {
     start(["RETRY_KEYS=1"])
-    _ = report_with_key("a", "ann", 11)
-    sponsor = maintainer().with_header("idempotency-key", "a").put("/sponsors/sam", "")
+    _ = report("ann", 11, by: keyed("a"))
+    sponsor = add_sponsor("sam", by: keyed("a", maintainer()))
     replies = [
-      report_with_key("a", "ann", 1),
-      report_with_key("b", "ann", 0),
-      anonymous().with_header("idempotency-key", "b").post("/calls", `{"caller":"ann"}`),
-      maintainer().with_header("idempotency-key", "b").put("/sponsors/ann", ""),
+      report("ann", 1, by: keyed("a")),
+      report("ann", 0, by: keyed("b")),
+      report("ann", by: keyed("b", anonymous())),
+      add_sponsor("ann", by: keyed("b", maintainer())),
     ]
 
     expect sponsor.status() == 204 and replies.map(reply => reply.status()) == [409, 400, 401, 429]
     expect replies.all(reply => not reply.body.contains("allowed"))
   })
 }
-
-fn set_limit(caller: Str, limit: Int) -> Reply {
-  maintainer().put("/limits/{caller.percent_encode()}", json.object().put("limit", limit).finish())
-}
-
-// Returns the tier, the exact count and the estimate that a reply shows.
-fn counts(reply: Reply) -> (Text, Int, Int) {
-  (reply.text_at("tier"), reply.int_at("counted"), reply.int_at("estimate"))
-}
-
-fn look_up(caller: Str, window: Str = "current") -> (Text, Int, Int) {
-  counts(maintainer().get("/callers/{caller.percent_encode()}?window={window}"))
-}
-
-fn failure(reply: Reply) -> (Int, Text) { (reply.status(), reply.text_at("error")) }
 
 test "a caller's own limit applies until it's removed, below the free limit or above it" {
   with_server(() => {
@@ -622,8 +578,8 @@ test "a caller's own limit applies until it's removed, below the free limit or a
     expect reply.int_at("free_limit") == 20
     expect not is_allowed(report("ann")) and counted("ann") == 21
 
-    expect maintainer().delete("/limits/ann").status() == 204
-    expect maintainer().delete("/limits/ann").status() == 404
+    expect remove_limit("ann").status() == 204
+    expect remove_limit("ann").status() == 404
     expect look_up("ann") == ("estimated", 0, 26)
     freed = report("ann")
     expect is_allowed(freed) and counts(freed) == ("listed", 1, 27)
@@ -652,13 +608,13 @@ test "limited callers take no place on the list, and nobody is a sponsor too" {
           + `{"caller":"bot","tier":"limited","counted":1,"estimate":1}]`
       )
 
-    _ = maintainer().put("/sponsors/acme", "")
+    _ = add_sponsor("acme")
     expect failure(set_limit("acme", 5)) == (409, "is_sponsor")
-    expect maintainer().put("/sponsors/bo", "").status() == 204
+    expect add_sponsor("bo").status() == 204
     sponsored = report("bo", 5)
     expect is_allowed(sponsored) and counts(sponsored) == ("sponsor", 17, 17)
     expect sponsored.int_at("free_limit") == 10
-    _ = maintainer().delete("/sponsors/bo")
+    _ = remove_sponsor("bo")
     expect look_up("bo") == ("estimated", 0, 17)
     expect maintainer().get("/limits").body
       == `{"limits":[{"caller":"bot","limit":0,"until":null,"counted":1}]}`
@@ -700,17 +656,12 @@ test "a report with no room for its key goes by the caller's own limit" {
     start(["RETRY_KEYS=1"])
     _ = set_limit("uni", 50)
     _ = set_limit("bot", 0)
-    expect verdict(report_with_key("a", "uni", 30)) == (200, true)
-    expect verdict(report_with_key("b", "uni", 1)) == (429, true)
-    expect verdict(report_with_key("c", "bot", 1)) == (429, true)
+    expect verdict(report("uni", 30, by: keyed("a"))) == (200, true)
+    expect verdict(report("uni", 1, by: keyed("b"))) == (429, true)
+    expect verdict(report("bot", 1, by: keyed("c"))) == (429, true)
     expect verdict(report("bot")) == (200, false)
-    expect verdict(report_with_key("d", "bot", 1)) == (429, false)
+    expect verdict(report("bot", 1, by: keyed("d"))) == (429, false)
   })
-}
-
-fn limited_names() -> List<Text> {
-  reply = maintainer().get("/limits")
-  List.filled_by(reply.int_at("limits.size"), at => reply.text_at("limits.{at}.caller"))
 }
 
 test "limits are listed in byte order, and their names are written as sponsors' are" {
@@ -722,9 +673,9 @@ test "limits are listed in byte order, and their names are written as sponsors' 
     }
 
     expect set_limit(longest + "a", 1).status() == 400
-    expect maintainer().delete("/limits/{longest.percent_encode()}a").status() == 404
+    expect remove_limit(longest + "a").status() == 404
     expect limited_names() == ["10", "9", "Z", "a", "a/b", "ab", "b", longest]
-    expect maintainer().delete("/limits/a%2Fb").status() == 204 and not limited_names().has("a/b")
+    expect remove_limit("a/b").status() == 204 and not limited_names().has("a/b")
   })
 }
 
@@ -764,16 +715,11 @@ test "a bad body, or anyone but the maintainer, sets and changes no limit" {
   })
 }
 
-fn set_limit_until(caller: Str, limit: Int, until: Str) -> Reply {
-  body = json.object().put("limit", limit).put("until", until).finish()
-  maintainer().put("/limits/{caller}", body)
-}
-
 test "a limit lapses with the first window that starts at or after its until" {
   with_server(() => {
     move_clock(3h - 53 * 24h)  // to noon on 7 January
-    _ = set_limit_until("ann", 2, "2027-01-08T00:00:00.000Z")
-    _ = set_limit_until("bo", 2, "2027-01-08T06:00:00.000Z")
+    _ = set_limit("ann", 2, until: "2027-01-08T00:00:00.000Z")
+    _ = set_limit("bo", 2, until: "2027-01-08T06:00:00.000Z")
     _ = set_limit("cy", 2)
     for who in Who.all { expect not is_allowed(report(who.name, 9)) }
 
@@ -785,7 +731,7 @@ test "a limit lapses with the first window that starts at or after its until" {
       )
 
     expect look_up("ann") == ("estimated", 0, 0)
-    expect maintainer().delete("/limits/ann").status() == 404
+    expect remove_limit("ann").status() == 404
     for (caller, tier) in [("ann", "listed"), ("bo", "limited"), ("cy", "limited")] {
       reply = report(caller, 3)
       expect is_allowed(reply) == (caller == "ann") and counts(reply) == (tier, 3, 3)
@@ -803,10 +749,13 @@ test "a new limit replaces the until too, however far off it is" {
     ("9999-12-31T23:59:59-23:59", "+010000-01-01T23:58:59.000Z"),
   )
   with_server(() => {
-    for who in Who.all { _ = set_limit_until(who.name, 2, "2027-03-01T10:00:00.000Z") }
+    for who in Who.all {
+      _ = set_limit(who.name, 2, until: "2027-03-01T10:00:00.000Z")
+    }
+
     _ = set_limit("ann", 3)
     expect maintainer().put("/limits/bo", `{"limit":3,"until":null}`).status() == 204
-    expect set_limit_until("cy", 3, far_off).status() == 204
+    expect set_limit("cy", 3, until: far_off).status() == 204
     move_clock(24h)
     _ = report("ann")
     start([])
@@ -817,12 +766,12 @@ test "a new limit replaces the until too, however far off it is" {
 
 test "a retry of a limit gets the first answer, even after its until" {
   with_server(() => {
-    retrying = maintainer().with_header("idempotency-key", "a")
-    body = `{"limit":2,"until":"2027-03-01T09:02:00.000Z"}`
-    expect retrying.put("/limits/ann", body).status() == 204
+    retrying = keyed("a", maintainer())
+    until = "2027-03-01T09:02:00.000Z"
+    expect set_limit("ann", 2, until, by: retrying).status() == 204
     wait(5m)
-    expect retrying.put("/limits/ann", body).status() == 204
-    expect maintainer().put("/limits/ann", body).status() == 400
+    expect set_limit("ann", 2, until, by: retrying).status() == 204
+    expect set_limit("ann", 2, until).status() == 400
   })
 }
 
@@ -844,7 +793,7 @@ test "whatever fails, a limit is removed wholly or not at all, and the estimate 
   with_server(() => {
     _ = set_limit("ann", 2)
     _ = report("ann", 5)
-    answered = simulate(() => maintainer().delete("/limits/ann")).end is :status(204)
+    answered = simulate(() => remove_limit("ann")).end is :status(204)
     power_loss()
     start([])
     is_limited = limited_names() == ["ann"]
@@ -858,7 +807,7 @@ test "when a limit, a sponsorship and a report race, the caller ends as just a s
     _ = report("ann", 11)
     replies = simulate(only: [], () => tasks.map_index(3, n => match n {
       0 => set_limit("ann", 0)
-      1 => maintainer().put("/sponsors/ann", "")
+      1 => add_sponsor("ann")
       else => report("ann")
     }))
 
@@ -874,18 +823,6 @@ test "when three reports race to begin a window, a caller with a limit of 1 is s
     replies = simulate(only: [], () => tasks.map_index(3, _ => report("ann")))
     expect replies.count(reply => is_allowed(reply)) == 1 and counted("ann") == 3
   })
-}
-
-const end_of_first_day = "2027-03-02T00:00:00.000Z"
-
-fn refund(
-  caller: Str,
-  calls: Int,
-  resets_at: Str = end_of_first_day,
-  by: TestClient = front_end(),
-) -> Reply {
-  body = json.object().put("caller", caller).put("calls", calls).put("resets_at", resets_at)
-  by.post("/refunds", body.finish())
 }
 
 test "a refund gets a refused caller served again, stops at 0, and leaves them listed" {
@@ -909,7 +846,7 @@ test "a refund gets a refused caller served again, stops at 0, and leaves them l
 
 test "a sponsor's refund and a limited caller's show in all that the maintainer reads" {
   with_server(() => {
-    _ = maintainer().put("/sponsors/acme", "")
+    _ = add_sponsor("acme")
     _ = report("acme", 50)
     _ = set_limit("uni", 40)
     expect not is_allowed(report("uni", 41))
@@ -992,21 +929,17 @@ test "a refund that's malformed or from a stranger changes nothing, but the main
   })
 }
 
-fn refund_with_key(key: Str, caller: Str = "ann", calls: Int = 2) -> Reply {
-  refund(caller, calls, by: front_end().with_header("idempotency-key", key))
-}
-
 test "a refund's key outlasts a crash, and is one of those that reports use" {
   with_server(() => {
     start(["RETRY_KEYS=1"])
     _ = report("ann", 9)
-    expect refund_with_key("a").status() == 204
+    expect refund("ann", 2, by: keyed("a")).status() == 204
     kill()
     start([])
-    expect refund_with_key("a").status() == 204 and counted("ann") == 7
-    no_room = refund_with_key("b")
+    expect refund("ann", 2, by: keyed("a")).status() == 204 and counted("ann") == 7
+    no_room = refund("ann", 2, by: keyed("b"))
     expect failure(no_room) == (429, "too_many") and not no_room.body.contains("allowed")
-    expect report_with_key("c").status() == 429 and counted("ann") == 7
+    expect report("ann", 8, by: keyed("c")).status() == 429 and counted("ann") == 7
     expect refund("ann", 2).status() == 204 and counted("ann") == 5
   })
 }
@@ -1014,24 +947,24 @@ test "a refund's key outlasts a crash, and is one of those that reports use" {
 test "a refund can't use its report's key, and one that fails takes no key" {
   with_server(() => {
     start(["RETRY_KEYS=2"])
-    _ = report_with_key("a", "ann", 9)
-    expect failure(refund_with_key("a")) == (409, "key_reused")
-    late = front_end().with_header("idempotency-key", "b")
-    expect failure(refund("ann", 2, "2027-03-01T00:00:00.000Z", late)) == (409, "wrong_window")
-    expect refund_with_key("c").status() == 204
-    expect failure(refund_with_key("c", calls: 3)) == (409, "key_reused")
-    expect refund_with_key("d").status() == 429 and counted("ann") == 7
+    _ = report("ann", 9, by: keyed("a"))
+    expect failure(refund("ann", 2, by: keyed("a"))) == (409, "key_reused")
+    late = refund("ann", 2, "2027-03-01T00:00:00.000Z", by: keyed("b"))
+    expect failure(late) == (409, "wrong_window")
+    expect refund("ann", 2, by: keyed("c")).status() == 204
+    expect failure(refund("ann", 3, by: keyed("c"))) == (409, "key_reused")
+    expect refund("ann", 2, by: keyed("d")).status() == 429 and counted("ann") == 7
   })
 }
 
 test "a retry of a refund that changed no count isn't taken off once the caller is listed" {
   with_server(() => {
     _ = report("ann", 5)
-    expect refund_with_key("a").status() == 204
+    expect refund("ann", 2, by: keyed("a")).status() == 204
     power_loss()
     start([])
     _ = report("ann", 4)
-    expect refund_with_key("a").status() == 204 and look_up("ann") == ("listed", 4, 9)
+    expect refund("ann", 2, by: keyed("a")).status() == 204 and look_up("ann") == ("listed", 4, 9)
   })
 }
 
@@ -1039,10 +972,11 @@ test "a retry of a refund gets the first answer, even after its window has ended
   with_server(() => {
     move_clock(14h + 58m)
     _ = report("ann", 11)
-    expect refund_with_key("a").status() == 204
+    expect refund("ann", 2, by: keyed("a")).status() == 204
     wait(5m)
     _ = report("ann", 3)
-    expect refund_with_key("a").status() == 204 and refund_with_key("b").status() == 409
+    expect refund("ann", 2, by: keyed("a")).status() == 204
+      and refund("ann", 2, by: keyed("b")).status() == 409
     expect counted("ann") == 3 and look_up("ann", "previous") == ("listed", 9, 9)
   })
 }
@@ -1050,7 +984,7 @@ test "a retry of a refund gets the first answer, even after its window has ended
 test "whatever fails, a refund that was answered is kept, and its retry is taken off once" {
   with_server(() => {
     _ = report("ann", 11)
-    reply = simulate(() => refund_with_key("key"))
+    reply = simulate(() => refund("ann", 2, by: keyed("key")))
     power_loss()
     start([])
     usage = look_up("ann")
@@ -1060,7 +994,7 @@ test "whatever fails, a refund that was answered is kept, and its retry is taken
       else => expect usage == ("listed", 9, 9) or usage == ("listed", 11, 11)
     }
 
-    expect refund_with_key("key").status() == 204 and look_up("ann") == ("listed", 9, 9)
+    expect refund("ann", 2, by: keyed("key")).status() == 204 and look_up("ann") == ("listed", 9, 9)
   })
 }
 
@@ -1079,7 +1013,7 @@ test "when a refund, its retry, another refund and a report race, each is counte
   with_server(() => {
     _ = report("ann", 20)
     replies = simulate(only: [], () => tasks.map_index(4, n => match n {
-      0 | 1 => refund_with_key("a")
+      0 | 1 => refund("ann", 2, by: keyed("a"))
       2 => refund("ann", 4)
       else => report("ann")
     }))
@@ -1143,33 +1077,33 @@ test "full tables shrink to smaller settings a window at a time, and lose no cou
 }
 
 // Returns the two windows' hash keys, as they are on disk.
-fn stored_keys() -> List<Text> {
+fn stored_hash_keys() -> List<Text> {
   stored_rows().filter(row => row.table.ends_with("sketch.key")).map(row => copy row.value)
 }
 
 test "each window has a new hash key, and keeps it through a restart" {
   with_server(() => {
-    var seen = Set.of(stored_keys())
+    var seen = Set.of(stored_hash_keys())
     _ = report("ann")
-    seen.extend(stored_keys())
+    seen.extend(stored_hash_keys())
     for restarts in [false, false, true, true] {
       if restarts { start([]) }
       move_clock(24h)
       _ = report("ann")
-      keys = stored_keys()
+      keys = stored_hash_keys()
       expect keys.count(key => not seen.has(key)) == 1
       seen.extend(keys)
 
       if restarts { start([]) }
       _ = report("ann")
-      expect stored_keys() == keys
+      expect stored_hash_keys() == keys
     }
   })
 }
 
 // Uses every route, with each kind of caller and of refusal, and returns what was sent back.
 fn tour() -> List<(Int, Text)> {
-  var replies = [maintainer().put("/sponsors/sam", "")] + List<Reply>()
+  var replies = [add_sponsor("sam")] + List<Reply>()
   for _ in 0..2 {
     for (caller, calls) in [("ann", 1), ("bo", 11), ("sam", 11), ("", 1)] {
       replies.push(report(caller, calls))
@@ -1192,10 +1126,10 @@ fn tour() -> List<(Int, Text)> {
 test "while no counters are shared, no reply depends on the hash key" {
   with_server(() => {
     first = tour()
-    first_keys = stored_keys()
+    first_keys = stored_hash_keys()
     start(["DATA=data/other"])
     expect tour() == first
-    expect stored_keys().all(key => not first_keys.has(key))
+    expect stored_hash_keys().all(key => not first_keys.has(key))
   })
 }
 
@@ -1213,7 +1147,7 @@ test "neither a stranger nor the front end can see who else is calling, limited 
         "call" => report("ann")
         "heavy call" => report("ann", 11)
         "limit" => set_limit("ann", 0)
-        else => maintainer().put("/sponsors/ann", "")
+        else => add_sponsor("ann")
       },
     )
     worlds.also_get(["/callers/ann"])
@@ -1342,13 +1276,13 @@ test "the server agrees with a plain record of each caller" (steps: Steps) {
           }
         }
         :sponsor(who) => {
-          expect maintainer().put("/sponsors/{who.name}", "").status() == 204
+          expect add_sponsor(who.name).status() == 204
           today[Int(who)] = Record { ..today[Int(who)], tier: "sponsor", limit: 10, until: none }
           has_saved_today = true
         }
         :end_sponsorship(who) => {
           was_sponsor = today[Int(who)].tier == "sponsor"
-          status = maintainer().delete("/sponsors/{who.name}").status()
+          status = remove_sponsor(who.name).status()
           expect status == if was_sponsor { 204 } else { 404 }
           if was_sponsor {
             today[Int(who)] = today[Int(who)].back_in_sketch()
@@ -1357,10 +1291,7 @@ test "the server agrees with a plain record of each caller" (steps: Steps) {
         }
         :set_own_limit(who, limit, lasting) => {
           until = lasting.map(span => now + span.minutes)
-          reply = match until {
-            some(minutes) => set_limit_until(who.name, limit, time_at(minutes))
-            none => set_limit(who.name, limit)
-          }
+          reply = set_limit(who.name, limit, until.map(time_at))
 
           was_sponsor = today[Int(who)].tier == "sponsor"
           expect reply.status() == if was_sponsor { 409 } else { 204 }
@@ -1371,7 +1302,7 @@ test "the server agrees with a plain record of each caller" (steps: Steps) {
         }
         :remove_own_limit(who) => {
           was_limited = today[Int(who)].tier == "limited"
-          status = maintainer().delete("/limits/{who.name}").status()
+          status = remove_limit(who.name).status()
           expect status == if was_limited { 204 } else { 404 }
           if was_limited {
             today[Int(who)] = today[Int(who)].back_in_sketch()
@@ -1432,7 +1363,7 @@ type Event =
   | sponsor(Who)
   | end_sponsorship(Who)
   | move_clock(Ticks)
-  | set_limit(FewCalls)
+  | set_free_limit(FewCalls)
   | set_own_limit(Who, SmallLimit)
   | remove_own_limit(Who)
 
@@ -1446,21 +1377,21 @@ test "with no room for keys, just those who are counted over the limit are told 
 ) {
   with_server(() => {
     start(["RETRY_KEYS=1", "WINDOW=30s", "LIST_PLACES={if has_room_for_all { 3 } else { 1 }}"])
-    _ = report_with_key("held", "ann", 11)
+    _ = report("ann", 11, by: keyed("held"))
     for (event, asker) in events {
       match event {
         :call(who, calls) => _ = report(who.name, calls)
         :refund(who, calls) => _ = refund(who.name, calls, report(who.name).text_at("resets_at"))
-        :sponsor(who) => _ = maintainer().put("/sponsors/{who.name}", "")
-        :end_sponsorship(who) => _ = maintainer().delete("/sponsors/{who.name}")
+        :sponsor(who) => _ = add_sponsor(who.name)
+        :end_sponsorship(who) => _ = remove_sponsor(who.name)
         :move_clock(ticks) => move_clock(10s * ticks)
-        :set_limit(limit) => start(["FREE_LIMIT={limit}"])
+        :set_free_limit(limit) => start(["FREE_LIMIT={limit}"])
         :set_own_limit(who, limit) => _ = set_limit(who.name, limit)
-        :remove_own_limit(who) => _ = maintainer().delete("/limits/{who.name}")
+        :remove_own_limit(who) => _ = remove_limit(who.name)
       }
 
       rows = stored_rows()
-      turned_away = report_with_key("new", asker.name, 1000)
+      turned_away = report(asker.name, 1000, by: keyed("new"))
       expect turned_away.status() == 429 and stored_rows() == rows
 
       next = report(asker.name)
@@ -1475,7 +1406,8 @@ test "a retry is applied once, though the clock has stepped ahead" {
   restarts = each(true, false)
   with_server(() => {
     _ = report("ann", 11)
-    expect refund_with_key("a").status() == 204 and is_allowed(report_with_key("b", "bo", 9))
+    expect refund("ann", 2, by: keyed("a")).status() == 204
+      and is_allowed(report("bo", 9, by: keyed("b")))
     if restarts {
       kill()
       move_clock(1h)
@@ -1486,8 +1418,8 @@ test "a retry is applied once, though the clock has stepped ahead" {
       move_clock(-1h)
     }
 
-    expect refund_with_key("a").status() == 204 and look_up("ann") == ("listed", 9, 9)
-    reply = report_with_key("b", "bo", 9)
+    expect refund("ann", 2, by: keyed("a")).status() == 204 and look_up("ann") == ("listed", 9, 9)
+    reply = report("bo", 9, by: keyed("b"))
     expect verdict(reply) == (200, true) and reply.int_at("counted") == 9 and counted("bo") == 9
   })
 }
@@ -1496,29 +1428,29 @@ test "keys that were made while the clock was ahead make way as soon as any othe
   with_server(() => {
     start(["RETRY_KEYS=2"])
     move_clock(72h)
-    expect report_with_key("a", "ann", 1).status() == 200
-    expect report_with_key("b", "bo", 1).status() == 200
+    expect report("ann", 1, by: keyed("a")).status() == 200
+    expect report("bo", 1, by: keyed("b")).status() == 200
     move_clock(-72h)
     wait(2h)
     start([])
     wait(2h)
 
-    first = report_with_key("c", "cy", 500)
+    first = report("cy", 500, by: keyed("c"))
     expect verdict(first) == (200, false) and first.int_at("counted") == 500
-    expect report_with_key("d", "cy", 1).int_at("counted") == 501
-    expect verdict(report_with_key("e", "cy", 1)) == (429, false) and counted("cy") == 501
+    expect report("cy", 1, by: keyed("d")).int_at("counted") == 501
+    expect verdict(report("cy", 1, by: keyed("e"))) == (429, false) and counted("cy") == 501
   })
 }
 
 test "with a right clock, a key is known after nine minutes, and has made way after twelve" {
   with_server(() => {
     start(["RETRY_KEYS=1"])
-    _ = report_with_key("a", "ann", 9)
+    _ = report("ann", 9, by: keyed("a"))
     wait(9m)
-    expect report_with_key("a", "ann", 9).int_at("counted") == 9
-    expect verdict(report_with_key("b", "bo", 1)) == (429, true)
+    expect report("ann", 9, by: keyed("a")).int_at("counted") == 9
+    expect verdict(report("bo", 1, by: keyed("b"))) == (429, true)
     wait(3m)
-    reply = report_with_key("b", "bo", 1)
+    reply = report("bo", 1, by: keyed("b"))
     expect reply.status() == 200 and reply.int_at("estimate") == 1
   })
 }
@@ -1546,12 +1478,12 @@ test "whatever the clock says, a key is held for ten minutes of running time, an
     for event in [KeyEvent.send(:report_a)] + events + KeyedCall.all.map(it => KeyEvent.send(it)) {
       match event {
         :send(call) => {
-          client = front_end().with_header("idempotency-key", call.key)
+          client = keyed(call.key)
           is_refund = call is :refund_c
           reply = if is_refund {
             refund("ann", 1, resets_at, client)
           } else {
-            client.post("/calls", `{"caller":"ann"}`)
+            report("ann", 1, client)
           }
 
           first_sent.retain((_, sent) => minutes - sent < 10)
@@ -1581,34 +1513,34 @@ test "whatever the clock says, a key is held for ten minutes of running time, an
 test "a restart neither ends a key's ten minutes nor begins them again" {
   with_server(() => {
     start(["RETRY_KEYS=1"])
-    _ = report_with_key("a")
+    _ = report("ann", 8, by: keyed("a"))
     for _ in 0..9 {
       wait(1m)
       power_loss()
       start([])
     }
 
-    expect report_with_key("a").status() == 200 and counted("ann") == 8
+    expect report("ann", 8, by: keyed("a")).status() == 200 and counted("ann") == 8
     wait(3m)
-    expect report_with_key("b").status() == 200
+    expect report("ann", 8, by: keyed("b")).status() == 200
   })
 }
 
 test "a retry is marked as one, and a key that's empty or used for another request is refused" {
   with_server(() => {
-    first = report_with_key("a")
-    retry = report_with_key("a")
+    first = report("ann", 8, by: keyed("a"))
+    retry = report("ann", 8, by: keyed("a"))
     expect retry.body == first.body and retry.header("x-already-done") == "1"
 
-    reused = report_with_key("a", "bo")
+    reused = report("bo", 8, by: keyed("a"))
     expect failure(reused) == (409, "key_reused")
       and reused.header("x-key-conflict") == "key_reused"
-    expect failure(report_with_key(" ")) == (400, "odd_key") and counted("ann") == 8
+    expect failure(report("ann", 8, by: keyed(" "))) == (400, "odd_key") and counted("ann") == 8
 
-    keyed = maintainer().with_header("idempotency-key", "b")
-    expect keyed.put("/sponsors/ann", "").status() == 204
-    expect failure(keyed.put("/sponsors/bo", "")) == (409, "key_reused")
-    expect failure(keyed.delete("/sponsors/ann")) == (409, "key_reused")
+    retrying = keyed("b", maintainer())
+    expect add_sponsor("ann", by: retrying).status() == 204
+    expect failure(add_sponsor("bo", by: retrying)) == (409, "key_reused")
+    expect failure(remove_sponsor("ann", by: retrying)) == (409, "key_reused")
   })
 }
 
@@ -1617,7 +1549,7 @@ test "a retry isn't answered until the first try is saved" {
     scenarios.set_disk_fault(:slow(5s))
     ends = tasks.map_index(3, n => {
       wait(1s * n)
-      if n < 2 { return some(report_with_key("a").end) }
+      if n < 2 { return some(report("ann", 8, by: keyed("a")).end) }
       power_loss()
       none
     })
@@ -1628,7 +1560,7 @@ test "a retry isn't answered until the first try is saved" {
 
 test "a keyed report leaves neither its key nor a light caller's name on disk" {
   with_server(() => {
-    expect report_with_key("key-of-mine", "203.0.113.7", 1).status() == 200
+    expect report("203.0.113.7", 1, by: keyed("key-of-mine")).status() == 200
     expect count_writes_containing("203.0.113.7") == 0
     expect count_writes_containing("key-of-mine") == 0
   })
@@ -1663,13 +1595,13 @@ fn either_release() -> u8 {
 test "a key from just before an upgrade is still known, and new ones work beside it" {
   given = [front_end_tokens, maintainer_tokens, "RELEASE=earlier"]
   scenarios.run(either_release, settings: given, () => {
-    first = report_with_key("a")
+    first = report("ann", 8, by: keyed("a"))
     start(["RELEASE=this"])
     for _ in 0..2 {
       wait(4m)
-      expect report_with_key("a").body == first.body and look_up("ann").2 == 0
-      expect failure(report_with_key("a", "bo")) == (409, "key_reused")
-      expect report_with_key("b", "bo").status() == 200 and look_up("bo").2 == 8
+      expect report("ann", 8, by: keyed("a")).body == first.body and look_up("ann").2 == 0
+      expect failure(report("bo", 8, by: keyed("a"))) == (409, "key_reused")
+      expect report("bo", 8, by: keyed("b")).status() == 200 and look_up("bo").2 == 8
       kill()
       start([])
     }
@@ -1679,25 +1611,22 @@ test "a key from just before an upgrade is still known, and new ones work beside
 test "a front end that has the maintainer's name can't use up her keys" {
   with_server(() => {
     start(["RETRY_KEYS=1", "FRONT_END_TOKENS=mia:[REDACTED]"])
-    expect report_with_key("a", "ann", 1).status() == 200
-    blocked = maintainer().with_header("idempotency-key", "z").put("/limits/bad", `{"limit":0}`)
+    expect report("ann", 1, by: keyed("a")).status() == 200
+    blocked = set_limit("bad", 0, by: keyed("z", maintainer()))
     expect blocked.status() == 204 and not is_allowed(report("bad"))
   })
 }
 
 fn token(number: Int) -> Text { "token-number-{number}-0123456789" }
 
-fn report_through(token_number: Int, key: Str, calls: Int) -> Reply {
-  anonymous()
-    .with_header("authorization", "Bearer {token(token_number)}")
-    .with_header("idempotency-key", key)
-    .post("/calls", json.object().put("caller", "bo").put("calls", calls).finish())
+fn holder_of(token_number: Int) -> TestClient {
+  anonymous().with_header("authorization", "Bearer {token(token_number)}")
 }
 
 test "front ends know each other's keys if they have one name, and not otherwise" {
   with_server(() => {
     start(["FRONT_END_TOKENS=web:{token(0)},web:{token(1)},other:{token(2)}"])
-    replies = List.filled_by(3, number => report_through(number, "b", 9))
+    replies = List.filled_by(3, number => report("bo", 9, by: keyed("b", holder_of(number))))
     expect replies.map(reply => (is_allowed(reply), reply.int_at("counted")))
       == [(true, 9), (true, 9), (false, 18)]
   })
@@ -1727,7 +1656,7 @@ test "a key is known to, and takes a place from, just the tokens of its own kind
         own[key.name] = count
       }
 
-      reply = report_through(number, key.name, 10)
+      reply = report("bo", 10, by: keyed(key.name, holder_of(number)))
       match own.get(key.name) {
         some(first) => expect reply.status() == 200 and reply.int_at("counted") == first
         none => expect reply.status() == 429
@@ -1738,14 +1667,14 @@ test "a key is known to, and takes a place from, just the tokens of its own kind
 
 // Leaves too many sponsors in both windows to replace in one change, and ends the second.
 fn fill_two_windows() {
-  for n in 0..260 { _ = maintainer().put("/sponsors/sponsor-{n}", "") }
+  for n in 0..260 { _ = add_sponsor("sponsor-{n}") }
   for n in 0..260 { _ = report("sponsor-{n}") }
   _ = report("ann", 11)
   _ = set_limit("bad", 0)
   move_clock(24h)
   _ = report("bo", 11)
-  _ = maintainer().delete("/sponsors/sponsor-0")
-  _ = maintainer().put("/sponsors/sam", "")
+  _ = remove_sponsor("sponsor-0")
+  _ = add_sponsor("sam")
   move_clock(24h)
 }
 
@@ -1761,8 +1690,8 @@ test "whatever fails while a large window is cleared, the next begins whole" {
   set_time_limit(300s)
   with_server(() => {
     fill_two_windows()
-    _ = simulate(() => report_with_key("key"))
-    expect is_allowed(report_with_key("key"))
+    _ = simulate(() => report("ann", 8, by: keyed("key")))
+    expect is_allowed(report("ann", 8, by: keyed("key")))
     expect_third_window()
   })
 }
@@ -1771,7 +1700,7 @@ test "when a report and its retries race to clear a large window, it's counted o
   set_time_limit(300s)
   with_server(() => {
     fill_two_windows()
-    replies = simulate(only: [], () => tasks.map_index(3, _ => report_with_key("key")))
+    replies = simulate(only: [], () => tasks.map_index(3, _ => report("ann", 8, by: keyed("key"))))
     expect replies.all(reply => reply.int_at("counted") == 8)
     expect_third_window()
   })
@@ -1782,8 +1711,8 @@ test "a request that's refused doesn't clear a large window that the clock may c
     fill_two_windows()
     rows = stored_rows()
     expect refund("bo", 1).status() == 409 and set_limit("sam", 1).status() == 409
-    expect maintainer().delete("/sponsors/bo").status() == 404 and stored_rows() == rows
-    expect maintainer().delete("/sponsors/sam").status() == 204
+    expect remove_sponsor("bo").status() == 404 and stored_rows() == rows
+    expect remove_sponsor("sam").status() == 204
   })
 }
 
@@ -1791,7 +1720,7 @@ test "whatever leaves no room for a key, a report gets 429, and says who is over
   shortage = each("places", "disk", "memory")
   with_server(() => {
     start(["RETRY_KEYS={if shortage == "places" { 1 } else { 100 }}"])
-    first = report_with_key("held", "ann", 11)
+    first = report("ann", 11, by: keyed("held"))
     _ = set_limit("bad", 0)
     for (caller, calls) in [("bad", 1), ("bo", 10)] { _ = report(caller, calls) }
     if shortage == "disk" { scenarios.set_disk_fault(:full) }
@@ -1799,22 +1728,22 @@ test "whatever leaves no room for a key, a report gets 429, and says who is over
 
     for (caller, is_over) in [("ann", true), ("bad", true), ("bo", false), ("cy", false)] {
       before = look_up(caller)
-      reply = report_with_key("for-{caller}", caller, 5)
+      reply = report(caller, 5, by: keyed("for-{caller}"))
       expect verdict(reply) == (429, not is_over) and reply.text_at("error") == "too_many"
       expect reply.header("retry-after") == "600" and look_up(caller) == before
     }
 
-    expect report_with_key("held", "ann", 11).body == first.body
+    expect report("ann", 11, by: keyed("held")).body == first.body
   })
 }
 
 test "a retry of a report gets the first answer, even after its window has ended" {
   with_server(() => {
     move_clock(14h + 58m)
-    first = report_with_key("a", "ann", 11)
+    first = report("ann", 11, by: keyed("a"))
     expect not is_allowed(first) and first.int_at("counted") == 11
     wait(5m)
-    retry = report_with_key("a", "ann", 11)
+    retry = report("ann", 11, by: keyed("a"))
     expect retry.body == first.body and retry.text_at("resets_at") == end_of_first_day
     expect look_up("ann").2 == 0 and look_up("ann", "previous") == ("listed", 11, 11)
   })
@@ -1822,40 +1751,40 @@ test "a retry of a report gets the first answer, even after its window has ended
 
 test "keys are still known after RETRY_KEYS is lowered, and leave no room for more" {
   with_server(() => {
-    for key in ["a", "b", "c"] { _ = report_with_key(key, "ann", 9) }
+    for key in ["a", "b", "c"] { _ = report("ann", 9, by: keyed(key)) }
     start(["RETRY_KEYS=1"])
     for (key, count) in [("a", 9), ("b", 18), ("c", 27)] {
-      retry = report_with_key(key, "ann", 9)
+      retry = report("ann", 9, by: keyed(key))
       expect retry.status() == 200 and retry.int_at("counted") == count
     }
 
-    expect verdict(report_with_key("d", "ann", 1)) == (429, false) and counted("ann") == 27
+    expect verdict(report("ann", 1, by: keyed("d"))) == (429, false) and counted("ann") == 27
   })
 }
 
 test "a retry of a limit's removal doesn't remove a newer limit" {
   with_server(() => {
-    retrying = maintainer().with_header("idempotency-key", "d")
+    retrying = keyed("d", maintainer())
     _ = set_limit("ann", 0)
-    expect retrying.delete("/limits/ann").status() == 204
+    expect remove_limit("ann", by: retrying).status() == 204
     _ = set_limit("ann", 3)
-    expect retrying.delete("/limits/ann").status() == 204 and look_up("ann").0 == "limited"
+    expect remove_limit("ann", by: retrying).status() == 204 and look_up("ann").0 == "limited"
   })
 }
 
 test "after a long stop, a key is known, and holds its place for the rest of its ten minutes" {
   with_server(() => {
     start(["RETRY_KEYS=1"])
-    first = report_with_key("a", "ann", 9)
+    first = report("ann", 9, by: keyed("a"))
     wait(1m)
     kill()
     wait(48h)
     start([])
-    expect report_with_key("a", "ann", 9).body == first.body and look_up("ann").2 == 0
-    expect verdict(report_with_key("b", "bo", 1)) == (429, true)
+    expect report("ann", 9, by: keyed("a")).body == first.body and look_up("ann").2 == 0
+    expect verdict(report("bo", 1, by: keyed("b"))) == (429, true)
 
     wait(10m)
-    reply = report_with_key("b", "bo", 1)
+    reply = report("bo", 1, by: keyed("b"))
     expect reply.status() == 200 and reply.int_at("estimate") == 1
   })
 }
@@ -1863,16 +1792,16 @@ test "after a long stop, a key is known, and holds its place for the rest of its
 test "a key outlasts a spell with a full disk, and then makes way on time" {
   with_server(() => {
     start(["RETRY_KEYS=1"])
-    _ = report_with_key("a", "ann", 9)
+    _ = report("ann", 9, by: keyed("a"))
     scenarios.set_disk_fault(:full)
     wait(1m)
     scenarios.set_disk_fault(:ok)
     wait(5m)
-    retry = report_with_key("a", "ann", 9)
+    retry = report("ann", 9, by: keyed("a"))
     expect retry.status() == 200 and retry.int_at("counted") == 9
 
     wait(6m)
-    reply = report_with_key("b", "ann", 1)
+    reply = report("ann", 1, by: keyed("b"))
     expect reply.status() == 200 and reply.int_at("counted") == 10
   })
 }
@@ -1883,9 +1812,9 @@ test "with a full disk, any write but a report with a key gets 507, and changes 
     scenarios.set_disk_fault(:full)
     keyless = report("ann")
     expect keyless.status() == 507 and not keyless.body.contains("allowed")
-    expect refund_with_key("a", "ann", 2).status() == 507
-    retrying = maintainer().with_header("idempotency-key", "d")
-    expect retrying.put("/limits/ann", `{"limit":0}`).status() == 507
+    expect refund("ann", 2, by: keyed("a")).status() == 507
+    retrying = keyed("d", maintainer())
+    expect set_limit("ann", 0, by: retrying).status() == 507
     expect look_up("ann") == ("listed", 11, 11)
   })
 }
@@ -1898,7 +1827,7 @@ test "a name that can't be sent in a path is metered, but can't be looked up or 
       expect List.filled_by(at + 1, n => heaviest.text_at("callers.{n}.caller")).has(name)
 
       expect maintainer().get("/callers/{name.percent_encode()}").status() == status
-      expect maintainer().put("/sponsors/{name.percent_encode()}", "").status() == status
+      expect add_sponsor(name).status() == status
       expect set_limit(name, 0).status() == status
     }
   })
