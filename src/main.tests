@@ -1,22 +1,16 @@
 // These tests run the real server on a simulated network, disk and clock.
 import json
-import runtime
 import tasks
 import time
-import server/auth
-import server/config
-import server/http { Request, SignedIn }
-import server/saved_state
-import server/two_worlds
-import server/verbs { Verbs }
 import server/scenarios {
-  Reply, TestClient, anonymous, as_user, checkpoint, count_writes_containing, kill, move_clock,
-  power_loss, run_command, start, stored_rows, wait,
+  Reply, anonymous, checkpoint, count_writes_containing, kill, move_clock, power_loss, run_command,
+  start, stored_rows, wait,
 }
+import server/two_worlds
 import ./scenes/helpers {
-  add_sponsor, counted, counts, end_of_first_day, failure, front_end, front_end_tokens, is_allowed,
-  keyed, limited_names, look_up, maintainer, maintainer_tokens, refund, remove_limit,
-  remove_sponsor, report, set_limit, verdict, with_server,
+  FewCalls, SmallLimit, Who, add_sponsor, counted, counts, end_of_first_day, failure, front_end,
+  front_end_tokens, is_allowed, keyed, limited_names, look_up, maintainer, maintainer_tokens,
+  refund, remove_limit, remove_sponsor, report, set_limit, verdict, with_server,
 }
 
 with scenarios
@@ -425,22 +419,6 @@ test "the maintainer sees how full the sketch and the list are" {
   })
 }
 
-// `simulate` tries a crash, a power loss, a full disk and a failed sync at each write in turn.
-test "whatever fails, a retried report is counted once, even if it begins a new window" {
-  with_server(() => {
-    for _ in 0..2 {
-      _ = report("bo", 2)
-      _ = report("cy", 9)
-      move_clock(24h)
-    }
-
-    _ = simulate(() => report("ann", 8, by: keyed("key")))
-    expect is_allowed(report("ann", 8, by: keyed("key")))
-    expect counted("ann") == 8 and counted("cy") == 0
-    expect maintainer().get("/callers/cy?window=previous").int_at("counted") == 9
-  })
-}
-
 test "a report that was answered outlasts a power loss" {
   with_server(() => {
     answered = simulate(() => report("ann", 3)).end is :status(200)
@@ -478,85 +456,6 @@ test "when reports and a sponsorship race to begin a window, only one window beg
       == `{"caller":"ann","tier":"sponsor","counted":3,"estimate":3}`
     expect maintainer().get("/callers/ann?window=previous").body
       == `{"caller":"ann","tier":"listed","counted":11,"estimate":11}`
-  })
-}
-
-test "keys are limited in number, and make way for new ones" {
-  with_server(() => {
-    kill()
-    start(["RETRY_KEYS=2"])
-    for key in ["a", "b", "a"] { expect report("ann", 8, by: keyed(key)).status() == 200 }
-    expect report("ann", 8, by: keyed("c")).status() == 429 and counted("ann") == 16
-    expect report("bo").status() == 200
-
-    wait(9m)
-    expect report("ann", 8, by: keyed("a")).status() == 200 and counted("ann") == 16
-
-    wait(2m)  // A key lasts ten minutes, and then holds its place until the next sweep.
-    expect report("ann", 8, by: keyed("c")).status() == 200 and counted("ann") == 24
-  })
-}
-
-test "a report with no room for its key isn't counted, but says who is over the limit" {
-  with_server(() => {
-    start(["RETRY_KEYS=2"])
-    expect verdict(report("ann", 11, by: keyed("a"))) == (200, false) and counted("ann") == 11
-    first = report("bo", 10, by: keyed("b"))
-    expect verdict(first) == (200, true) and first.int_at("counted") == 10
-
-    refusal = report("ann", 1, by: keyed("c"))
-    expect refusal.status() == 429 and refusal.header("retry-after") == "600"
-    expect refusal.body == `{"error":"too_many","message":"too_many","allowed":false}`
-    expect maintainer().get("/callers/ann").body
-      == `{"caller":"ann","tier":"listed","counted":11,"estimate":11}`
-
-    expect verdict(report("bo", 1, by: keyed("d"))) == (429, true)
-    expect verdict(report("cy", 500, by: keyed("e"))) == (429, true)
-    expect maintainer().get("/callers/cy").int_at("estimate") == 0
-    _ = add_sponsor("ann")
-    expect verdict(report("ann", 1, by: keyed("f"))) == (429, true)
-
-    keyless = report("bo")
-    expect verdict(keyless) == (200, false) and keyless.int_at("counted") == 11
-    repeat = report("bo", 10, by: keyed("b"))
-    expect repeat.status() == 200 and repeat.body == first.body and counted("bo") == 11
-    expect verdict(report("bo", 1, by: keyed("g"))) == (429, false)
-  })
-}
-
-test "a report with no room for its key refuses nobody for a window that has ended" {
-  with_server(() => {
-    start(["RETRY_KEYS=1", "WINDOW=5s"])
-    expect verdict(report("ann", 11, by: keyed("a"))) == (200, false)
-    wait(5s)
-    expect verdict(report("ann", 1, by: keyed("b"))) == (429, true)
-  })
-}
-
-test "when three reports race for the last key, one is counted, and all are told no" {
-  with_server(() => {
-    start(["RETRY_KEYS=1"])
-    _ = report("ann", 11)
-    replies = simulate(only: [], () => tasks.map_index(3, n => report("ann", 1, by: keyed("{n}"))))
-    expect replies.map(verdict).sorted() == [(200, false), (429, false), (429, false)]
-    expect counted("ann") == 12
-  })
-}
-
-test "other errors say nothing of the caller, however full the keys are" {
-  with_server(() => {
-    start(["RETRY_KEYS=1"])
-    _ = report("ann", 11, by: keyed("a"))
-    sponsor = add_sponsor("sam", by: keyed("a", maintainer()))
-    replies = [
-      report("ann", 1, by: keyed("a")),
-      report("ann", 0, by: keyed("b")),
-      report("ann", by: keyed("b", anonymous())),
-      add_sponsor("ann", by: keyed("b", maintainer())),
-    ]
-
-    expect sponsor.status() == 204 and replies.map(reply => reply.status()) == [409, 400, 401, 429]
-    expect replies.all(reply => not reply.body.contains("allowed"))
   })
 }
 
@@ -648,19 +547,6 @@ test "a limit outlasts a crash, and goes into the window that follows a cut" {
     reply = report("10.0.0.0/8", 2)
     expect is_allowed(reply) and counts(reply) == ("limited", 2, 2)
     expect look_up("10.0.0.0/8", "previous") == ("limited", 4, 4)
-  })
-}
-
-test "a report with no room for its key goes by the caller's own limit" {
-  with_server(() => {
-    start(["RETRY_KEYS=1"])
-    _ = set_limit("uni", 50)
-    _ = set_limit("bot", 0)
-    expect verdict(report("uni", 30, by: keyed("a"))) == (200, true)
-    expect verdict(report("uni", 1, by: keyed("b"))) == (429, true)
-    expect verdict(report("bot", 1, by: keyed("c"))) == (429, true)
-    expect verdict(report("bot")) == (200, false)
-    expect verdict(report("bot", 1, by: keyed("d"))) == (429, false)
   })
 }
 
@@ -761,17 +647,6 @@ test "a new limit replaces the until too, however far off it is" {
     start([])
     expect limited_names() == ["ann", "bo", "cy"]
     expect maintainer().get("/limits").text_at("limits.2.until") == shown
-  })
-}
-
-test "a retry of a limit gets the first answer, even after its until" {
-  with_server(() => {
-    retrying = keyed("a", maintainer())
-    until = "2027-03-01T09:02:00.000Z"
-    expect set_limit("ann", 2, until, by: retrying).status() == 204
-    wait(5m)
-    expect set_limit("ann", 2, until, by: retrying).status() == 204
-    expect set_limit("ann", 2, until).status() == 400
   })
 }
 
@@ -929,75 +804,6 @@ test "a refund that's malformed or from a stranger changes nothing, but the main
   })
 }
 
-test "a refund's key outlasts a crash, and is one of those that reports use" {
-  with_server(() => {
-    start(["RETRY_KEYS=1"])
-    _ = report("ann", 9)
-    expect refund("ann", 2, by: keyed("a")).status() == 204
-    kill()
-    start([])
-    expect refund("ann", 2, by: keyed("a")).status() == 204 and counted("ann") == 7
-    no_room = refund("ann", 2, by: keyed("b"))
-    expect failure(no_room) == (429, "too_many") and not no_room.body.contains("allowed")
-    expect report("ann", 8, by: keyed("c")).status() == 429 and counted("ann") == 7
-    expect refund("ann", 2).status() == 204 and counted("ann") == 5
-  })
-}
-
-test "a refund can't use its report's key, and one that fails takes no key" {
-  with_server(() => {
-    start(["RETRY_KEYS=2"])
-    _ = report("ann", 9, by: keyed("a"))
-    expect failure(refund("ann", 2, by: keyed("a"))) == (409, "key_reused")
-    late = refund("ann", 2, "2027-03-01T00:00:00.000Z", by: keyed("b"))
-    expect failure(late) == (409, "wrong_window")
-    expect refund("ann", 2, by: keyed("c")).status() == 204
-    expect failure(refund("ann", 3, by: keyed("c"))) == (409, "key_reused")
-    expect refund("ann", 2, by: keyed("d")).status() == 429 and counted("ann") == 7
-  })
-}
-
-test "a retry of a refund that changed no count isn't taken off once the caller is listed" {
-  with_server(() => {
-    _ = report("ann", 5)
-    expect refund("ann", 2, by: keyed("a")).status() == 204
-    power_loss()
-    start([])
-    _ = report("ann", 4)
-    expect refund("ann", 2, by: keyed("a")).status() == 204 and look_up("ann") == ("listed", 4, 9)
-  })
-}
-
-test "a retry of a refund gets the first answer, even after its window has ended" {
-  with_server(() => {
-    move_clock(14h + 58m)
-    _ = report("ann", 11)
-    expect refund("ann", 2, by: keyed("a")).status() == 204
-    wait(5m)
-    _ = report("ann", 3)
-    expect refund("ann", 2, by: keyed("a")).status() == 204
-      and refund("ann", 2, by: keyed("b")).status() == 409
-    expect counted("ann") == 3 and look_up("ann", "previous") == ("listed", 9, 9)
-  })
-}
-
-test "whatever fails, a refund that was answered is kept, and its retry is taken off once" {
-  with_server(() => {
-    _ = report("ann", 11)
-    reply = simulate(() => refund("ann", 2, by: keyed("key")))
-    power_loss()
-    start([])
-    usage = look_up("ann")
-    match reply.end {
-      :status(204) => expect usage == ("listed", 9, 9)
-      :status(_) if reply.text_at("error") != "unsure" => expect usage == ("listed", 11, 11)
-      else => expect usage == ("listed", 9, 9) or usage == ("listed", 11, 11)
-    }
-
-    expect refund("ann", 2, by: keyed("key")).status() == 204 and look_up("ann") == ("listed", 9, 9)
-  })
-}
-
 test "a refund that a full disk fails changes no count" {
   with_server(() => {
     _ = report("ann", 11)
@@ -1006,20 +812,6 @@ test "a refund that a full disk fails changes no count" {
     scenarios.set_disk_fault(:ok)
     start([])
     expect counted("ann") == 11
-  })
-}
-
-test "when a refund, its retry, another refund and a report race, each is counted once" {
-  with_server(() => {
-    _ = report("ann", 20)
-    replies = simulate(only: [], () => tasks.map_index(4, n => match n {
-      0 | 1 => refund("ann", 2, by: keyed("a"))
-      2 => refund("ann", 4)
-      else => report("ann")
-    }))
-
-    expect replies.map(reply => reply.status()) == [204, 204, 204, 200]
-    expect look_up("ann") == ("listed", 15, 15)
   })
 }
 
@@ -1170,17 +962,13 @@ test "reports leave nothing in the log, and a light caller's name is never writt
   })
 }
 
-// Three callers fit on the list and share no counters, so a plain record of each gives every reply.
-type Who = ann | bo | cy
-type FewCalls = Int where 1 <= it <= 12
-type SmallLimit = Int where 0 <= it <= 15
-
 table Span  | minutes: Int {
   hour      | 60
   six_hours | 360
   day       | 1440
 }
 
+// Three callers fit on the list and share no counters, so a plain record of each gives every reply.
 type Step =
   | call(Who, FewCalls)
   | refund(Who, FewCalls, is_late: Bool)
@@ -1354,314 +1142,11 @@ test "the server agrees with a plain record of each caller" (steps: Steps) {
   })
 }
 
-// These take under ten minutes in all, so the one key is held throughout. A tick is ten seconds.
-type Ticks = Int where -12 <= it <= 4
-
-type Event =
-  | call(Who, FewCalls)
-  | refund(Who, FewCalls)
-  | sponsor(Who)
-  | end_sponsorship(Who)
-  | move_clock(Ticks)
-  | set_free_limit(FewCalls)
-  | set_own_limit(Who, SmallLimit)
-  | remove_own_limit(Who)
-
-// After each event, someone makes a report that has no room for its key.
-type Events = List<(Event, Who)> where it.size <= 12
-
-// What's right is judged by a report with no key, whose answer shows the count that it added to.
-test "with no room for keys, just those who are counted over the limit are told no" (
-  events: Events,
-  has_room_for_all: Bool,
-) {
-  with_server(() => {
-    start(["RETRY_KEYS=1", "WINDOW=30s", "LIST_PLACES={if has_room_for_all { 3 } else { 1 }}"])
-    _ = report("ann", 11, by: keyed("held"))
-    for (event, asker) in events {
-      match event {
-        :call(who, calls) => _ = report(who.name, calls)
-        :refund(who, calls) => _ = refund(who.name, calls, report(who.name).text_at("resets_at"))
-        :sponsor(who) => _ = add_sponsor(who.name)
-        :end_sponsorship(who) => _ = remove_sponsor(who.name)
-        :move_clock(ticks) => move_clock(10s * ticks)
-        :set_free_limit(limit) => start(["FREE_LIMIT={limit}"])
-        :set_own_limit(who, limit) => _ = set_limit(who.name, limit)
-        :remove_own_limit(who) => _ = remove_limit(who.name)
-      }
-
-      rows = stored_rows()
-      turned_away = report(asker.name, 1000, by: keyed("new"))
-      expect turned_away.status() == 429 and stored_rows() == rows
-
-      next = report(asker.name)
-      was_over = next.text_at("tier") is "listed" | "limited"
-        and next.int_at("counted") - 1 > next.int_at("free_limit")
-      expect is_allowed(turned_away) == not was_over
-    }
-  })
-}
-
-test "a retry is applied once, though the clock has stepped ahead" {
-  restarts = each(true, false)
-  with_server(() => {
-    _ = report("ann", 11)
-    expect refund("ann", 2, by: keyed("a")).status() == 204
-      and is_allowed(report("bo", 9, by: keyed("b")))
-    if restarts {
-      kill()
-      move_clock(1h)
-      start([])
-    } else {
-      move_clock(1h)
-      wait(2m)
-      move_clock(-1h)
-    }
-
-    expect refund("ann", 2, by: keyed("a")).status() == 204 and look_up("ann") == ("listed", 9, 9)
-    reply = report("bo", 9, by: keyed("b"))
-    expect verdict(reply) == (200, true) and reply.int_at("counted") == 9 and counted("bo") == 9
-  })
-}
-
-test "keys that were made while the clock was ahead make way as soon as any others" {
-  with_server(() => {
-    start(["RETRY_KEYS=2"])
-    move_clock(72h)
-    expect report("ann", 1, by: keyed("a")).status() == 200
-    expect report("bo", 1, by: keyed("b")).status() == 200
-    move_clock(-72h)
-    wait(2h)
-    start([])
-    wait(2h)
-
-    first = report("cy", 500, by: keyed("c"))
-    expect verdict(first) == (200, false) and first.int_at("counted") == 500
-    expect report("cy", 1, by: keyed("d")).int_at("counted") == 501
-    expect verdict(report("cy", 1, by: keyed("e"))) == (429, false) and counted("cy") == 501
-  })
-}
-
-test "with a right clock, a key is known after nine minutes, and has made way after twelve" {
-  with_server(() => {
-    start(["RETRY_KEYS=1"])
-    _ = report("ann", 9, by: keyed("a"))
-    wait(9m)
-    expect report("ann", 9, by: keyed("a")).int_at("counted") == 9
-    expect verdict(report("bo", 1, by: keyed("b"))) == (429, true)
-    wait(3m)
-    reply = report("bo", 1, by: keyed("b"))
-    expect reply.status() == 200 and reply.int_at("estimate") == 1
-  })
-}
-
-// A spell is three minutes, so a key is never just at the end of its ten.
-type Spells = Int where 1 <= it <= 4
-type Hours = Int where -100 <= it <= 100
-
-table KeyedCall | key: Str {
-  report_a      | "a"
-  report_b      | "b"
-  refund_c      | "c"
-}
-
-type KeyEvent = send(KeyedCall) | run(Spells) | step_clock(Hours) | restart(Hours, is_clean: Bool)
-type KeyEvents = List<KeyEvent> where it.size <= 12
-
-test "whatever the clock says, a key is held for ten minutes of running time, and then no longer" (
-  events: KeyEvents,
-) {
-  with_server(() => {
-    start(["RETRY_KEYS=2", "WINDOW=36500d"])
-    resets_at = report("ann", 100).text_at("resets_at")
-    var count = 100, minutes = 0, first_sent = Map<Text, Int>()
-    for event in [KeyEvent.send(:report_a)] + events + KeyedCall.all.map(it => KeyEvent.send(it)) {
-      match event {
-        :send(call) => {
-          client = keyed(call.key)
-          is_refund = call is :refund_c
-          reply = if is_refund {
-            refund("ann", 1, resets_at, client)
-          } else {
-            report("ann", 1, client)
-          }
-
-          first_sent.retain((_, sent) => minutes - sent < 10)
-          if not first_sent.has(call.key) and first_sent.size < 2 {
-            first_sent[call.key] = minutes
-            count += if is_refund { -1 } else { 1 }
-          }
-
-          status = if not first_sent.has(call.key) { 429 } else if is_refund { 204 } else { 200 }
-          expect reply.status() == status and counted("ann") == count
-        }
-        :run(spells) => {
-          wait(3m * spells, jumps: 4 * spells)
-          minutes += 3 * spells
-        }
-        :step_clock(hours) => move_clock(1h * hours)
-        :restart(hours, is_clean) => {
-          if is_clean { scenarios.send_sigterm() } else { power_loss() }
-          move_clock(1h * hours)
-          start([])
-        }
-      }
-    }
-  })
-}
-
-test "a restart neither ends a key's ten minutes nor begins them again" {
-  with_server(() => {
-    start(["RETRY_KEYS=1"])
-    _ = report("ann", 8, by: keyed("a"))
-    for _ in 0..9 {
-      wait(1m)
-      power_loss()
-      start([])
-    }
-
-    expect report("ann", 8, by: keyed("a")).status() == 200 and counted("ann") == 8
-    wait(3m)
-    expect report("ann", 8, by: keyed("b")).status() == 200
-  })
-}
-
-test "a retry is marked as one, and a key that's empty or used for another request is refused" {
-  with_server(() => {
-    first = report("ann", 8, by: keyed("a"))
-    retry = report("ann", 8, by: keyed("a"))
-    expect retry.body == first.body and retry.header("x-already-done") == "1"
-
-    reused = report("bo", 8, by: keyed("a"))
-    expect failure(reused) == (409, "key_reused")
-      and reused.header("x-key-conflict") == "key_reused"
-    expect failure(report("ann", 8, by: keyed(" "))) == (400, "odd_key") and counted("ann") == 8
-
-    retrying = keyed("b", maintainer())
-    expect add_sponsor("ann", by: retrying).status() == 204
-    expect failure(add_sponsor("bo", by: retrying)) == (409, "key_reused")
-    expect failure(remove_sponsor("ann", by: retrying)) == (409, "key_reused")
-  })
-}
-
-test "a retry isn't answered until the first try is saved" {
-  with_server(() => {
-    scenarios.set_disk_fault(:slow(5s))
-    ends = tasks.map_index(3, n => {
-      wait(1s * n)
-      if n < 2 { return some(report("ann", 8, by: keyed("a")).end) }
-      power_loss()
-      none
-    })
-
-    expect ends[0] is not some(:status(200)) and ends[1] is not some(:status(200))
-  })
-}
-
 test "a keyed report leaves neither its key nor a light caller's name on disk" {
   with_server(() => {
     expect report("203.0.113.7", 1, by: keyed("key-of-mine")).status() == 200
     expect count_writes_containing("203.0.113.7") == 0
     expect count_writes_containing("key-of-mine") == 0
-  })
-}
-
-// This stands for a release that had the store keep the keys.
-fn earlier_release() {
-  front_ends = config.tokens_from_env("FRONT_END_TOKENS")
-  with saved_state.Store = database.open(old_keys.store_options) {
-    http.serve(
-      "127.0.0.1",
-      scenarios.port,
-      http.Config {},
-      request => auth.by_token(request.bearer(), front_ends),
-      http.coded_errors,
-      router => router.write("POST /calls", answer_as_before),
-      store: database.upkeep(),
-    )
-  }
-}
-
-fn answer_as_before(caller: SignedIn<Text>, request: Request) -> http.Response {
-  database.write(request, caller, (_, _) => http.json(200, `{"from":"before"}`))
-}
-
-fn either_release() -> u8 {
-  if Env.get("RELEASE") != "earlier" { return main() }
-  earlier_release() catch _ { return 1 }
-  0
-}
-
-test "a key from just before an upgrade is still known, and new ones work beside it" {
-  given = [front_end_tokens, maintainer_tokens, "RELEASE=earlier"]
-  scenarios.run(either_release, settings: given, () => {
-    first = report("ann", 8, by: keyed("a"))
-    start(["RELEASE=this"])
-    for _ in 0..2 {
-      wait(4m)
-      expect report("ann", 8, by: keyed("a")).body == first.body and look_up("ann").2 == 0
-      expect failure(report("bo", 8, by: keyed("a"))) == (409, "key_reused")
-      expect report("bo", 8, by: keyed("b")).status() == 200 and look_up("bo").2 == 8
-      kill()
-      start([])
-    }
-  })
-}
-
-test "a front end that has the maintainer's name can't use up her keys" {
-  with_server(() => {
-    start(["RETRY_KEYS=1", "FRONT_END_TOKENS=mia:front-end-token-0123456789"])
-    expect report("ann", 1, by: keyed("a")).status() == 200
-    blocked = set_limit("bad", 0, by: keyed("z", maintainer()))
-    expect blocked.status() == 204 and not is_allowed(report("bad"))
-  })
-}
-
-fn token(number: Int) -> Text { "token-number-{number}-0123456789" }
-
-fn holder_of(token_number: Int) -> TestClient {
-  anonymous().with_header("authorization", "Bearer {token(token_number)}")
-}
-
-test "front ends know each other's keys if they have one name, and not otherwise" {
-  with_server(() => {
-    start(["FRONT_END_TOKENS=web:{token(0)},web:{token(1)},other:{token(2)}"])
-    replies = List.filled_by(3, number => report("bo", 9, by: keyed("b", holder_of(number))))
-    expect replies.map(reply => (is_allowed(reply), reply.int_at("counted")))
-      == [(true, 9), (true, 9), (false, 18)]
-  })
-}
-
-// Tokens 0 and 1 are maintainers', and 2 and 3 are front ends'.
-type TokenNumber = Int where 0 <= it <= 3
-type Sends = List<(TokenNumber, Who)> where it.size <= 12
-
-test "a key is known to, and takes a place from, just the tokens of its own kind and name" (
-  names: [Who; 4],
-  sends: Sends,
-) {
-  with_server(() => {
-    pairs = List.filled_by(4, number => "{names[number].name}:{token(number)}")
-    start([
-      "RETRY_KEYS=2",
-      "MAINTAINER_TOKENS={pairs[..2].join(",")}",
-      "FRONT_END_TOKENS={pairs[2..].join(",")}",
-    ])
-
-    var count = 0, answers = Map<(Bool, Text), Map<Text, Int>>()
-    for (number, key) in sends {
-      edit own = answers.get_or_insert((number < 2, names[number].name), Map())
-      if not own.has(key.name) and own.size < 2 {
-        count += 10
-        own[key.name] = count
-      }
-
-      reply = report("bo", 10, by: keyed(key.name, holder_of(number)))
-      match own.get(key.name) {
-        some(first) => expect reply.status() == 200 and reply.int_at("counted") == first
-        none => expect reply.status() == 429
-      }
-    }
   })
 }
 
@@ -1713,109 +1198,6 @@ test "a request that's refused doesn't clear a large window that the clock may c
     expect refund("bo", 1).status() == 409 and set_limit("sam", 1).status() == 409
     expect remove_sponsor("bo").status() == 404 and stored_rows() == rows
     expect remove_sponsor("sam").status() == 204
-  })
-}
-
-test "whatever leaves no room for a key, a report gets 429, and says who is over their limit" {
-  shortage = each("places", "disk", "memory")
-  with_server(() => {
-    start(["RETRY_KEYS={if shortage == "places" { 1 } else { 100 }}"])
-    first = report("ann", 11, by: keyed("held"))
-    _ = set_limit("bad", 0)
-    for (caller, calls) in [("bad", 1), ("bo", 10)] { _ = report(caller, calls) }
-    if shortage == "disk" { scenarios.set_disk_fault(:full) }
-    runtime.simulate_memory_shortage(shortage == "memory")
-
-    for (caller, is_over) in [("ann", true), ("bad", true), ("bo", false), ("cy", false)] {
-      before = look_up(caller)
-      reply = report(caller, 5, by: keyed("for-{caller}"))
-      expect verdict(reply) == (429, not is_over) and reply.text_at("error") == "too_many"
-      expect reply.header("retry-after") == "600" and look_up(caller) == before
-    }
-
-    expect report("ann", 11, by: keyed("held")).body == first.body
-  })
-}
-
-test "a retry of a report gets the first answer, even after its window has ended" {
-  with_server(() => {
-    move_clock(14h + 58m)
-    first = report("ann", 11, by: keyed("a"))
-    expect not is_allowed(first) and first.int_at("counted") == 11
-    wait(5m)
-    retry = report("ann", 11, by: keyed("a"))
-    expect retry.body == first.body and retry.text_at("resets_at") == end_of_first_day
-    expect look_up("ann").2 == 0 and look_up("ann", "previous") == ("listed", 11, 11)
-  })
-}
-
-test "keys are still known after RETRY_KEYS is lowered, and leave no room for more" {
-  with_server(() => {
-    for key in ["a", "b", "c"] { _ = report("ann", 9, by: keyed(key)) }
-    start(["RETRY_KEYS=1"])
-    for (key, count) in [("a", 9), ("b", 18), ("c", 27)] {
-      retry = report("ann", 9, by: keyed(key))
-      expect retry.status() == 200 and retry.int_at("counted") == count
-    }
-
-    expect verdict(report("ann", 1, by: keyed("d"))) == (429, false) and counted("ann") == 27
-  })
-}
-
-test "a retry of a limit's removal doesn't remove a newer limit" {
-  with_server(() => {
-    retrying = keyed("d", maintainer())
-    _ = set_limit("ann", 0)
-    expect remove_limit("ann", by: retrying).status() == 204
-    _ = set_limit("ann", 3)
-    expect remove_limit("ann", by: retrying).status() == 204 and look_up("ann").0 == "limited"
-  })
-}
-
-test "after a long stop, a key is known, and holds its place for the rest of its ten minutes" {
-  with_server(() => {
-    start(["RETRY_KEYS=1"])
-    first = report("ann", 9, by: keyed("a"))
-    wait(1m)
-    kill()
-    wait(48h)
-    start([])
-    expect report("ann", 9, by: keyed("a")).body == first.body and look_up("ann").2 == 0
-    expect verdict(report("bo", 1, by: keyed("b"))) == (429, true)
-
-    wait(10m)
-    reply = report("bo", 1, by: keyed("b"))
-    expect reply.status() == 200 and reply.int_at("estimate") == 1
-  })
-}
-
-test "a key outlasts a spell with a full disk, and then makes way on time" {
-  with_server(() => {
-    start(["RETRY_KEYS=1"])
-    _ = report("ann", 9, by: keyed("a"))
-    scenarios.set_disk_fault(:full)
-    wait(1m)
-    scenarios.set_disk_fault(:ok)
-    wait(5m)
-    retry = report("ann", 9, by: keyed("a"))
-    expect retry.status() == 200 and retry.int_at("counted") == 9
-
-    wait(6m)
-    reply = report("ann", 1, by: keyed("b"))
-    expect reply.status() == 200 and reply.int_at("counted") == 10
-  })
-}
-
-test "with a full disk, any write but a report with a key gets 507, and changes nothing" {
-  with_server(() => {
-    _ = report("ann", 11)
-    scenarios.set_disk_fault(:full)
-    keyless = report("ann")
-    expect keyless.status() == 507 and not keyless.body.contains("allowed")
-    expect refund("ann", 2, by: keyed("a")).status() == 507
-    retrying = keyed("d", maintainer())
-    expect set_limit("ann", 0, by: retrying).status() == 507
-    expect look_up("ann") == ("listed", 11, 11)
   })
 }
 

@@ -9,6 +9,11 @@ pub const end_of_first_day = "2027-03-02T00:00:00.000Z"
 pub const front_end_tokens = "FRONT_END_TOKENS=web:[REDACTED]"
 pub const maintainer_tokens = "MAINTAINER_TOKENS=mia:[REDACTED]"
 
+// Generated steps draw from these few values, so that they often meet.
+pub type Who = ann | bo | cy
+pub type FewCalls = Int where 1 <= it <= 12
+pub type SmallLimit = Int where 0 <= it <= 15
+
 // With these settings, a caller is listed at 8 calls.
 pub fn with_server(scenario: fn()) {
   scenarios.run(
