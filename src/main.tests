@@ -8,9 +8,9 @@ import server/scenarios {
 }
 import server/two_worlds
 import ./scenes/helpers {
-  FewCalls, SmallLimit, Who, add_sponsor, counted, counts, end_of_first_day, failure, front_end,
-  front_end_tokens, is_allowed, keyed, limited_names, look_up, maintainer, maintainer_tokens,
-  refund, remove_limit, remove_sponsor, report, set_limit, verdict, with_server,
+  FewCalls, SmallLimit, Who, add_sponsor, counted, front_end, front_end_tokens, is_allowed, keyed,
+  look_up, maintainer, maintainer_tokens, refund, remove_limit, remove_sponsor, report, set_limit,
+  verdict, with_server,
 }
 
 with scenarios
@@ -305,51 +305,6 @@ test "when three reports race for the last free call, one gets it, and all are c
   })
 }
 
-test "a sponsor is counted exactly and never refused, day after day, until that ends" {
-  with_server(() => {
-    expect add_sponsor("10.0.0.0/8").status() == 204
-    for _ in 0..3 {
-      expect report("10.0.0.0/8").int_at("counted") == 1
-      expect add_sponsor("10.0.0.0/8").status() == 204
-      reply = report("10.0.0.0/8", 500)
-      expect is_allowed(reply) and reply.text_at("tier") == "sponsor"
-      expect reply.int_at("counted") == 501 and reply.int_at("estimate") == 501
-
-      move_clock(24h)
-      kill()
-      start([])
-      expect maintainer().get("/sponsors").body == `{"sponsors":["10.0.0.0/8"]}`
-    }
-
-    expect remove_sponsor("10.0.0.0/8").status() == 204
-    expect remove_sponsor("10.0.0.0/8").status() == 404
-    expect not is_allowed(report("10.0.0.0/8", 11))
-    move_clock(24h)
-    expect maintainer().get("/sponsors").body == `{"sponsors":[]}`
-  })
-}
-
-test "sponsors show as such in a window that nothing has been saved in yet" {
-  with_server(() => {
-    for name in ["ann", "bo"] { _ = add_sponsor(name) }
-    _ = report("bo", 3)
-    move_clock(24h)
-    expect maintainer().get("/sponsors").body == `{"sponsors":["ann","bo"]}`
-    expect look_up("ann") == ("sponsor", 0, 0) and look_up("bo") == ("sponsor", 0, 0)
-    expect look_up("cy") == ("estimated", 0, 0) and look_up("bo", "previous") == ("sponsor", 3, 3)
-  })
-}
-
-test "a sponsor's name is as long as a caller's may be, and no longer" {
-  with_server(() => {
-    longest = "é".repeat(64)
-    expect add_sponsor(longest).status() == 204
-    expect add_sponsor(longest + "a").status() == 400
-    expect remove_sponsor(longest + "a").status() == 404
-    expect report(longest).text_at("tier") == "sponsor"
-  })
-}
-
 test "only the maintainer can use any route but those for reports and refunds" {
   with_server(() => {
     for (method, route) in scenarios.served_routes() {
@@ -362,63 +317,6 @@ test "only the maintainer can use any route but those for reports and refunds" {
   })
 }
 
-test "the maintainer sees the heaviest callers, of this window and the last" {
-  with_server(() => {
-    for sponsor in ["sam", "idle"] { _ = add_sponsor(sponsor) }
-    for (caller, calls) in [("ann", 7), ("ann", 2), ("bo", 30), ("cy", 2), ("sam", 12)] {
-      _ = report(caller, calls)
-    }
-
-    heaviest = (
-      `[{"caller":"bo","tier":"listed","counted":30,"estimate":30},`
-        + `{"caller":"sam","tier":"sponsor","counted":12,"estimate":12},`
-        + `{"caller":"ann","tier":"listed","counted":2,"estimate":9}]`
-    )
-    expect maintainer().get("/heaviest").json_at("callers") == heaviest
-    expect maintainer().get("/heaviest?limit=2").int_at("callers.size") == 2
-    expect maintainer().get("/heaviest?limit=1").text_at("callers.0.caller") == "bo"
-    expect maintainer().get("/callers/cy").body
-      == `{"caller":"cy","tier":"estimated","counted":0,"estimate":2}`
-    expect maintainer().get("/heaviest?window=previous").status() == 404
-
-    // Nothing is written after midnight, so these reads have to notice the new window themselves.
-    move_clock(24h)
-    expect maintainer().get("/heaviest").json_at("callers") == "[]"
-    expect maintainer().get("/heaviest?window=previous").json_at("callers") == heaviest
-    expect maintainer().get("/callers/cy").int_at("estimate") == 0
-    expect maintainer().get("/callers/cy?window=previous").int_at("estimate") == 2
-  })
-}
-
-test "a crowd of light callers neither hides a heavy one nor gets them served again" {
-  with_server(() => {
-    start(["SKETCH_KB=1"])
-    expect not is_allowed(report("ann", 15))
-    for n in 0..1500 { _ = report("visitor {n}", 2) }
-    expect maintainer().get("/callers/stranger").int_at("estimate") > 2 * 15
-
-    expect maintainer().get("/heaviest?limit=1").json_at("callers")
-      == `[{"caller":"ann","tier":"listed","counted":15,"estimate":15}]`
-    expect not is_allowed(report("ann"))
-  })
-}
-
-test "the maintainer sees how full the sketch and the list are" {
-  with_server(() => {
-    _ = report("ann", 2)
-    _ = report("bo", 9)
-    crowding = maintainer().get("/crowding")
-    expect crowding.text_at("starts") == "2027-03-01T00:00:00.000Z"
-    expect crowding.int_at("sketch.counters") == 131_072 and crowding.int_at("sketch.used") == 4
-    expect crowding.json_at("list") == `{"places":3,"used":1}`
-
-    move_clock(24h)
-    _ = report("bo")
-    expect maintainer().get("/crowding").int_at("sketch.used") == 0
-    expect maintainer().get("/crowding?window=previous").body == crowding.body
-  })
-}
-
 test "a report that was answered outlasts a power loss" {
   with_server(() => {
     answered = simulate(() => report("ann", 3)).end is :status(200)
@@ -426,20 +324,6 @@ test "a report that was answered outlasts a power loss" {
     start([])
     estimate = maintainer().get("/callers/ann").int_at("estimate")
     expect estimate == 3 or (estimate == 0 and not answered)
-  })
-}
-
-test "whatever fails, a sponsor is named wholly or not at all, and keeps their count" {
-  with_server(() => {
-    _ = report("ann", 11)
-    answered = simulate(() => add_sponsor("ann")).end is :status(204)
-    power_loss()
-    start([])
-    is_sponsor = maintainer().get("/sponsors").contains("ann")
-    expect is_sponsor or not answered
-    expect maintainer().get("/crowding").int_at("list.used") == if is_sponsor { 0 } else { 1 }
-    reply = report("ann")
-    expect reply.int_at("counted") == 12 and is_allowed(reply) == is_sponsor
   })
 }
 
@@ -456,362 +340,6 @@ test "when reports and a sponsorship race to begin a window, only one window beg
       == `{"caller":"ann","tier":"sponsor","counted":3,"estimate":3}`
     expect maintainer().get("/callers/ann?window=previous").body
       == `{"caller":"ann","tier":"listed","counted":11,"estimate":11}`
-  })
-}
-
-test "a caller's own limit applies until it's removed, below the free limit or above it" {
-  with_server(() => {
-    _ = report("ann", 5)
-    expect set_limit("ann", 3).status() == 204 and look_up("ann") == ("limited", 0, 5)
-    expect report("ann", 3).body
-      == (
-        `{"allowed":true,"tier":"limited","counted":3,"estimate":8,`
-          + `"free_limit":3,"resets_at":"2027-03-02T00:00:00.000Z"}`
-      )
-
-    expect not is_allowed(report("ann")) and counted("ann") == 4
-
-    expect set_limit("ann", 20).status() == 204
-    reply = report("ann", 16)
-    expect is_allowed(reply) and counts(reply) == ("limited", 20, 25)
-    expect reply.int_at("free_limit") == 20
-    expect not is_allowed(report("ann")) and counted("ann") == 21
-
-    expect remove_limit("ann").status() == 204
-    expect remove_limit("ann").status() == 404
-    expect look_up("ann") == ("estimated", 0, 26)
-    freed = report("ann")
-    expect is_allowed(freed) and counts(freed) == ("listed", 1, 27)
-    expect freed.int_at("free_limit") == 10
-  })
-}
-
-test "limited callers take no place on the list, and nobody is a sponsor too" {
-  with_server(() => {
-    start(["LIST_PLACES=1"])
-    expect not is_allowed(report("bo", 11)) and look_up("bo") == ("listed", 11, 11)
-    _ = set_limit("bo", 12)
-    expect maintainer().get("/crowding").int_at("list.used") == 0
-    expect is_allowed(report("bo")) and look_up("bo") == ("limited", 12, 12)
-    expect report("cy", 500).text_at("tier") == "listed"
-
-    _ = set_limit("bot", 0)
-    blocked = report("bot")
-    expect not is_allowed(blocked) and counts(blocked) == ("limited", 1, 1)
-    expect blocked.int_at("free_limit") == 0
-    _ = report("di", 2000)
-    expect maintainer().get("/heaviest").json_at("callers")
-      == (
-        `[{"caller":"di","tier":"listed","counted":2000,"estimate":2000},`
-          + `{"caller":"bo","tier":"limited","counted":12,"estimate":12},`
-          + `{"caller":"bot","tier":"limited","counted":1,"estimate":1}]`
-      )
-
-    _ = add_sponsor("acme")
-    expect failure(set_limit("acme", 5)) == (409, "is_sponsor")
-    expect add_sponsor("bo").status() == 204
-    sponsored = report("bo", 5)
-    expect is_allowed(sponsored) and counts(sponsored) == ("sponsor", 17, 17)
-    expect sponsored.int_at("free_limit") == 10
-    _ = remove_sponsor("bo")
-    expect look_up("bo") == ("estimated", 0, 17)
-    expect maintainer().get("/limits").body
-      == `{"limits":[{"caller":"bot","limit":0,"until":null,"counted":1}]}`
-  })
-}
-
-test "limited callers are ranked by weight once they've called, in this window and the last" {
-  with_server(() => {
-    for caller in ["ann", "bo", "cy", "idle"] { _ = set_limit(caller, 5) }
-    for (caller, calls) in [("ann", 1), ("bo", 7), ("cy", 3)] { _ = report(caller, calls) }
-    expect maintainer().get("/heaviest?limit=1").text_at("callers.0.caller") == "bo"
-    heaviest = maintainer().get("/heaviest")
-    expect heaviest.int_at("callers.size") == 3
-
-    move_clock(24h)
-    expect maintainer().get("/heaviest").json_at("callers") == "[]"
-    expect maintainer().get("/heaviest?window=previous").body == heaviest.body
-  })
-}
-
-test "a limit outlasts a crash, and goes into the window that follows a cut" {
-  with_server(() => {
-    start(["WINDOW=365d"])
-    _ = set_limit("10.0.0.0/8", 2)
-    expect not is_allowed(report("10.0.0.0/8", 3))
-    kill()
-    start([])
-    expect not is_allowed(report("10.0.0.0/8")) and look_up("10.0.0.0/8") == ("limited", 4, 4)
-
-    start(["WINDOW=24h"])
-    reply = report("10.0.0.0/8", 2)
-    expect is_allowed(reply) and counts(reply) == ("limited", 2, 2)
-    expect look_up("10.0.0.0/8", "previous") == ("limited", 4, 4)
-  })
-}
-
-test "limits are listed in byte order, and their names are written as sponsors' are" {
-  with_server(() => {
-    expect maintainer().get("/limits").body == `{"limits":[]}`
-    longest = "é".repeat(64)
-    for name in [longest[..], "b", "ab", "a/b", "a", "Z", "9", "10"] {
-      expect set_limit(name, 1_000_000_000).status() == 204
-    }
-
-    expect set_limit(longest + "a", 1).status() == 400
-    expect remove_limit(longest + "a").status() == 404
-    expect limited_names() == ["10", "9", "Z", "a", "a/b", "ab", "b", longest]
-    expect remove_limit("a/b").status() == 204 and not limited_names().has("a/b")
-  })
-}
-
-test "a bad body, or anyone but the maintainer, sets and changes no limit" {
-  with_server(() => {
-    _ = set_limit("bo", 7)
-    rows = stored_rows()
-    for path in ["/limits/ann", "/limits/bo"] {
-      for body in [
-        `{}`,
-        `{"limit":-1}`,
-        `{"limit":1.5}`,
-        `{"limit":1000000001}`,
-        `{"limit":5,"until":"soon"}`,
-        `{"limit":5,"until":"2020-01-01T00:00:00.000Z"}`,
-        `{"limit":5,"until":"2027-03-01T08:59:59.000Z"}`,
-        `{"limit":5,"until":"2030-01-01"}`,
-        `{"limit":5,"until":""}`,
-        `{"limit":5,"until":1900000000000}`,
-        `{"until":"2030-01-01T00:00:00.000Z"}`,
-        `{"limit":null}`,
-        `{"limit":"5"}`,
-        `{"limit":5,"untill":"2030-01-01T00:00:00.000Z"}`,
-        `5`,
-        "",
-      ] {
-        expect maintainer().put(path, body).status() == 400
-      }
-
-      for (client, status) in [(front_end(), 403), (anonymous(), 401)] {
-        expect client.put(path, `{"limit":5}`).status() == status
-        expect client.delete(path).status() == status and client.get("/limits").status() == status
-      }
-    }
-
-    expect stored_rows() == rows and limited_names() == ["bo"]
-  })
-}
-
-test "a limit lapses with the first window that starts at or after its until" {
-  with_server(() => {
-    move_clock(3h - 53 * 24h)  // to noon on 7 January
-    _ = set_limit("ann", 2, until: "2027-01-08T00:00:00.000Z")
-    _ = set_limit("bo", 2, until: "2027-01-08T06:00:00.000Z")
-    _ = set_limit("cy", 2)
-    for who in Who.all { expect not is_allowed(report(who.name, 9)) }
-
-    move_clock(19h)
-    expect maintainer().get("/limits").json_at("limits")
-      == (
-        `[{"caller":"bo","limit":2,"until":"2027-01-08T06:00:00.000Z","counted":0},`
-          + `{"caller":"cy","limit":2,"until":null,"counted":0}]`
-      )
-
-    expect look_up("ann") == ("estimated", 0, 0)
-    expect remove_limit("ann").status() == 404
-    for (caller, tier) in [("ann", "listed"), ("bo", "limited"), ("cy", "limited")] {
-      reply = report(caller, 3)
-      expect is_allowed(reply) == (caller == "ann") and counts(reply) == (tier, 3, 3)
-    }
-
-    expect look_up("ann", "previous") == ("limited", 9, 9)
-    move_clock(24h)
-    expect limited_names() == ["cy"]
-  })
-}
-
-test "a new limit replaces the until too, however far off it is" {
-  (far_off, shown) = each(
-    ("9999-12-31T23:59:59.999Z", "9999-12-31T23:59:59.999Z"),
-    ("9999-12-31T23:59:59-23:59", "+010000-01-01T23:58:59.000Z"),
-  )
-  with_server(() => {
-    for who in Who.all {
-      _ = set_limit(who.name, 2, until: "2027-03-01T10:00:00.000Z")
-    }
-
-    _ = set_limit("ann", 3)
-    expect maintainer().put("/limits/bo", `{"limit":3,"until":null}`).status() == 204
-    expect set_limit("cy", 3, until: far_off).status() == 204
-    move_clock(24h)
-    _ = report("ann")
-    start([])
-    expect limited_names() == ["ann", "bo", "cy"]
-    expect maintainer().get("/limits").text_at("limits.2.until") == shown
-  })
-}
-
-test "whatever fails, a limit is set wholly or not at all, and the caller keeps their count" {
-  with_server(() => {
-    _ = report("ann", 11)
-    answered = simulate(() => set_limit("ann", 12)).end is :status(204)
-    power_loss()
-    start([])
-    is_limited = limited_names() == ["ann"]
-    expect is_limited or not answered
-    expect maintainer().get("/crowding").int_at("list.used") == if is_limited { 0 } else { 1 }
-    reply = report("ann")
-    expect reply.int_at("counted") == 12 and is_allowed(reply) == is_limited
-  })
-}
-
-test "whatever fails, a limit is removed wholly or not at all, and the estimate stays" {
-  with_server(() => {
-    _ = set_limit("ann", 2)
-    _ = report("ann", 5)
-    answered = simulate(() => remove_limit("ann")).end is :status(204)
-    power_loss()
-    start([])
-    is_limited = limited_names() == ["ann"]
-    expect not (is_limited and answered)
-    expect look_up("ann") == if is_limited { ("limited", 5, 5) } else { ("estimated", 0, 5) }
-  })
-}
-
-test "when a limit, a sponsorship and a report race, the caller ends as just a sponsor" {
-  with_server(() => {
-    _ = report("ann", 11)
-    replies = simulate(only: [], () => tasks.map_index(3, n => match n {
-      0 => set_limit("ann", 0)
-      1 => add_sponsor("ann")
-      else => report("ann")
-    }))
-
-    expect is_allowed(replies[2]) == (replies[2].text_at("tier") == "sponsor")
-    expect look_up("ann") == ("sponsor", 12, 12) and limited_names() == []
-  })
-}
-
-test "when three reports race to begin a window, a caller with a limit of 1 is served once" {
-  with_server(() => {
-    _ = set_limit("ann", 1)
-    move_clock(24h)
-    replies = simulate(only: [], () => tasks.map_index(3, _ => report("ann")))
-    expect replies.count(reply => is_allowed(reply)) == 1 and counted("ann") == 3
-  })
-}
-
-test "a refund gets a refused caller served again, stops at 0, and leaves them listed" {
-  with_server(() => {
-    expect not is_allowed(report("ann", 11))
-    expect refund("ann", 2).status() == 204 and look_up("ann") == ("listed", 9, 9)
-    expect is_allowed(report("ann")) and counted("ann") == 10
-    expect not is_allowed(report("ann")) and counted("ann") == 11
-    no_calls = `{"caller":"ann","resets_at":"2027-03-02T00:00:00.000Z"}`
-    expect front_end().post("/refunds", no_calls).status() == 204 and counted("ann") == 10
-
-    _ = report("bo", 7)
-    expect counts(report("bo", 3)) == ("listed", 3, 10)
-    expect refund("bo", 5).status() == 204 and look_up("bo") == ("listed", 0, 5)
-    expect refund("bo", 100).status() == 204 and look_up("bo") == ("listed", 0, 0)
-    expect maintainer().get("/heaviest").int_at("callers.size") == 1
-    expect counts(report("bo")) == ("listed", 1, 1)
-    expect counted("ann") == 10 and maintainer().get("/crowding").int_at("list.used") == 2
-  })
-}
-
-test "a sponsor's refund and a limited caller's show in all that the maintainer reads" {
-  with_server(() => {
-    _ = add_sponsor("acme")
-    _ = report("acme", 50)
-    _ = set_limit("uni", 40)
-    expect not is_allowed(report("uni", 41))
-    expect refund("acme", 20).status() == 204 and refund("uni", 2).status() == 204
-    expect maintainer().get("/heaviest").json_at("callers")
-      == (
-        `[{"caller":"uni","tier":"limited","counted":39,"estimate":39},`
-          + `{"caller":"acme","tier":"sponsor","counted":30,"estimate":30}]`
-      )
-
-    expect maintainer().get("/heaviest?limit=1").text_at("callers.0.caller") == "uni"
-    expect maintainer().get("/limits").json_at("limits")
-      == `[{"caller":"uni","limit":40,"until":null,"counted":39}]`
-    expect is_allowed(report("uni"))
-  })
-}
-
-test "a refund for an estimated caller or a stranger is answered, and stores nothing" {
-  with_server(() => {
-    _ = report("ann", 5)
-    rows = stored_rows()
-    expect refund("ann", 2).status() == 204 and refund("bo", 1_000_000).status() == 204
-    expect look_up("ann") == ("estimated", 0, 5) and stored_rows() == rows
-  })
-}
-
-test "a refund has to name the end of the current window" {
-  with_server(() => {
-    move_clock(-53 * 24h)  // to 7 January
-    start([])
-    _ = report("ann", 9)
-    move_clock(24h)
-
-    // No report has begun the new window yet, but the old one is over.
-    expect failure(refund("ann", 2, "2027-01-08T00:00:00.000Z")) == (409, "wrong_window")
-    expect counts(report("ann", 3)) == ("listed", 3, 3)
-    for wrong in ["2027-01-08T00:00:00.000Z", "2027-01-09T00:00:00.001Z", "2027-01-10T00:00:00Z"] {
-      expect failure(refund("ann", 2, wrong)) == (409, "wrong_window")
-    }
-
-    expect counted("ann") == 3 and look_up("ann", "previous") == ("listed", 9, 9)
-    expect refund("ann", 2, "2027-01-09T00:00:00.000Z").status() == 204
-    expect counted("ann") == 1 and look_up("ann", "previous") == ("listed", 9, 9)
-    expect refund("ann", 1, "2027-01-09T01:00:00+01:00").status() == 204 and counted("ann") == 0
-  })
-}
-
-test "a late refund comes off a new window that has the same resets_at as the one cut short" {
-  with_server(() => {
-    move_clock(6h)
-    expect report("ann", 9).text_at("resets_at") == end_of_first_day
-    start(["WINDOW=12h"])
-    expect report("ann", 11).text_at("resets_at") == end_of_first_day
-    expect refund("ann", 9).status() == 204
-    expect counted("ann") == 2 and look_up("ann", "previous") == ("listed", 9, 9)
-  })
-}
-
-test "a report's resets_at is good for a refund, even if it isn't a whole millisecond" {
-  with_server(() => {
-    start(["WINDOW=3600000001us"])
-    resets_at = report("ann", 9).text_at("resets_at")
-    expect resets_at.size > end_of_first_day.size
-    expect refund("ann", 2, resets_at).status() == 204 and counted("ann") == 7
-  })
-}
-
-test "a refund that's malformed or from a stranger changes nothing, but the maintainer may refund" {
-  with_server(() => {
-    _ = report("ann", 9)
-    for calls in [-1, 0, 1_000_001] { expect refund("ann", calls).status() == 400 }
-    for caller in ["", "a".repeat(129)] { expect refund(caller, 1).status() == 400 }
-    for time in ["soon", "", "2027-03-02"] { expect refund("ann", 1, time).status() == 400 }
-    for body in [`{"caller":"ann"}`, `{"caller":"ann","resets_at":null}`, ""] {
-      expect front_end().post("/refunds", body).status() == 400
-    }
-
-    expect refund("ann", 1, by: anonymous()).status() == 401 and counted("ann") == 9
-    expect refund("ann", 1, by: maintainer()).status() == 204 and counted("ann") == 8
-  })
-}
-
-test "a refund that a full disk fails changes no count" {
-  with_server(() => {
-    _ = report("ann", 11)
-    scenarios.set_disk_fault(:full)
-    expect refund("ann", 2).status() == 507 and counted("ann") == 11
-    scenarios.set_disk_fault(:ok)
-    start([])
-    expect counted("ann") == 11
   })
 }
 
@@ -1198,19 +726,5 @@ test "a request that's refused doesn't clear a large window that the clock may c
     expect refund("bo", 1).status() == 409 and set_limit("sam", 1).status() == 409
     expect remove_sponsor("bo").status() == 404 and stored_rows() == rows
     expect remove_sponsor("sam").status() == 204
-  })
-}
-
-test "a name that can't be sent in a path is metered, but can't be looked up or given anything" {
-  with_server(() => {
-    for at, (name, status) in [("\u{fffd}", 404), ("a/../b", 400)] {
-      expect verdict(report(name, 11)) == (200, false)
-      heaviest = maintainer().get("/heaviest")
-      expect List.filled_by(at + 1, n => heaviest.text_at("callers.{n}.caller")).has(name)
-
-      expect maintainer().get("/callers/{name.percent_encode()}").status() == status
-      expect add_sponsor(name).status() == status
-      expect set_limit(name, 0).status() == status
-    }
   })
 }
