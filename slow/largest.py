@@ -6,7 +6,8 @@ It takes up to five minutes. Set PROGRAM to the built program's path, and PORT t
 import os, sys, time
 
 sys.path.insert(0, os.path.join(os.path.dirname(os.path.abspath(__file__)), "../test/support"))
-from server import call, in_parallel, longest_name, refund, report, running
+from server import (call, in_parallel, longest_name, longest_names, refund, report, report_all,
+                    running, wait_for_next_window)
 
 SKETCH_KB, LIST_PLACES, SPONSORS, LIMITS, WINDOW = 16_384, 10_000, 10_000, 1000, 90
 DISK_LIMIT = 8_000_000 + 12 * 2 * (SKETCH_KB * 1024 + (LIST_PLACES + SPONSORS + LIMITS) * 200)
@@ -17,10 +18,6 @@ def timed(name, function):
     result = function()
     print(f"{name}: {time.monotonic() - began:.3f} s", flush=True)
     return result
-
-
-def wait_for_next_window():
-    time.sleep(WINDOW - time.time() % WINDOW + 0.1)
 
 
 with running(SKETCH_KB=SKETCH_KB, LIST_PLACES=LIST_PLACES, FREE_LIMIT=1_000_000,
@@ -37,10 +34,10 @@ with running(SKETCH_KB=SKETCH_KB, LIST_PLACES=LIST_PLACES, FREE_LIMIT=1_000_000,
             sizes.append(server.bytes_on_disk())
 
     for _ in range(2):
-        wait_for_next_window()
-        in_parallel(lambda n: report(longest_name("heavy", n), 1_000_000), range(LIST_PLACES))
-        in_parallel(lambda n: report(longest_name("sponsor", n), 1_000_000), range(SPONSORS))
-        in_parallel(lambda n: report(longest_name("limited", n), 1_000_000), range(LIMITS))
+        wait_for_next_window(WINDOW)
+        report_all(longest_names("heavy", LIST_PLACES), 1_000_000)
+        report_all(longest_names("sponsor", SPONSORS), 1_000_000)
+        report_all(longest_names("limited", LIMITS), 1_000_000)
         timed("100,000 reports", lambda: in_parallel(visit, range(100_000)))
         for kind in ["heavy", "sponsor", "limited", "visitor"]:
             name = longest_name(kind, 1)
@@ -51,7 +48,7 @@ with running(SKETCH_KB=SKETCH_KB, LIST_PLACES=LIST_PLACES, FREE_LIMIT=1_000_000,
         assert timed("crowding", lambda: call("GET", "/crowding"))["list"]["used"] == LIST_PLACES
         assert len(timed("heaviest", lambda: call("GET", "/heaviest?limit=1000"))["callers"]) == 1000
 
-    wait_for_next_window()
+    wait_for_next_window(WINDOW)
     sponsors = timed("a read in the new window", lambda: call("GET", "/sponsors"))["sponsors"]
     assert len(sponsors) == SPONSORS
     assert len(timed("its limits", lambda: call("GET", "/limits"))["limits"]) == LIMITS

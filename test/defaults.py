@@ -3,17 +3,17 @@
 import os, pathlib, sys, tempfile
 
 sys.path.insert(0, os.path.join(os.path.dirname(os.path.abspath(__file__)), "support"))
-from server import call, in_parallel, report, running
+from server import in_parallel, report, running
 
 
 def report_with_key(number, status=200):
-    return call("POST", "/calls", {"caller": "ann"}, statuses=[status], key=f"key-{number}")
+    return report("ann", statuses=[status], key=f"key-{number}")
 
 
 os.umask(0)  # so that only the server itself can keep its files private
 with tempfile.TemporaryDirectory(dir=".") as folder:
     data = pathlib.Path(folder, "data")
-    with running(DATA=str(data), WINDOW="36500d"):
+    with running(DATA=str(data)):
         answers = in_parallel(report_with_key, range(20_000))
         turned_away = in_parallel(lambda n: report_with_key(n, status=429), range(20_000, 30_000))
         assert all(answer["allowed"] is False for answer in turned_away)

@@ -10,7 +10,7 @@ SKETCH_KB, LIST_PLACES = 4, 20
 # This is the figure that README.md gives for the whole data folder.
 DISK_LIMIT = 8_000_000 + 12 * 2 * (SKETCH_KB * 1024 + LIST_PLACES * 200)
 
-with running(SKETCH_KB=SKETCH_KB, LIST_PLACES=LIST_PLACES, FREE_LIMIT=20, WINDOW="36500d") as server:
+with running(SKETCH_KB=SKETCH_KB, LIST_PLACES=LIST_PLACES, FREE_LIMIT=20) as server:
     most = 0
 
     def step(number):

@@ -3,15 +3,15 @@
 import os, sys
 
 sys.path.insert(0, os.path.join(os.path.dirname(os.path.abspath(__file__)), "support"))
-from server import call, in_parallel, longest_name, report, running
+from server import call, in_parallel, longest_names, report_all, running
 
 
 def set_limit(name, limit, *statuses):
     return call("PUT", f"/limits/{name}", {"limit": limit}, statuses=statuses)
 
 
-with running(FREE_LIMIT=10, LIST_PLACES=1, SKETCH_KB=1, WINDOW="36500d"):
-    names = [longest_name("limited", number) for number in range(999)]
+with running(FREE_LIMIT=10, LIST_PLACES=1, SKETCH_KB=1):
+    names = longest_names("limited", 999)
     in_parallel(lambda name: set_limit(name, 2, 204), names)
 
     rivals = [f"rival-{number}" for number in range(8)]
@@ -20,9 +20,9 @@ with running(FREE_LIMIT=10, LIST_PLACES=1, SKETCH_KB=1, WINDOW="36500d"):
     assert [refusal["error"] for refusal in refusals if refusal] == ["too_many_limits"] * 7
 
     # The list is full and the sketch is swamped, and yet each is served just their own two calls.
-    in_parallel(lambda n: report(f"visitor-{n}", 1000), range(2000))
+    report_all([f"visitor-{number}" for number in range(2000)], 1000)
     for is_allowed in [True, True, False]:
-        assert in_parallel(lambda name: report(name)["allowed"], names + [winner]) == [is_allowed] * 1000
+        assert [answer["allowed"] for answer in report_all(names + [winner])] == [is_allowed] * 1000
     limits = call("GET", "/limits")["limits"]
     assert [(row["caller"], row["counted"]) for row in limits] == [(name, 3) for name in sorted(names + [winner])]
 

@@ -3,7 +3,7 @@
 import os, sys
 
 sys.path.insert(0, os.path.join(os.path.dirname(os.path.abspath(__file__)), "support"))
-from server import WontStart, running
+from server import memory_refusal, running
 
 
 def warns_of_keys(memory):
@@ -11,11 +11,5 @@ def warns_of_keys(memory):
         return any("WARNING" in line and "RETRY_KEYS" in line for line in server.log.open())
 
 
-try:
-    with running(STET_MEMORY="27M"):
-        raise AssertionError("it started")
-except WontStart as stop:
-    exit_code, message = stop.args
-    assert exit_code == 2 and "STET_MEMORY" in message and "to 28M" in message, stop
-
+assert "to 28M" in memory_refusal(STET_MEMORY="27M")
 assert warns_of_keys("28M") and not warns_of_keys("32M")

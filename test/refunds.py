@@ -3,7 +3,7 @@
 import os, sys
 
 sys.path.insert(0, os.path.join(os.path.dirname(os.path.abspath(__file__)), "support"))
-from server import call, in_parallel, longest_name, refund, report, running
+from server import call, in_parallel, longest_names, refund, report, report_all, running
 
 
 def fail_to_serve(name, calls):
@@ -12,17 +12,18 @@ def fail_to_serve(name, calls):
     return answer["allowed"]
 
 
-with running(FREE_LIMIT=20, LIST_PLACES=20, SKETCH_KB=1, WINDOW="36500d"):
+with running(FREE_LIMIT=20, LIST_PLACES=20, SKETCH_KB=1):
     call("PUT", "/limits/uni", {"limit": 20})
-    served = [longest_name("served", number) for number in range(500)]
-    in_parallel(lambda name: report(name, 5), served)
+    served = longest_names("served", 500)
+    report_all(served, 5)
 
     # At most 16 calls are waiting for their refunds at once, so nobody is ever over the limit.
-    assert all(in_parallel(lambda n: fail_to_serve("uni" if n % 2 else f"retry-{n % 100}", 1), range(4000)))
+    callers = ["uni" if number % 2 else f"retry-{number % 100}" for number in range(4000)]
+    assert all(in_parallel(lambda name: fail_to_serve(name, 1), callers, at_once=16))
     assert call("GET", "/limits")["limits"][0]["counted"] == 0
 
     # The largest refunds, for names that share counters with everyone, lower nobody else's estimate.
     resets_at = report("uni")["resets_at"]
-    in_parallel(lambda n: refund(longest_name("stranger", n), 1_000_000, resets_at), range(2000))
+    in_parallel(lambda name: refund(name, 1_000_000, resets_at), longest_names("stranger", 2000))
     for usage in in_parallel(lambda name: call("GET", f"/callers/{name}"), served):
         assert usage["counted"] <= 5 <= usage["estimate"], usage

@@ -3,10 +3,10 @@
 import os, sys
 
 sys.path.insert(0, os.path.join(os.path.dirname(os.path.abspath(__file__)), "support"))
-from server import call, in_parallel, longest_name, report, running
+from server import call, in_parallel, longest_names, report, running
 
-with running(FREE_LIMIT=10, WINDOW="36500d"):
-    names = [longest_name("sponsor", number) for number in range(9_999)]
+with running(FREE_LIMIT=10):
+    names = longest_names("sponsor", 9_999)
     in_parallel(lambda name: call("PUT", f"/sponsors/{name}", statuses=[204]), names)
 
     rivals = [f"rival-{number}" for number in range(8)]

@@ -1,10 +1,15 @@
 """Runs the built program, and calls it, for the scripts in test/ and slow/."""
-import contextlib, dataclasses, http.client, json, os, pathlib, socket, subprocess, tempfile, threading
+import contextlib, dataclasses, json, os, pathlib, socket, subprocess, tempfile, threading, time
 from concurrent.futures import ThreadPoolExecutor
 
-TOKEN = "maintainer-token-0123456789"
+MAINTAINER_TOKEN = "maintainer-token-0123456789"
 FRONT_END_TOKEN = "front-end-token-0123456789"
-local = threading.local()
+
+# The scripts run by the real clock, and a window that ended midway would begin their counts again.
+# So unless one sets WINDOW, its window lasts until 2069.
+LONG_WINDOW = "36500d"
+
+local = threading.local()  # Each thread has a connection of its own.
 
 
 class WontStart(Exception):
@@ -24,100 +29,107 @@ class Server:
 def running(**settings):
     """Runs the program with these settings, and yields it as a Server once it's ready."""
     with tempfile.TemporaryDirectory(dir=".") as folder, open(f"{folder}/log", "w+") as log:
-        data = settings.pop("DATA", os.path.join(folder, "data"))
-        env = dict(os.environ, DATA=data, BACKUP_SENT="none", MAINTAINER_TOKENS=f"mia:{TOKEN}",
-                   FRONT_END_TOKENS=f"web:{FRONT_END_TOKEN}",
-                   **{name: str(value) for name, value in settings.items()})
+        env = dict(os.environ, DATA=f"{folder}/data", BACKUP_SENT="none", WINDOW=LONG_WINDOW,
+                   MAINTAINER_TOKENS=f"mia:{MAINTAINER_TOKEN}",
+                   FRONT_END_TOKENS=f"web:{FRONT_END_TOKEN}")
+        env.update((name, str(value)) for name, value in settings.items())
         server = subprocess.Popen([os.environ["PROGRAM"]], env=env, stdout=subprocess.PIPE, stderr=log)
         try:
             if not server.stdout.readline().startswith(b"ready"):
                 exit_code = server.wait()
                 log.seek(0)
                 raise WontStart(exit_code, log.readlines()[-1])
-            yield Server(pathlib.Path(data), pathlib.Path(log.name))
+            yield Server(pathlib.Path(env["DATA"]), pathlib.Path(log.name))
         finally:
-            vars(local).pop("connection", None)
+            disconnect()
             server.terminate()
             server.wait()
 
 
-def least_memory(**settings):
-    """Returns the lowest STET_MEMORY, in MB, with which the server starts."""
-    for megabytes in range(16, 1024):
-        try:
-            with running(STET_MEMORY=f"{megabytes}M", **settings):
-                return megabytes
-        except WontStart as refusal:
-            exit_code, message = refusal.args
-            assert exit_code == 2 and "STET_MEMORY" in message, refusal
+def memory_refusal(**settings):
+    """Returns what the server says if it has too little memory to start, or None if it starts."""
+    try:
+        with running(**settings):
+            return None
+    except WontStart as refusal:
+        exit_code, message = refusal.args
+        assert exit_code == 2 and "STET_MEMORY" in message, refusal
+        return message
 
 
-def call(method, path, body=None, statuses=(200, 204), key=None):
-    if not hasattr(local, "connection"):
-        local.connection = http.client.HTTPConnection("127.0.0.1", int(os.environ["PORT"]))
-    headers = {"authorization": f"Bearer {TOKEN}", "content-type": "application/json"}
-    if key:
-        headers["idempotency-key"] = key
-    local.connection.request(method, path, body and json.dumps(body).encode(), headers)
-    response = local.connection.getresponse()
-    text = response.read()
-    assert response.status in statuses, (method, path, response.status, text)
-    return json.loads(text) if text else None
+def wait_for_next_window(window_seconds):
+    disconnect()  # The server would close a connection that was idle for so long.
+    time.sleep(window_seconds - time.time() % window_seconds + 0.1)
 
 
-def report(caller, calls=1):
-    return call("POST", "/calls", {"caller": caller, "calls": calls})
+def connection():
+    if not hasattr(local, "stream"):
+        with socket.create_connection(("127.0.0.1", int(os.environ["PORT"]))) as link:
+            local.stream = link.makefile("rwb")  # This keeps the socket open.
+    return local.stream
+
+
+def disconnect():
+    if stream := vars(local).pop("stream", None):
+        stream.close()
+
+
+def call(method, path, body=None, statuses=(200, 204), key=None, token=MAINTAINER_TOKEN):
+    """Returns the reply's JSON, or None if it has no body. Its status has to be one of `statuses`.
+
+    It writes the HTTP itself, since http.client is several times slower.
+    """
+    text = json.dumps(body) if body else ""
+    key_line = f"idempotency-key: {key}\r\n" if key else ""
+    stream = connection()
+    stream.write(f"{method} {path} HTTP/1.1\r\nhost: localhost\r\nauthorization: Bearer {token}\r\n"
+                 f"{key_line}content-type: application/json\r\ncontent-length: {len(text)}\r\n\r\n"
+                 f"{text}".encode())
+    stream.flush()
+
+    status, size = int(stream.readline().split()[1]), 0
+    while (line := stream.readline()).strip():
+        if line.startswith(b"content-length:"):
+            size = int(line.split()[1])
+    reply = stream.read(size)
+    assert status in statuses, (method, path, status, reply)
+    return json.loads(reply or "null")
+
+
+def report(caller, calls=1, statuses=(200,), key=None):
+    return call("POST", "/calls", {"caller": caller, "calls": calls}, statuses, key, FRONT_END_TOKEN)
 
 
 def refund(caller, calls, resets_at):
     body = {"caller": caller, "calls": calls, "resets_at": resets_at}
-    return call("POST", "/refunds", body, statuses=[204])
+    call("POST", "/refunds", body, statuses=[204], token=FRONT_END_TOKEN)
 
 
-def in_parallel(function, items):
-    with ThreadPoolExecutor(16) as pool:
-        return list(pool.map(function, items))
+def in_parallel(function, items, at_once=32):
+    """Returns the function's result for each item, in order. Its threads all begin together."""
+    items = list(items)
+    results, waiting = [None] * len(items), enumerate(items)
+    all_connected = threading.Barrier(at_once, timeout=60)
+
+    def work():
+        with contextlib.closing(connection()):
+            all_connected.wait()
+            for at, item in waiting:
+                results[at] = function(item)
+
+    with ThreadPoolExecutor(at_once) as pool:
+        for worker in [pool.submit(work) for _ in range(at_once)]:
+            worker.result()
+    return results
 
 
-def call_many(requests, token=TOKEN):
-    """Sends each (method, path, body, key), 32 at a time, and returns each (status, body).
-
-    It's several times faster than `call`.
-    """
-    def encode(method, path, body=None, key=None):
-        text = json.dumps(body) if body else ""
-        key_line = f"idempotency-key: {key}\r\n" if key else ""
-        return (f"{method} {path} HTTP/1.1\r\nhost: localhost\r\nauthorization: Bearer {token}\r\n"
-                f"{key_line}content-type: application/json\r\ncontent-length: {len(text)}\r\n\r\n{text}")
-
-    def read_answer(stream):
-        status, size = int(stream.readline().split()[1]), 0
-        while (line := stream.readline()).strip():
-            if line.startswith(b"content-length:"):
-                size = int(line.split()[1])
-        return status, json.loads(stream.read(size) or "null")
-
-    requests, answers = list(requests), []
-    with contextlib.ExitStack() as opened:
-        address = ("127.0.0.1", int(os.environ["PORT"]))
-        links = [opened.enter_context(socket.create_connection(address)) for _ in range(32)]
-        streams = [opened.enter_context(link.makefile("rb")) for link in links]
-        for at in range(0, len(requests), len(links)):
-            batch = requests[at:at + len(links)]
-            for link, request in zip(links, batch):
-                link.sendall(encode(*request).encode())
-            answers += [read_answer(stream) for stream in streams[:len(batch)]]
-    return answers
-
-
-def reports(callers, calls=1):
-    return [("POST", "/calls", {"caller": caller, "calls": calls}) for caller in callers]
-
-
-def expect_statuses(answers, *statuses):
-    wrong = [answer for answer in answers if answer[0] not in statuses]
-    assert not wrong, (len(wrong), wrong[0])
+def report_all(callers, calls=1):
+    return in_parallel(lambda caller: report(caller, calls), callers)
 
 
 def longest_name(kind, number):
     return f"{kind}-{number}-".ljust(128, "x")
+
+
+def longest_names(kind, count):
+    return [longest_name(kind, number) for number in range(count)]
