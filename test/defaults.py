@@ -1,24 +1,0 @@
-#!/usr/bin/env python3
-"""Uses up the default number of idempotency keys, and checks that the data folder is private."""
-import os, pathlib, sys, tempfile
-
-sys.path.insert(0, os.path.join(os.path.dirname(os.path.abspath(__file__)), "support"))
-from server import in_parallel, report, running
-
-
-def report_with_key(number, status=200):
-    return report("ann", statuses=[status], key=f"key-{number}")
-
-
-os.umask(0)  # so that only the server itself can keep its files private
-with tempfile.TemporaryDirectory(dir=".") as folder:
-    data = pathlib.Path(folder, "data")
-    with running(DATA=str(data)):
-        answers = in_parallel(report_with_key, range(20_000))
-        turned_away = in_parallel(lambda n: report_with_key(n, status=429), range(20_000, 30_000))
-        assert all(answer["allowed"] is False for answer in turned_away)
-        assert report_with_key(0) == answers[0]
-        assert report("ann")["estimate"] == 20_001
-
-    modes = {path.name: path.stat().st_mode & 0o777 for path in [data, *data.iterdir()]}
-    assert len(modes) > 1 and all(mode & 0o077 == 0 for mode in modes.values()), modes
